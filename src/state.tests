@@ -1,0 +1,45 @@
+// These tests break each rule in `State.rules` on purpose. The routes never do, so nothing else
+// would notice if a rule were weakened or removed.
+
+// Returns whether the rules let `user_id` make this edit, starting from a State in which Ann has
+// one set.
+fn is_allowed(user_id: Str, make_edit: fn(edit State)) -> Bool {
+  var before = State {}
+  add_set(edit before, "ann", 0)
+  var after = copy before, tx = saved_state.fake_tx(user_id, Moment.epoch())
+  make_edit(edit after)
+  saved_state.run_rules(before, after, edit tx)
+  tx.broken_rule is none
+}
+
+const no_generators = GeneratorSet { generators: [], centering: [] }
+
+fn submission() -> Submission {
+  Submission { name: "P1", posted_at: Moment.epoch(), set: no_generators }
+}
+
+fn add_set(edit state: State, owner: Str, number: Int) {
+  state.sets.put((owner, "{number}"), Private(owner, submission()))
+}
+
+test "a member can change only their own sets" {
+  expect is_allowed("ann", state => state.sets.remove(("ann", "0")))
+  expect not is_allowed("bo", state => state.sets.remove(("ann", "0")))
+  expect not is_allowed("bo", state => add_set(edit state, "ann", 1))
+}
+
+test "a set belongs to the member who posted it" {
+  expect not is_allowed("bo", state => state.sets.insert(("bo", "1"), Private("ann", submission())))
+}
+
+test "a member has at most 1,000 sets" {
+  expect is_allowed("ann", state => for i in 1..1_000 { add_set(edit state, "ann", i) })
+  expect not is_allowed("ann", state => for i in 1..1_001 { add_set(edit state, "ann", i) })
+}
+
+test "a removed member's sets are deleted, and nobody else's are" {
+  var state = State {}, tx = saved_state.fake_tx("ann", Moment.epoch())
+  for owner in ["ann", "bo"] { add_set(edit state, owner, 0) }
+  state.remove_member(edit tx, "ann")
+  expect state.sets.size() == 1 and state.sets.has(("bo", "0"))
+}
