@@ -7,6 +7,14 @@ pub type Matrix = [Vector; 3]
 
 pub const identity: Matrix = [[1, 0, 0], [0, 1, 0], [0, 0, 1]]
 
+pub const zero: Vector = [0, 0, 0]
+
+pub fn add(a: Vector, b: Vector) -> Vector { [a[0] + b[0], a[1] + b[1], a[2] + b[2]] }
+
+pub fn subtract(a: Vector, b: Vector) -> Vector { [a[0] - b[0], a[1] - b[1], a[2] - b[2]] }
+
+pub fn scale(v: Vector, factor: Int) -> Vector { [v[0] * factor, v[1] * factor, v[2] * factor] }
+
 pub fn dot(a: Vector, b: Vector) -> Int { a[0] * b[0] + a[1] * b[1] + a[2] * b[2] }
 
 pub fn apply(m: Matrix, v: Vector) -> Vector { [dot(m[0], v), dot(m[1], v), dot(m[2], v)] }

@@ -2,8 +2,7 @@
 import json { Json }
 import ./matrix { Matrix, Vector }
 
-pub type Twelfths = Int where 0 <= it <= 11
-pub type Translation = [Twelfths; 3]
+pub type Translation = Vector where 0 <= it[0] <= 11 and 0 <= it[1] <= 11 and 0 <= it[2] <= 11
 
 // Reduces a translation of any size modulo whole cells.
 pub fn reduce(twelfths: Vector) -> Translation {
