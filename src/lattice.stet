@@ -50,17 +50,41 @@ pub spec fn Lattice.is_reduced(self, v: Vector) -> Bool {
   0 <= v[0] < @basis[0][0] and 0 <= v[1] < @basis[1][1] and 0 <= v[2] < @basis[2][2]
 }
 
+// Whether (x, y, z) is a sum of whole multiples of the basis vectors.
+pub spec fn Lattice.has(self, x: Int, y: Int, z: Int) -> Bool {
+  [a, b, c] = @basis
+  i = x / a[0]
+  j = (y - i * a[1]) / b[1]
+  k = (z - i * a[2] - j * b[2]) / c[2]
+  x == i * a[0] and y == i * a[1] + j * b[1] and z == i * a[2] + j * b[2] + k * c[2]
+}
+
 // Of the vectors that differ from `v` by one of the lattice's, returns the first in the cell, in
 // order of x, then y, then z.
 pub fn Lattice.reduce(self, v: Vector) -> Vector {
-  claim @is_reduced(result)
+  claim @is_reduced(result), @has(v[0] - result[0], v[1] - result[1], v[2] - result[2])
   claim if @is_reduced(v) { result == v }
 
   [a, b, c] = @basis
-  steps_a = v[0].floor_div(a[0])
-  y = v[1] - steps_a * a[1]
-  z = v[2] - steps_a * a[2] - y.floor_div(b[1]) * b[2]
+  i = v[0].floor_div(a[0])
+  y = v[1] - i * a[1]
+  j = y.floor_div(b[1])
+  z = v[2] - i * a[2] - j * b[2]
+  proof has_combination(self, i, j, z.floor_div(c[2]))
   [v[0].floor_mod(a[0]), y.floor_mod(b[1]), z.floor_mod(c[2])]
+}
+
+proof fn has_combination(lattice: Lattice, i: Int, j: Int, k: Int) {
+  spec basis = lattice.basis
+  claim lattice.has(
+    i * basis[0][0],
+    i * basis[0][1] + j * basis[1][1],
+    i * basis[0][2] + j * basis[1][2] + k * basis[2][2],
+  )
+
+  prove i * basis[0][0] / basis[0][0] == i
+  prove j * basis[1][1] / basis[1][1] == j
+  prove k * basis[2][2] / basis[2][2] == k
 }
 
 // The number of lattice points in one cell.
