@@ -52,7 +52,17 @@ test "rotations that never close are rejected" {
 
   mirrors = List.filled_by(48, k => "x+{k}y,-y,z")
   expect rejection_of(set_of(mirrors.join(" "))).reason == :too_many_rotations
-  expect rejection_of(set_of("x+100y,-y,z x-100y,-y,z")).reason == :entry_too_large
+}
+
+test "a product's entries may be larger than a posted one's, up to their own limit" {
+  skewed = samples.in_setting(samples.known_group(207).set, [:shear(2, 0, 3), :shear(0, 2, 3)])
+  expect close(skewed else panic("these may be posted")).order() == 24
+
+  generators = [1_000_000, -1].map(k => {
+    Operation { rotation: [[1, k, 0], [0, -1, 0], [0, 0, 1]], translation: [0, 0, 0] }
+  })
+
+  expect rejection_of(GeneratorSet { generators, centering: [] }).reason == :entry_too_large
 }
 
 data Saved is Bytes { group: Group }

@@ -28,5 +28,12 @@ pub fn product(a: Matrix, b: Matrix) -> Matrix {
   [apply(columns, a[0]), apply(columns, a[1]), apply(columns, a[2])]
 }
 
+pub fn trace(m: Matrix) -> Int { m[0][0] + m[1][1] + m[2][2] }
+
+pub fn determinant(m: Matrix) -> Int {
+  [a, b, c] = m
+  dot(a, [b[1] * c[2] - b[2] * c[1], b[2] * c[0] - b[0] * c[2], b[0] * c[1] - b[1] * c[0]])
+}
+
 expect product([[1, 2, 0], [0, 1, 0], [0, 0, 1]], [[0, 1, 0], [1, 0, 0], [0, 3, 1]])
   == [[2, 1, 0], [1, 0, 0], [0, 3, 1]]

@@ -1,3 +1,5 @@
+import arrays
+
 expect reduce([-1, 12, 30]) == [11, 0, 6]
 expect reduce([Int.min_value(), Int.max_value(), 11]) == [4, 7, 11]
 
@@ -23,4 +25,20 @@ test "a shear, a stretch and a projection aren't" {
       [[100, 100, 100], [100, 100, 100], [100, 100, 100]],
     )
   )
+}
+
+test "the order is finite exactly when the twelfth power is the identity" {
+  // This goes through every matrix whose entries are -1, 0 or 1.
+  for code in 0..3.pow(9) {
+    var m = matrix.identity, power = matrix.identity
+    for at in 0..9 { m[at / 3][at % 3] = code / 3.pow(at) % 3 - 1 }
+    for _ in 0..12 { power = matrix.product(power, m) }
+    expect has_finite_order(m) == (power == matrix.identity)
+  }
+}
+
+test "no entries within the limit overflow" (signs: [[Bool; 3]; 3]) {
+  huge =
+    arrays.map(signs, row => arrays.map(row, is_up => if is_up { max_entry } else { -max_entry }))
+  expect not has_finite_order(huge)
 }

@@ -1,5 +1,6 @@
 // Generator sets for tests.
-import ./operation { GeneratorSet }
+import ./matrix { Matrix }
+import ./operation { GeneratorSet, Operation, PostedRotation, Translation }
 import ./triplet
 
 // Reads triplets that have spaces between them.
@@ -11,3 +12,66 @@ pub fn set_of(generators: Str, centering: Str = "") -> GeneratorSet {
 }
 
 pub const face_centered = "0,1/2,1/2 1/2,0,1/2 1/2,1/2,0"
+
+table centering_of(letter: Str) -> Str {
+  "P"  => ""
+  "A"  => "0,1/2,1/2"
+  "C"  => "1/2,1/2,0"
+  "I"  => "1/2,1/2,1/2"
+  "R"  => "2/3,1/3,1/3"
+  "F"  => face_centered
+  else => panic("no such centering")
+}
+
+pub data KnownGroup { point_group: Text, position_count: Int, set: GeneratorSet }
+
+pub type GroupNumber = Int where 1 <= it <= 230
+
+const space_groups: Str = embed "space_groups.txt"
+
+// The group that has this number in the International Tables.
+pub fn known_group(number: GroupNumber) -> KnownGroup {
+  words = space_groups.lines()[number].words().list()
+  KnownGroup {
+    point_group: words[1],
+    position_count: words[2].to_int() else panic("the count isn't a number"),
+    set: set_of(words[4..].join(" "), centering_of(words[3])),
+  }
+}
+
+pub type Axis = Int where 0 <= it <= 2
+pub type ShearSize = Int where -3 <= it <= 3
+
+// A change of origin, or of the cell's axes, which leaves a group the same in all but its numbers.
+pub type Change = origin(Translation) | shear(from: Axis, to: Axis, size: ShearSize)
+
+// Returns the set in another setting, or none if that takes an entry past what may be posted.
+pub fn in_setting(set: GeneratorSet, changes: [Change]) -> GeneratorSet? {
+  var changed = copy set
+  for change in changes {
+    (forward, back, shift) = match change {
+      :origin(by) => (matrix.identity, matrix.identity, by)
+      :shear(from, to, size) =>
+        (shear(from, to, size), shear(from, to, -size), operation.reduce(matrix.zero))
+    }
+
+    for edit vector in changed.centering {
+      vector = operation.reduce(matrix.apply(forward, vector))
+    }
+
+    for edit op in changed.generators {
+      rotation = try PostedRotation.of(matrix.product(forward, matrix.product(op.rotation, back)))
+      moved = matrix.subtract(shift, matrix.apply(rotation, shift))
+      translation = operation.reduce(matrix.add(matrix.apply(forward, op.translation), moved))
+      op = Operation { rotation, translation }
+    }
+  }
+
+  changed
+}
+
+fn shear(from: Axis, to: Axis, size: Int) -> Matrix {
+  var sheared = matrix.identity
+  if from != to { sheared[to][from] = size }
+  sheared
+}

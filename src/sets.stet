@@ -5,7 +5,7 @@ import server/private_rows { Private }
 import server/verbs { Verbs }
 import ./access
 import ./matrix { Vector }
-import ./operation { GeneratorSet, Operation, Rotation, Translation }
+import ./operation { GeneratorSet, Operation, PostedRotation, Translation }
 import ./state { database, Name, Submission }
 
 pub fn add_routes(edit router: http.Router<Text>) {
@@ -16,10 +16,7 @@ pub fn add_routes(edit router: http.Router<Text>) {
 // There's room to post all 192 operations of the largest space groups as generators.
 const max_list_size = 256
 
-type FiniteRotation = Rotation
-  where operation.has_finite_order(it), "isn't a rotation: no power of it is the identity"
-
-data NewGenerator { rotation: FiniteRotation, translation: Vector = [0, 0, 0] }
+data NewGenerator { rotation: PostedRotation, translation: Vector = [0, 0, 0] }
 type NewGenerators = List<NewGenerator> where it.size <= max_list_size
 type NewCentering = List<Vector> where it.size <= max_list_size
 

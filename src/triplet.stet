@@ -1,6 +1,6 @@
 // The notation of structure files and the International Tables, as in `-x,y+1/2,-z`.
 import ./matrix { Matrix, Vector }
-import ./operation { Operation, Rotation, Translation }
+import ./operation { Operation, PostedRotation, Translation }
 
 const letters = ["x", "y", "z"]
 
@@ -38,8 +38,7 @@ fn format_fraction(numerator: Int, denominator: Int) -> Text {
 // order and a translation in twelfths.
 pub fn parse_operation(text: Str) -> Operation? {
   (factors, twelfths) = try parse(text)
-  rotation = try Rotation.of(factors)
-  if not operation.has_finite_order(rotation) { return none }
+  rotation = try PostedRotation.of(factors)
   Operation { rotation, translation: operation.reduce(twelfths) }
 }
 
