@@ -5,9 +5,9 @@ import ./matrix { Matrix, Vector }
 // Returns the Hermite normal form of `vectors`, which is a basis for their integer combinations.
 // Each vector's first nonzero entry is positive, and further right than that of the one before.
 // Two lists have the same combinations exactly when they have the same form.
-pub fn normal_form(vectors: [Vector]) -> List<Vector> {
-  var rest = copy vectors, basis = List<Vector>()
-  for axis in 0..3 {
+pub fn normal_form<n>(vectors: [[Int; n]]) -> List<[Int; n]> {
+  var rest = copy vectors, basis = List<[Int; n]>()
+  for axis in 0..n {
     pivot = take_pivot(edit rest, axis) else continue
     for edit earlier in basis { earlier = remainder(earlier, pivot, axis) }
     basis.push(pivot)
@@ -17,9 +17,9 @@ pub fn normal_form(vectors: [Vector]) -> List<Vector> {
 }
 
 // Runs Euclid's algorithm on one axis, until just one vector is nonzero there, and removes that.
-fn take_pivot(edit vectors: List<Vector>, axis: Int) -> Vector? {
+fn take_pivot<n>(edit vectors: List<[Int; n]>, axis: Int) -> [Int; n]? {
   var pivot = vectors.swap_remove(try vectors.find_where(v => v[axis] != 0))
-  if pivot[axis] < 0 { pivot = matrix.scale(pivot, -1) }
+  if pivot[axis] < 0 { pivot = arrays.map(pivot, entry => -entry) }
   loop {
     for edit v in vectors { v = remainder(v, pivot, axis) }
     next = vectors.find_where(v => v[axis] != 0) else return pivot
@@ -27,8 +27,10 @@ fn take_pivot(edit vectors: List<Vector>, axis: Int) -> Vector? {
   }
 }
 
-fn remainder(v: Vector, pivot: Vector, axis: Int) -> Vector {
-  matrix.subtract(v, matrix.scale(pivot, v[axis].floor_div(pivot[axis])))
+fn remainder<n>(take v: [Int; n], pivot: [Int; n], axis: Int) -> [Int; n] {
+  quotient = v[axis].floor_div(pivot[axis])
+  for i in 0..n { v[i] -= quotient * pivot[i] }
+  v
 }
 
 // The translations that count as no move at all, in units of which a cell's edge has `cell`. It
@@ -85,6 +87,15 @@ proof fn has_combination(lattice: Lattice, i: Int, j: Int, k: Int) {
   prove i * basis[0][0] / basis[0][0] == i
   prove j * basis[1][1] / basis[1][1] == j
   prove k * basis[2][2] / basis[2][2] == k
+}
+
+// Returns how many of each basis vector make up `cells`, which is a vector in whole cells.
+pub fn Lattice.coordinates(self, cells: Vector) -> Vector {
+  [a, b, c] = @basis
+  [x, y, z] = matrix.scale(cells, @cell)
+  i = x / a[0]
+  j = (y - i * a[1]) / b[1]
+  [i, j, (z - i * a[2] - j * b[2]) / c[2]]
 }
 
 // The number of lattice points in one cell.

@@ -38,3 +38,9 @@ test "reducing picks the first equivalent vector" (vectors: List<Translation>, v
   first = equivalent.min_by(e => (e[0], e[1], e[2])) else panic("there's always the origin")
   expect Lattice(12, vectors).reduce(far) == first
 }
+
+test "coordinates add up to their vector" (vectors: List<Translation>, v: [i8; 3]) {
+  (lattice, cells) = (Lattice(12, vectors), arrays.map(v, entry => Int(entry)))
+  expect matrix.apply(matrix.transposed(lattice.basis), lattice.coordinates(cells))
+    == matrix.scale(cells, 12)
+}
