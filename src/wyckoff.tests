@@ -1,0 +1,141 @@
+import arrays
+import random
+import sim
+import tasks
+import ./matrix { Vector }
+import ./samples { Change, GroupNumber, in_setting, known_group, set_of }
+
+fn table_of(set: GeneratorSet) -> Text {
+  solve(set).orbits
+    .map(orbit => "{orbit.multiplicity} {orbit.site.symbol} {orbit.representative().text()}")
+    .join("\n")
+}
+
+test "P21/c lists each orbit's coordinates" {
+  orbits = solve(known_group(14).set).orbits
+  expect orbits.map(orbit => orbit.coordinates.map(place => place.text()).join(" ")) == [
+    "x,y,z -x,y+1/2,-z+1/2 -x,-y,-z x,-y+1/2,z+1/2",
+    "0,0,0 0,1/2,1/2",
+    "0,0,1/2 0,1/2,0",
+    "1/2,0,0 1/2,1/2,1/2",
+    "1/2,0,1/2 1/2,1/2,0",
+  ]
+}
+
+test "P63/mmc has its table" {
+  expect table_of(known_group(194).set) == """
+    24 1 x,y,z
+    12 m x,y,1/4
+    12 m x,2x,z
+    12 2 x,0,0
+    6 mm2 x,2x,1/4
+    6 2/m 0,1/2,0
+    4 3m 0,0,z
+    4 3m 1/3,2/3,z
+    2 -3m 0,0,0
+    2 -6m2 0,0,1/4
+    2 -6m2 1/3,2/3,1/4
+    2 -6m2 2/3,1/3,1/4
+    """
+}
+
+test "Ia-3d has its table, with coordinates in eighths" {
+  expect table_of(known_group(230).set) == """
+    96 1 x,y,z
+    48 2 x,0,1/4
+    48 2 x,x+1/4,1/8
+    32 3 x,x,x
+    24 222 0,1/4,1/8
+    24 -4 0,1/4,3/8
+    16 -3 0,0,0
+    16 32 1/8,1/8,1/8
+    """
+}
+
+// Takes a point of the representative with no special coordinates, and applies every operation and
+// centering vector to it. This uses none of the code for loci or for reducing modulo centering.
+fn check_by_brute_force(found: SpaceGroup) {
+  cell = locus.grid * 1_000_003
+  for orbit in found.orbits {
+    Locus { origin, directions } = orbit.representative()
+    along = matrix.apply(matrix.transposed(directions), [12_345_701, 198_491_317, 86_028_121])
+    point = in_cell(matrix.add(matrix.scale(origin, cell / locus.grid), along), cell)
+
+    var images = Set<Vector>(), fixing = List<u8>()
+    for at, op in found.group.operations {
+      for vector in found.group.centering.points() {
+        shift = matrix.scale(matrix.add(op.translation, vector), cell / 12)
+        image = in_cell(matrix.add(matrix.apply(op.rotation, point), shift), cell)
+        images.add(image)
+        if image == point { fixing.push(u8(at)) }
+      }
+    }
+
+    expect images.size == orbit.multiplicity and fixing == orbit.site.operations
+  }
+}
+
+fn in_cell(v: Vector, cell: Int) -> Vector { arrays.map(v, entry => entry.floor_mod(cell)) }
+
+test "each of the 230 space groups has as many positions as in the International Tables" {
+  known = known_group(each(1..231))
+  found = solve(known.set)
+  expect found.orbits.size == known.position_count
+  expect found.orbits[0].representative().text() == "x,y,z"
+  check_by_brute_force(found)
+}
+
+fn pattern(found: SpaceGroup) -> List<Text> {
+  found.orbits
+    .map(orbit => "{orbit.multiplicity} {orbit.site.symbol} {orbit.representative().dimension()}")
+    .sorted()
+}
+
+test "another origin or other axes give the same positions" (
+  number: GroupNumber,
+  changes: List<Change>,
+) {
+  set = known_group(number).set
+
+  // This keeps as many of the changes as leave the set fit to post.
+  var changed = copy set
+  for change in changes { changed = in_setting(changed, [change]) else continue }
+
+  found = solve(changed)
+  expect pattern(found) == pattern(solve(set))
+  check_by_brute_force(found)
+}
+
+test "the finest centering there can be" {
+  found = solve(set_of("-y,x,z z,x,y -x,-y,-z", "1/12,0,0 0,1/12,0 0,0,1/12"))
+  expect found.group.order() == 48 * 12 * 12 * 12 and found.orbits.size == 14
+}
+
+test "an orbit that breaks the rule about the order is refused" {
+  sim.allow_panics(1)
+  var found = solve(known_group(2).set).orbits
+  found[0].multiplicity = 1
+  expect tasks.isolated(() => SpaceGroup {
+    group: group.close(known_group(2).set),
+    orbits: found,
+  }) fails tasks.StopReport { reason: :panic, .. }
+}
+
+// Shears the cell for as long as the generators may still be posted, to look for an overflow.
+test "the most skewed cells give the same positions" (
+  number: GroupNumber,
+  seed: u32,
+  is_fine: Bool,
+) {
+  var set = known_group(number).set, rng = random.new(seed)
+  if is_fine {
+    set.centering = set_of("", "1/12,0,0 0,1/12,0 0,0,1/12").centering
+  }
+
+  expected = pattern(solve(set))
+  for _ in 0..300 {
+    set = in_setting(set, [:shear(rng.below(3), rng.below(3), rng.below(7) - 3)]) else continue
+  }
+
+  expect pattern(solve(set)) == expected
+}
