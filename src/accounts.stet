@@ -1,12 +1,16 @@
 // Signing up, logging in and leaving.
+import error
+import json { Json }
 import server/account
 import server/http { Anyone, NoLimit, Request, Response, SignedIn }
 import server/members
+import server/saved_state
 import server/verbs { Verbs }
 import ./state { database, State }
 
 pub fn add_routes(edit router: http.Router<Text>) {
   router.write("POST /logout", log_out)
+  router.read("GET /lab", show_lab)
 
   // These hash a password, so they get a longer time limit.
   router.with(members.slow, group => {
@@ -18,9 +22,21 @@ pub fn add_routes(edit router: http.Router<Text>) {
   members.on_removed(edit router, database, State.remove_member)
 }
 
+// Without a code, the member starts a lab of their own.
+data Join is Json { name: Text, password: account.Password, lab_code: Text? }
+
 // server/members limits these two itself.
-fn join(_: Anyone<NoLimit>, request: Request) -> Response {
-  members.sign_up_by_name(request, database)
+fn join(_: Anyone<NoLimit>, request: Request, new: Join) -> Response {
+  login = members.Login(new.name, new.password)
+  members.sign_up_and_log_in(
+    request,
+    login,
+    database,
+    (saved_state.Draft { state, tx }, member) => {
+      state.labs.join(edit tx, new.lab_code)
+      member.to_member().to_response(201)
+    },
+  )
 }
 
 fn log_in(_: Anyone<NoLimit>, request: Request) -> Response {
@@ -35,4 +51,10 @@ fn log_out(caller: SignedIn<Text>, request: Request) -> Response {
 fn leave(caller: SignedIn<Text>, request: Request) -> Response {
   password = account.password_if_sent(request)
   members.delete_account(request, caller, password, database, password_grace: 600s)
+}
+
+data LabReply is Json { code: Text }
+
+fn show_lab(caller: SignedIn<Text>) -> LabReply {
+  LabReply { code: error.found(database.state().labs.code_for(caller)) }
 }

@@ -28,8 +28,10 @@ fn add_routes(edit router: http.Router<Text>) {
   router.health("/healthz", () => true)
 }
 
+// A lab's members have one share of the server and its workers between them.
 fn sign_in(request: http.SignInRequest) -> auth.SignIn<Text> {
   members.identify_caller(request, database.members())
+    .limit_by_tenant(member => database.state().labs.lab_of(member) else "")
 }
 
 // HOSTS lists the names that the server answers to, and DATA is the folder for its data.
