@@ -5,7 +5,8 @@ import error
 import server/http
 import server/private_rows { Private, Reader }
 import server/saved_state { Tx }
-import ./state { State, Submission }
+import ./operation { GeneratorSet }
+import ./state { SetKey, State, Submission }
 
 // Who is asking. The field is private, so that handlers can't read a row themselves.
 pub check Viewer { reader: Reader }
@@ -26,7 +27,7 @@ pub fn writer_for(tx: Tx) -> Viewer {
 pub fn Viewer.member(self) -> Str { @reader.owner }
 
 // The key of one of the viewer's sets.
-pub fn Viewer.key(self, id: Str) -> (Text, Text) { (@member(), id) }
+pub fn Viewer.key(self, id: Str) -> SetKey { (@member(), id) }
 
 // Returns none if the row is someone else's.
 pub fn Viewer.open<T: Copy>(self, stored: Private<T>) -> T? {
@@ -38,4 +39,11 @@ pub fn Viewer.open<T: Copy>(self, stored: Private<T>) -> T? {
 // Someone else's set gets 404, as if it didn't exist.
 pub fn submission(state: State, viewer: Viewer, id: Str) -> Submission {
   error.found(viewer.open(error.found(state.sets.get(viewer.key(id)))))
+}
+
+// Returns anyone's set, if it's still queued. package.stet keeps this for the workers.
+pub fn queued_set(state: State, key: SetKey) -> GeneratorSet? {
+  stored = try state.sets.get(key)
+  submission = try stored.read(private_rows.read_as(key.0))
+  if submission.outcome is :queued { submission.set } else { none }
 }

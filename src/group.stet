@@ -60,6 +60,12 @@ pub Group is StandIn {
 // The number of operations in one cell, counting those that centering adds.
 pub fn Group.order(self) -> Int { @operations.size * @centering.points_per_cell() }
 
+// Whether it has the set's centering, and each of its generators.
+pub fn Group.has_all_of(self, set: GeneratorSet) -> Bool {
+  @centering == Lattice(12, set.centering)
+    and set.generators.all(generator => @operations.has(reduced(generator, @centering)))
+}
+
 // Multiplies a set's operations until no new ones appear. Fails with a Rejection as soon as a
 // product shows that they aren't a space group with this centering.
 pub fn close(set: GeneratorSet) -> Group {

@@ -10,21 +10,29 @@ import server/http
 import server/members
 import server/private_rows
 import server/saved_state
+import server/work_queue
 import ./access
 import ./accounts
+import ./closing { Closures }
 import ./sets
 import ./state { database }
 
 // A saved set can only be read for its owner, once they've signed in or in a change that's made
-// for them. That takes this claim and the three in src/access.stet.
+// for them, or by the worker that closes it. That takes this claim and the three in
+// src/access.stet.
 // - It trusts sign-in, and doesn't cover another program that opens the same data.
 // - It doesn't follow a set's contents once that's been read. Nor does it hide keys, counts or
 //   what's in an index, and `==` can confirm an exact guess.
-claim never uses private_rows.read_as except [access.viewer_for, access.writer_for]
+claim never uses private_rows.read_as except [
+  access.viewer_for,
+  access.writer_for,
+  access.queued_set,
+]
 
 fn add_routes(edit router: http.Router<Text>) {
   accounts.add_routes(edit router)
   sets.add_routes(edit router)
+  closing.add_tasks(edit router)
   router.health("/healthz", () => true)
 }
 
@@ -47,8 +55,10 @@ fn main() {
 
   // Check the settings first, since opening the data may upgrade it, and that can't be undone.
   http_config.validate(host)
-  with saved_state.Store =
-      database.open(saved_state.Options { members: members.Options { token_transport: :cookie } }) {
+  with Closures = work_queue.new(closing.queue_capacity),
+      saved_state.Store = database.open(saved_state.Options {
+        members: members.Options { token_transport: :cookie },
+      }) {
     // Up to four cores serve requests. They share what's provided above, and each has its own
     // copy of anything that's created inside this call.
     cores.each(config.core_count(port), _ => {

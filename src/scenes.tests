@@ -1,6 +1,6 @@
 // Helpers for the tests that run the real server on a simulated network, disk and clock.
 import json
-import server/scenarios { Reply, TestClient, anonymous, as_user }
+import server/scenarios { Reply, TestClient, anonymous, as_user, becomes_true }
 import ./main
 
 pub fn with_server(scenario: fn()) { scenarios.run(main.main, scenario) }
@@ -23,3 +23,17 @@ pub fn log_in(name: Str) -> TestClient {
 pub const c2_over_c = `{"name":"C2/c","centering":[[6,6,0]],"generators":[`
   + `{"rotation":[[-1,0,0],[0,1,0],[0,0,-1]],"translation":[0,0,6]},`
   + `{"rotation":[[-1,0,0],[0,-1,0],[0,0,-1]]}]}`
+
+// The square of this d glide is (0,1/2,1/2), and there's no centering to allow that.
+pub const stray_glide = `{"name":"glide","generators":[`
+  + `{"rotation":[[1,0,0],[0,1,0],[0,0,1]]},`
+  + `{"rotation":[[-1,0,0],[0,1,0],[0,0,1]],"translation":[3,3,3]}]}`
+
+pub fn status_of(member: TestClient, id: Str) -> Text { member.get("/sets/{id}").text_at("status") }
+
+// Posts a set, waits for its answer, and returns its id.
+pub fn post_and_wait(member: TestClient, body: Str) -> Text {
+  id = member.post("/sets", body).text_at("id")
+  expect becomes_true(1s, () => status_of(member, id) != "queued")
+  id
+}

@@ -5,7 +5,8 @@ import server/private_rows { Private }
 import server/verbs { Verbs }
 import ./access
 import ./matrix { Vector }
-import ./operation { GeneratorSet, Operation, PostedRotation, Translation }
+import ./operation { GeneratorSet, Operation, PostedRotation }
+import ./replies { SetReply }
 import ./state { database, Name, Submission }
 
 pub fn add_routes(edit router: http.Router<Text>) {
@@ -31,30 +32,18 @@ fn NewSet.reduced(self) -> GeneratorSet {
   }
 }
 
-data SetReply is Json {
-  id: Text,
-  name: Text,
-  posted_at: Moment,
-  generators: List<Operation>,
-  centering: List<Translation>,
-}
-
-fn set_reply(id: Str, submission: Submission) -> SetReply {
-  Submission { name, posted_at, set } = submission
-  SetReply { id, name, posted_at, generators: set.generators, centering: set.centering }
-}
-
+// Once the set is saved as queued, closing.stet picks it up.
 fn create(caller: SignedIn<Text>, request: Request, new: NewSet) -> Response {
   database.write(request, caller, (state, tx) => {
     id = tx.new_id()
     submission = Submission { name: new.name, posted_at: tx.now, set: new.reduced() }
     state.sets.insert(access.writer_for(tx).key(id), Private(tx.user_id, submission))
-    Accepted(set_reply(id, submission)).respond()
+    Accepted(replies.of_set(id, submission)).respond()
   })
 }
 
 fn show(caller: SignedIn<Text>, request: Request, id: Str) -> SetReply {
   database.read(request, state => {
-    set_reply(id, access.submission(state, access.viewer_for(caller), id))
+    replies.of_set(id, access.submission(state, access.viewer_for(caller), id))
   })
 }

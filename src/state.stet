@@ -3,25 +3,51 @@
 import server/private_rows { Private }
 import server/saved_state { Tx }
 import server/store
+import ./access
 import ./labs { Labs }
 import ./operation { GeneratorSet }
+import ./rejection { Rejection }
+import ./wyckoff { SpaceGroup }
 
 pub const max_sets_per_member = 1_000
 
 pub type Name = Text where 1 <= it.char_count() <= 200
 
-pub data Submission { name: Name, posted_at: Moment, set: GeneratorSet }
+// A set is a group or is rejected, and can't be both. `failed` means that a bug stopped its job.
+pub type Outcome = queued | closed(SpaceGroup) | rejected(Rejection) | failed
+
+pub table Outcome.status(self) -> Str {
+  :queued      => "queued"
+  :closed(_)   => "closed"
+  :rejected(_) => "rejected"
+  :failed      => "failed"
+}
+
+pub data Submission { name: Name, posted_at: Moment, set: GeneratorSet, outcome: Outcome = :queued }
+
+// A set's member and its id. Ids are in the order that the sets were posted.
+pub type SetKey = (Text, Text)
+
+pub data SetIndexes { queued: store.Index<Text> }
+
+pub SetIndexes is store.Indexes<SetKey, Private<Submission>> {
+  fn add_keys(edit self, key: SetKey, stored: Private<Submission>) {
+    if stored.read_for_index(@queued).outcome is :queued { @queued.add(key.1) }
+  }
+}
 
 pub type State {
   pub labs: Labs = Labs(),
-
-  // A set's key is its member and its id.
-  pub sets: store.Table<(Text, Text), Private<Submission>> = store.Table(),
+  pub sets: store.Table<SetKey, Private<Submission>, store.InMemory, SetIndexes> = store.Table(),
 }
 
 pub State is store.Tables
 
 pub const database = saved_state.Database<State>.new()
+
+pub fn State.queued_after(self, id: Str, limit: Size) -> List<SetKey> {
+  @sets.all_by(it => it.queued).after(id).limit(limit).keys()
+}
 
 // Deletes what a removed member stored. The library calls it as that member.
 pub fn State.remove_member(edit self, edit tx: Tx, _member_id: Str) {
@@ -44,6 +70,26 @@ pub State is saved_state.Stored {
     // A row's owner decides who can read it.
     true_owner = sets.all_new_values(before.sets, row => row.owner, id => id == tx.user_id)
     tx.guard_rule("a set belongs to the member who posted it", true_owner)
+
+    // The two rules above refuse any row that the writer can't open.
+    writer = access.writer_for(tx)
+    is_final = sets.all_changes(before.sets, (_, old_row, new_row) => {
+      (some(was), some(now)) = (old_row, new_row) else return true
+      writer.open(was) is some(queued)
+        and queued.outcome is :queued
+        and writer.open(now)?.set == queued.set
+    })
+
+    tx.guard_rule("a set's generators and its answer never change", is_final)
+
+    // A Group is closed and has no stray translation, so none has all of a set that yields one.
+    is_own_group = sets.all_changes(before.sets, (_, _, new_row) => {
+      submission = writer.open(new_row else return true) else return false
+      :closed(found) = submission.outcome else return true
+      found.group.has_all_of(submission.set)
+    })
+
+    tx.guard_rule("a stored group has its set's generators and centering", is_own_group)
 
     // A request may break this rule, and then gets 409 with the message.
     tx.guard_rule(

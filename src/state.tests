@@ -1,5 +1,6 @@
 // These tests break each rule in `State.rules` on purpose. The routes never do, so nothing else
 // would notice if a rule were weakened or removed.
+import ./samples { set_of }
 
 // Returns whether the rules let `user_id` make this edit, starting from a State in which Ann has
 // one set.
@@ -30,6 +31,38 @@ test "a member can change only their own sets" {
 
 test "a set belongs to the member who posted it" {
   expect not is_allowed("bo", state => state.sets.insert(("bo", "1"), Private("ann", submission())))
+}
+
+fn with_outcome(outcome: Outcome, set: GeneratorSet = no_generators) -> Private<Submission> {
+  Private("ann", Submission { ..submission(), set, outcome })
+}
+
+test "a set's generators and its answer never change" {
+  closed = with_outcome(:closed(wyckoff.solve(no_generators)))
+  expect is_allowed("ann", state => state.sets.put(("ann", "0"), closed))
+  expect not is_allowed(
+    "ann",
+    state => state.sets.put(("ann", "0"), with_outcome(:queued, set_of("-x,y,z"))),
+  )
+
+  var before = State {}, tx = saved_state.fake_tx("ann", Moment.epoch())
+  rejection = Rejection { reason: :infinite_order, product: [] }
+  before.sets.put(("ann", "0"), with_outcome(:rejected(rejection)))
+  var after = copy before
+  after.sets.put(("ann", "0"), closed)
+  saved_state.run_rules(before, after, edit tx)
+  expect tx.broken_rule is not none
+}
+
+test "a stored group has its set's generators and centering" {
+  mirror = Outcome.closed(wyckoff.solve(set_of("-x,y,z")))
+  expect is_allowed(
+    "ann",
+    state => state.sets.put(("ann", "1"), with_outcome(mirror, set_of("-x,y,z"))),
+  )
+
+  other = each(set_of("-x,y,z -x,y+1/2,z"), set_of("-x,y,z", "1/2,1/2,0"))
+  expect not is_allowed("ann", state => state.sets.put(("ann", "1"), with_outcome(mirror, other)))
 }
 
 test "a member has at most 1,000 sets" {

@@ -1,0 +1,92 @@
+// Closes queued sets in the background, on workers that the labs share.
+//
+// The work queue is in memory, so the stored rows are the record of what's left to do. One task
+// hands them to the queue, and it begins again from the first after a restart.
+import error
+import runtime
+import tasks
+import server/http
+import server/private_rows { Private }
+import server/rules
+import server/saved_state { Operator }
+import server/work_queue
+import ./access
+import ./state { database, Outcome, SetKey }
+import ./operation { GeneratorSet }
+import ./wyckoff
+
+pub locked port Closures = work_queue.Queue<SetKey, ()>
+
+// Any more sets than this wait in the store. The queue keeps some room for labs that have few.
+pub const queue_capacity = 10_000
+
+const worker_count = 4
+const retry_interval = 10s
+
+pub fn add_tasks(edit router: http.Router<Text>) {
+  router.background(hand_out_sets)
+  database.background(edit router, operator => {
+    tasks.each_index(worker_count, _ => work_queue.worker(Closures, key => finish(operator, key)))
+  })
+}
+
+fn hand_out_sets() {
+  var last_id = "", retry_at = Clock.monotonic() + retry_interval
+  while not tasks.is_canceled() {
+    for key in database.state().queued_after(last_id, limit: 1_000) {
+      hand_out(key)
+      last_id = key.1
+    }
+
+    news = database.watch(state => not state.queued_after(last_id, limit: 1).is_empty())
+    _ = news.key.wait_until(retry_interval, () => news.is_due())
+    _ = tasks.yield_now()
+
+    // Go back for any set that didn't fit in the queue, or whose answer couldn't be saved.
+    if Clock.monotonic() >= retry_at and Closures.waiting() == 0 {
+      (last_id, retry_at) = ("", Clock.monotonic() + retry_interval)
+    }
+  }
+}
+
+fn hand_out(key: SetKey) {
+  // A member has no lab once they've left, and their sets went with them.
+  lab = database.state().labs.lab_of(key.0) else return
+  runtime.set_tenant(tenant_number(lab))
+  work_queue.add(Closures, key) catch error.Error { status: 503, .. } {}  // It's tried again.
+  runtime.set_tenant(0)
+}
+
+// An id ends in random hex digits. 0 would mean no tenant.
+fn tenant_number(lab: Str) -> Int {
+  1 + Int(lab.last_bytes(15).parse_digits(16) else panic("an id is in hex"))
+}
+
+// A set may be handed out twice, or deleted while it's being closed. The first answer stands.
+fn finish(operator: Operator, key: SetKey) {
+  set = access.queued_set(database.state(), key) else return
+  outcome = outcome_of(set)
+  database.change(rules.no_caller(), (state, tx) => {
+    if access.queued_set(state, key) is none { return }
+    tx.act_for(operator, key.0)
+    var submission = access.submission(state, access.writer_for(tx), key.1)
+    submission.outcome = outcome
+    state.sets.put(key, Private(key.0, submission))
+  })
+}
+
+fn outcome_of(set: GeneratorSet) -> Outcome {
+  // The hardest sets take a fraction of a second.
+  tasks.isolated_yielding(tasks.Limits { cpu: :total(30s) }, 5m, () => {
+    Outcome.closed(wyckoff.solve(set)) catch rejection { :rejected(rejection) }
+  }) catch stop {
+    match stop.reason {
+      // This is a bug, and would happen at every try.
+      :panic | :cpu => {
+        Log.line("a closure failed: {stop}")
+        :failed
+      }
+      :memory | :canceled | :shutdown => fail error.unavailable("the closure was interrupted")
+    }
+  }
+}

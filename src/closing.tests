@@ -1,0 +1,101 @@
+import tasks
+import server/scenarios { Reply, TestClient, becomes_true, power_loss, set_disk_fault, start, wait }
+import ./scenes { c2_over_c, post_and_wait, sign_up, status_of, stray_glide, with_server }
+
+with scenarios
+
+test "a set is queued, and then closed into its group and orbits" {
+  with_server(() => {
+    ann = sign_up("ann")
+    expect ann.post("/sets", c2_over_c).text_at("status") == "queued"
+
+    id = post_and_wait(ann, c2_over_c)
+    set = ann.get("/sets/{id}")
+    expect set.text_at("status") == "closed" and not set.contains("rejection")
+    expect set.int_at("group.order") == 8 and set.text_at("group.point_group") == "2/m"
+    expect set.json_at("group.centering") == "[[0,0,0],[6,6,0]]"
+    expect set.text_at("group.operations.3.triplet") == "x,-y,z+1/2"
+    expect set.int_at("group.orbits.size") == 6
+    expect set.json_at("group.orbits.1")
+      == `{"multiplicity":4,"site_symmetry":"2","site_order":2,"site_operations":[1,2],`
+        + `"representative":"0,y,1/4","coordinates":["0,y,1/4","0,-y,3/4"]}`
+
+    power_loss()
+    start([])
+    expect ann.get("/sets/{id}").body == set.body
+  })
+}
+
+test "a stray translation is rejected, and no group is stored" {
+  with_server(() => {
+    ann = sign_up("ann")
+    set = ann.get("/sets/{post_and_wait(ann, stray_glide)}")
+    expect set.text_at("status") == "rejected" and not set.contains(`"group"`)
+    expect set.text_at("rejection.reason") == "stray_translation"
+    expect set.json_at("rejection.generators") == "[2]"
+    expect set.text_at("rejection.product") == "g2^2"
+    expect set.json_at("rejection.translation") == "[0,6,6]"
+  })
+}
+
+// Work takes no simulated time, so a slow disk is what keeps the workers busy here.
+test "a class that posts fifty sets doesn't stall a researcher's one" {
+  with_server(() => {
+    code = sign_up("teacher").get("/lab").text_at("code")
+    students = List.filled_by(25, i => sign_up("student{i}", code))
+    researcher = sign_up("researcher")
+
+    set_disk_fault(:slow(1s))
+    class_ids = tasks.map_index(50, i => students[i % 25].post("/sets", c2_over_c).text_at("id"))
+    id = researcher.post("/sets", c2_over_c).text_at("id")
+    if each(false, true) {
+      power_loss()
+      start([])
+    }
+
+    expect becomes_true(1m, () => status_of(researcher, id) == "closed")
+    statuses = tasks.map_index(50, i => status_of(students[i % 25], class_ids[i]))
+    expect statuses.count(status => status == "queued") >= 30
+
+    expect becomes_true(1m, () => status_of(students[24], class_ids[49]) == "closed")
+  })
+}
+
+test "an answer that couldn't be saved is worked out again" {
+  with_server(() => {
+    ann = sign_up("ann")
+    set_disk_fault(:slow(1s))
+    ids = tasks.map_index(12, _ => ann.post("/sets", c2_over_c).text_at("id"))
+    set_disk_fault(:full)
+    wait(1m)
+    expect ids.any(id => status_of(ann, id) == "queued")
+
+    set_disk_fault(:ok)
+    wait(1m)
+    expect ids.all(id => status_of(ann, id) == "closed")
+  })
+}
+
+fn post(member: TestClient, i: Int) -> Reply {
+  member.with_header("idempotency-key", "key-{i}").post("/sets", [c2_over_c, stray_glide][i])
+}
+
+// This runs many times, with a crash, a power loss, a full disk or a failed sync at each point.
+test "whatever fails, an accepted set gets its answer, and a retry doesn't post it twice" {
+  with_server(() => {
+    ann = sign_up("ann")
+    replies = simulate(() => {
+      posted = tasks.map_index(2, i => post(ann, i))
+      wait(1s)
+      posted
+    })
+
+    ids = tasks.map_index(2, i => post(ann, i).text_at("id"))
+    for i, reply in replies {
+      if reply.end is :status(202) { expect reply.text_at("id") == ids[i] }
+    }
+
+    expect becomes_true(30s, () => ids.map(id => status_of(ann, id)) == ["closed", "rejected"])
+    expect scenarios.stored_rows("sets").size == 2
+  })
+}

@@ -1,0 +1,103 @@
+// What clients are sent about a set. These have their own types, so that a field that's added to a
+// stored row isn't sent by accident.
+import json { Json }
+import ./operation { Operation, Rotation, Translation }
+import ./matrix { Vector }
+import ./point_group
+import ./rejection { Rejection }
+import ./state { Submission }
+import ./triplet
+import ./wyckoff { Orbit, SpaceGroup }
+
+pub data SetReply is Json {
+  id: Text,
+  name: Text,
+  posted_at: Moment,
+  status: Text,
+  generators: List<Operation>,
+  centering: List<Translation>,
+  group: GroupReply?,
+  rejection: RejectionReply?,
+}
+
+pub fn of_set(id: Str, submission: Submission) -> SetReply {
+  Submission { name, posted_at, set, outcome } = submission
+  SetReply {
+    id,
+    name,
+    posted_at,
+    status: outcome.status(),
+    generators: set.generators,
+    centering: set.centering,
+    group: if outcome is :closed(found) { of_group(found) } else { none },
+    rejection: if outcome is :rejected(rejection) { of_rejection(rejection) } else { none },
+  }
+}
+
+pub data GroupReply {
+  order: Int,
+  point_group: Text,
+  centering: List<Vector>,
+  operations: List<OperationReply>,
+  orbits: List<OrbitReply>,
+}
+
+pub data OperationReply { triplet: Text, rotation: Rotation, translation: Translation }
+
+pub fn of_group(found: SpaceGroup) -> GroupReply {
+  GroupReply {
+    order: found.group.order(),
+    point_group: point_group.symbol(found.group.operations),
+    centering: found.group.centering.points(),
+    operations: found.group.operations.map(op => OperationReply {
+      triplet: triplet.format_operation(op),
+      rotation: op.rotation,
+      translation: op.translation,
+    }),
+    orbits: found.orbits.map(of_orbit),
+  }
+}
+
+// `site_operations` numbers the group's operations from 1.
+pub data OrbitReply {
+  multiplicity: Int,
+  site_symmetry: Text,
+  site_order: Int,
+  site_operations: List<Int>,
+  representative: Text,
+  coordinates: List<Text>,
+}
+
+pub fn of_orbit(orbit: Orbit) -> OrbitReply {
+  OrbitReply {
+    multiplicity: orbit.multiplicity,
+    site_symmetry: orbit.site.symbol,
+    site_order: orbit.site.operations.size,
+    site_operations: orbit.site.operations.map(at => Int(at) + 1),
+    representative: orbit.representative().text(),
+    coordinates: orbit.coordinates.map(place => place.text()),
+  }
+}
+
+pub data RejectionReply {
+  reason: Text,
+  generators: List<Int>,
+  product: Text,
+  translation: Translation?,
+  message: Text,
+}
+
+fn of_rejection(rejection: Rejection) -> RejectionReply {
+  RejectionReply {
+    reason: match rejection.reason {
+      :stray_translation(_) => "stray_translation"
+      :infinite_order => "infinite_order"
+      :too_many_rotations => "too_many_rotations"
+      :entry_too_large => "entry_too_large"
+    },
+    generators: rejection.generators(),
+    product: rejection.product_text(),
+    translation: if rejection.reason is :stray_translation(by) { by } else { none },
+    message: rejection.message(),
+  }
+}
