@@ -30,7 +30,7 @@ pub fn Viewer.member(self) -> Str { @reader.owner }
 pub fn Viewer.key(self, id: Str) -> SetKey { (@member(), id) }
 
 // Returns none if the row is someone else's.
-pub fn Viewer.open<T: Copy>(self, stored: Private<T>) -> T? {
+pub fn Viewer.open(self, stored: Private<Submission>) -> read Submission? {
   claim if result is not none { stored.owner == @reader.owner }
 
   stored.read(@reader)

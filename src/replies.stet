@@ -9,6 +9,27 @@ import ./state { Submission }
 import ./triplet
 import ./wyckoff { Orbit, SpaceGroup }
 
+// A set's line in a list. It has an order and a point group once it's closed.
+pub data SetSummary {
+  id: Text,
+  name: Text,
+  posted_at: Moment,
+  status: Text,
+  order: Int? = none,
+  point_group: Text? = none,
+}
+
+pub fn summary_of(id: Str, submission: Submission) -> SetSummary {
+  Submission { name, posted_at, outcome, .. } = submission
+  var summary = SetSummary { id, name, posted_at, status: outcome.status() }
+  if outcome is :closed(found) {
+    summary.order = found.group.order()
+    summary.point_group = point_group.symbol(found.group.operations)
+  }
+
+  summary
+}
+
 pub data SetReply is Json {
   id: Text,
   name: Text,

@@ -2,16 +2,20 @@
 import json { Json }
 import server/http { Accepted, Reply, Request, Response, SignedIn }
 import server/private_rows { Private }
+import server/saved_state { Tx }
+import server/store
 import server/verbs { Verbs }
-import ./access
+import ./access { Viewer }
 import ./matrix { Vector }
 import ./operation { GeneratorSet, Operation, PostedRotation }
-import ./replies { SetReply }
-import ./state { database, Name, Submission }
+import ./replies { SetReply, SetSummary }
+import ./state { database, Name, State, Submission }
 
 pub fn add_routes(edit router: http.Router<Text>) {
   router.write("POST /sets", create)
+  router.read("GET /sets", list)
   router.read("GET /sets/:id", show)
+  router.write("DELETE /sets/:id", delete)
 }
 
 // There's room to post all 192 operations of the largest space groups as generators.
@@ -46,4 +50,35 @@ fn show(caller: SignedIn<Text>, request: Request, id: Str) -> SetReply {
   database.read(request, state => {
     replies.of_set(id, access.submission(state, access.viewer_for(caller), id))
   })
+}
+
+type PageSize = Int where 1 <= it <= 200
+data Wanted is http.Query { from: Text = "", limit: PageSize = 50 }
+
+data ListReply { sets: List<SetSummary>, next: Text? }
+ListReply is Json { writes_null = true }
+
+fn list(caller: SignedIn<Text>, request: Request, wanted: Wanted) -> ListReply {
+  database.read(request, state => {
+    page = newest_first(state, access.viewer_for(caller), wanted.from, wanted.limit)
+    ListReply { sets: page.items, next: page.next }
+  })
+}
+
+pub fn newest_first(state: State, viewer: Viewer, from: Str, limit: Int) -> store.Page<SetSummary> {
+  rows = state.sets.all().under(viewer.member()).reversed()
+  rows.page(from, limit, ((_, id), stored) => replies.summary_of(id, try viewer.open(stored)))
+}
+
+fn delete(caller: SignedIn<Text>, request: Request, id: Str) -> Response {
+  database.write(request, caller, (state, tx) => {
+    remove(edit state, tx, id)
+    http.empty(204)
+  })
+}
+
+pub fn remove(edit state: State, tx: Tx, id: Str) {
+  writer = access.writer_for(tx)
+  _ = access.submission(state, writer, id)  // This fails unless the member has such a set.
+  state.sets.remove(writer.key(id))
 }

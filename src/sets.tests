@@ -1,5 +1,6 @@
-import server/scenarios { anonymous, kill, start, stored_rows }
-import ./scenes { c2_over_c, sign_up, with_server }
+import tasks
+import server/scenarios { anonymous, kill, start, stored_rows, wait }
+import ./scenes { c2_over_c, post_and_wait, sign_up, stray_glide, with_server }
 
 with scenarios
 
@@ -53,5 +54,42 @@ test "a set has at most 256 generators" {
     generator: Text = `{"rotation":[[1,0,0],[0,1,0],[0,0,1]]}`
     expect ann.post("/sets", with_generators(List.filled(256, generator).join(","))).status() == 202
     expect ann.post("/sets", with_generators(List.filled(257, generator).join(","))).status() == 400
+  })
+}
+
+test "a member's sets are listed in pages, newest first" {
+  with_server(() => {
+    ann = sign_up("ann")
+    for body in [c2_over_c, stray_glide] { _ = post_and_wait(ann, body) }
+
+    first = ann.get("/sets?limit=1")
+    expect first.int_at("sets.size") == 1 and first.text_at("sets.0.status") == "rejected"
+    second = ann.get("/sets?limit=1&from={first.text_at("next")}")
+    expect second.text_at("sets.0.name") == "C2/c" and second.int_at("sets.0.order") == 8
+    expect second.json_at("next") == "null"
+  })
+}
+
+test "a lab mate can't see or delete a member's set" {
+  with_server(() => {
+    ann = sign_up("ann")
+    bo = sign_up("bo", ann.get("/lab").text_at("code"))
+    id = post_and_wait(ann, c2_over_c)
+    expect bo.get("/sets").int_at("sets.size") == 0
+    expect bo.get("/sets/{id}").status() == 404 and bo.delete("/sets/{id}").status() == 404
+  })
+}
+
+// `simulate` tries many orders of the two requests and the worker.
+test "of two requests that delete a queued set, one succeeds, and its job doesn't bring it back" {
+  with_server(() => {
+    ann = sign_up("ann")
+    statuses = simulate(only: [], () => {
+      id = ann.post("/sets", c2_over_c).text_at("id")
+      tasks.map_index(2, _ => ann.delete("/sets/{id}").status())
+    })
+
+    wait(1s)
+    expect statuses.sorted() == [204, 404] and stored_rows("sets").is_empty()
   })
 }
