@@ -2,7 +2,6 @@
 // stored row isn't sent by accident.
 import json { Json }
 import ./operation { Operation, Rotation, Translation }
-import ./matrix { Vector }
 import ./point_group
 import ./rejection { Rejection }
 import ./state { Submission }
@@ -58,7 +57,7 @@ pub fn of_set(id: Str, submission: Submission) -> SetReply {
 pub data GroupReply {
   order: Int,
   point_group: Text,
-  centering: List<Vector>,
+  centering: List<Translation>,
   operations: List<OperationReply>,
   orbits: List<OrbitReply>,
 }
@@ -69,7 +68,7 @@ pub fn of_group(found: SpaceGroup) -> GroupReply {
   GroupReply {
     order: found.group.order(),
     point_group: point_group.symbol(found.group.operations),
-    centering: found.group.centering.points(),
+    centering: found.group.centering.points().map(operation.reduce),
     operations: found.group.operations.map(op => OperationReply {
       triplet: triplet.format_operation(op),
       rotation: op.rotation,

@@ -1,20 +1,24 @@
 // The JSON routes for a member's generator sets.
+import csv
 import json { Json }
 import server/http { Accepted, Reply, Request, Response, SignedIn }
 import server/private_rows { Private }
 import server/saved_state { Tx }
+import server/sheets
 import server/store
 import server/verbs { Verbs }
 import ./access { Viewer }
 import ./matrix { Vector }
 import ./operation { GeneratorSet, Operation, PostedRotation }
 import ./replies { SetReply, SetSummary }
+import ./triplet
 import ./state { database, Name, State, Submission }
 
 pub fn add_routes(edit router: http.Router<Text>) {
   router.write("POST /sets", create)
   router.read("GET /sets", list)
   router.read("GET /sets/:id", show)
+  router.read("GET /sets/:id/orbits.csv", download_orbits)
   router.write("DELETE /sets/:id", delete)
 }
 
@@ -81,4 +85,29 @@ pub fn remove(edit state: State, tx: Tx, id: Str) {
   writer = access.writer_for(tx)
   _ = access.submission(state, writer, id)  // This fails unless the member has such a set.
   state.sets.remove(writer.key(id))
+}
+
+// No cell has a member's own text, so symbols such as -3m are written as they are.
+fn download_orbits(caller: SignedIn<Text>, request: Request, id: Str) -> Response {
+  database.read(request, state => {
+    group = replies.of_group(access.submission(state, access.viewer_for(caller), id).space_group())
+    centering = group.centering.map(v => triplet.format_translation(v)).join(" ")
+
+    var sheet = csv.Writer.for_programs(',')
+    sheet.write_row([
+      "multiplicity", "site_symmetry", "site_order", "representative", "coordinates", "centering",
+    ])
+    for orbit in group.orbits {
+      sheet.write_row([
+        "{orbit.multiplicity}",
+        orbit.site_symmetry,
+        "{orbit.site_order}",
+        orbit.representative,
+        orbit.coordinates.join(" "),
+        centering,
+      ])
+    }
+
+    sheets.download("orbits-{id}.csv", sheet)
+  })
 }

@@ -77,6 +77,7 @@ test "a lab mate can't see or delete a member's set" {
     id = post_and_wait(ann, c2_over_c)
     expect bo.get("/sets").int_at("sets.size") == 0
     expect bo.get("/sets/{id}").status() == 404 and bo.delete("/sets/{id}").status() == 404
+    expect bo.get("/sets/{id}/orbits.csv").status() == 404
   })
 }
 
@@ -91,5 +92,21 @@ test "of two requests that delete a queued set, one succeeds, and its job doesn'
 
     wait(1s)
     expect statuses.sorted() == [204, 404] and stored_rows("sets").is_empty()
+  })
+}
+
+test "a group's orbit table is downloaded as CSV, and a rejected set has none" {
+  with_server(() => {
+    ann = sign_up("ann")
+    file = ann.get("/sets/{post_and_wait(ann, c2_over_c)}/orbits.csv")
+    expect file.header("content-disposition").starts_with("attachment")
+
+    lines = file.body.lines()
+    expect lines.size == 7
+    expect lines[0] == "multiplicity,site_symmetry,site_order,representative,coordinates,centering"
+    expect lines[2] == `4,2,2,"0,y,1/4","0,y,1/4 0,-y,3/4","0,0,0 1/2,1/2,0"`
+
+    refused = ann.get("/sets/{post_and_wait(ann, stray_glide)}/orbits.csv")
+    expect refused.status() == 409 and refused.text_at("error") == "not_closed"
   })
 }

@@ -1,5 +1,6 @@
 // The stored data, and the rules that it follows. Rows are kept in memory, and each change is
 // synced to a log on disk before its response is sent.
+import error
 import server/private_rows { Private }
 import server/saved_state { Tx }
 import server/store
@@ -24,6 +25,13 @@ pub table Outcome.status(self) -> Str {
 }
 
 pub data Submission { name: Name, posted_at: Moment, set: GeneratorSet, outcome: Outcome = :queued }
+
+// Fails with 409 unless the set is closed.
+pub fn Submission.space_group(self) -> SpaceGroup {
+  :closed(found) =
+    @outcome else fail error.conflict("That set isn't a closed group.", code: "not_closed")
+  found
+}
 
 // A set's member and its id. Ids are in the order that the sets were posted.
 pub type SetKey = (Text, Text)
