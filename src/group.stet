@@ -60,10 +60,11 @@ pub Group is StandIn {
 // The number of operations in one cell, counting those that centering adds.
 pub fn Group.order(self) -> Int { @operations.size * @centering.points_per_cell() }
 
+pub fn Group.has(self, op: Operation) -> Bool { @operations.has(reduced(op, @centering)) }
+
 // Whether it has the set's centering, and each of its generators.
 pub fn Group.has_all_of(self, set: GeneratorSet) -> Bool {
-  @centering == Lattice(12, set.centering)
-    and set.generators.all(generator => @operations.has(reduced(generator, @centering)))
+  @centering == Lattice(12, set.centering) and set.generators.all(generator => @has(generator))
 }
 
 // Multiplies a set's operations until no new ones appear. Fails with a Rejection as soon as a

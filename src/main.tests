@@ -3,11 +3,12 @@ import server/access_test { Customer }
 import server/request_search
 import server/scenarios { anonymous, day, wait }
 import server/two_worlds
-import ./scenes { c2_over_c, log_in, sign_up, with_server }
+import ./scenes { c2_over_c, log_in, post_and_wait, sign_up, with_server }
 
 fn set_up_customer(name: Str) -> Customer {
   (owner, spare) = (sign_up(name), log_in(name))
-  _ = owner.post("/sets", c2_over_c.replace("C2/c", "{name}'s set"))
+  id = post_and_wait(owner, c2_over_c.replace("C2/c", "{name}'s set"))
+  _ = owner.get("/compare?left={id}&right={id}")
   Customer { people: [owner], leavers: [(spare, spare.new_request("POST", "/logout", ""))] }
 }
 

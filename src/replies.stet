@@ -1,6 +1,7 @@
 // What clients are sent about a set. These have their own types, so that a field that's added to a
 // stored row isn't sent by accident.
 import json { Json }
+import ./comparison { Extras, Relation }
 import ./operation { Operation, Rotation, Translation }
 import ./point_group
 import ./rejection { Rejection }
@@ -119,5 +120,48 @@ fn of_rejection(rejection: Rejection) -> RejectionReply {
     product: rejection.product_text(),
     translation: if rejection.reason is :stray_translation(by) { by } else { none },
     message: rejection.message(),
+  }
+}
+
+// `index` is how many times larger one group is, if it contains the other.
+pub data ComparisonReply is Json {
+  relation: Relation,
+  index: Int?,
+  shared_order: Int,
+  left: SideReply,
+  right: SideReply,
+}
+
+pub data SideReply {
+  name: Text,
+  order: Int,
+  point_group: Text,
+  extra_operations: List<Text>,
+  extra_centering: List<Text>,
+  orbits: List<OrbitReply>,
+}
+
+// Fails with 409 unless both sets are closed.
+pub fn of_comparison(left: Submission, right: Submission) -> ComparisonReply {
+  (a, b) = (left.space_group(), right.space_group())
+  found = comparison.compare(a.group, b.group)
+  larger_order = max(a.group.order(), b.group.order())
+  ComparisonReply {
+    relation: found.relation,
+    index: if found.relation is :neither { none } else { larger_order / found.shared_order },
+    shared_order: found.shared_order,
+    left: of_side(left.name, a, found.only_left),
+    right: of_side(right.name, b, found.only_right),
+  }
+}
+
+fn of_side(name: Str, found: SpaceGroup, extras: Extras) -> SideReply {
+  SideReply {
+    name,
+    order: found.group.order(),
+    point_group: point_group.symbol(found.group.operations),
+    extra_operations: extras.operations.map(triplet.format_operation),
+    extra_centering: extras.centering.map(triplet.format_translation),
+    orbits: found.orbits.map(of_orbit),
   }
 }

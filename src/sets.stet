@@ -10,7 +10,7 @@ import server/verbs { Verbs }
 import ./access { Viewer }
 import ./matrix { Vector }
 import ./operation { GeneratorSet, Operation, PostedRotation }
-import ./replies { SetReply, SetSummary }
+import ./replies { ComparisonReply, SetReply, SetSummary }
 import ./triplet
 import ./state { database, Name, State, Submission }
 
@@ -20,6 +20,7 @@ pub fn add_routes(edit router: http.Router<Text>) {
   router.read("GET /sets/:id", show)
   router.read("GET /sets/:id/orbits.csv", download_orbits)
   router.write("DELETE /sets/:id", delete)
+  router.read("GET /compare", compare)
 }
 
 // There's room to post all 192 operations of the largest space groups as generators.
@@ -109,5 +110,17 @@ fn download_orbits(caller: SignedIn<Text>, request: Request, id: Str) -> Respons
     }
 
     sheets.download("orbits-{id}.csv", sheet)
+  })
+}
+
+pub data Pair is http.Query { left: Text, right: Text }
+
+pub fn compare(caller: SignedIn<Text>, request: Request, pair: Pair) -> ComparisonReply {
+  database.read(request, state => {
+    viewer = access.viewer_for(caller)
+    replies.of_comparison(
+      access.submission(state, viewer, pair.left),
+      access.submission(state, viewer, pair.right),
+    )
   })
 }

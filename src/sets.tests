@@ -110,3 +110,21 @@ test "a group's orbit table is downloaded as CSV, and a rejected set has none" {
     expect refused.status() == 409 and refused.text_at("error") == "not_closed"
   })
 }
+
+test "two stored groups are compared" {
+  with_server(() => {
+    ann = sign_up("ann")
+    centered = post_and_wait(ann, c2_over_c)
+    inversion = post_and_wait(ann, with_generators(`{"rotation":[[-1,0,0],[0,-1,0],[0,0,-1]]}`))
+
+    found = ann.get("/compare?left={inversion}&right={centered}")
+    expect found.text_at("relation") == "subgroup" and found.int_at("index") == 4
+    expect found.json_at("left.extra_operations") == "[]"
+    expect found.json_at("right.extra_operations") == `["-x,y,-z+1/2","x,-y,z+1/2"]`
+    expect found.json_at("right.extra_centering") == `["1/2,1/2,0"]`
+
+    rejected = post_and_wait(ann, stray_glide)
+    expect ann.get("/compare?left={centered}&right={rejected}").status() == 409
+    expect sign_up("bo").get("/compare?left={centered}&right={centered}").status() == 404
+  })
+}
