@@ -6,6 +6,7 @@ import server/private_rows { Private }
 import server/saved_state { Tx }
 import server/sheets
 import server/store
+import server/updates
 import server/verbs { Verbs }
 import ./access { Viewer }
 import ./matrix { Vector }
@@ -21,6 +22,7 @@ pub fn add_routes(edit router: http.Router<Text>) {
   router.read("GET /sets/:id/orbits.csv", download_orbits)
   router.write("DELETE /sets/:id", delete)
   router.read("GET /compare", compare)
+  router.stream("GET /events", watch)
 }
 
 // There's room to post all 192 operations of the largest space groups as generators.
@@ -122,5 +124,13 @@ pub fn compare(caller: SignedIn<Text>, request: Request, pair: Pair) -> Comparis
       access.submission(state, viewer, pair.left),
       access.submission(state, viewer, pair.right),
     )
+  })
+}
+
+// Sends an event named `changed` at once, and whenever one of the caller's sets is posted, gets its
+// answer or is deleted.
+fn watch(caller: SignedIn<Text>, edit out: http.Stream, request: Request) {
+  updates.notify_on_change(request, caller.id, edit out, () => {
+    some(database.state().revisions.get(caller.id) else 0)
   })
 }

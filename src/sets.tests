@@ -1,5 +1,5 @@
 import tasks
-import server/scenarios { anonymous, kill, start, stored_rows, wait }
+import server/scenarios { anonymous, kill, set_disk_fault, start, stored_rows, wait }
 import ./scenes { c2_over_c, post_and_wait, sign_up, stray_glide, with_server }
 
 with scenarios
@@ -126,5 +126,29 @@ test "two stored groups are compared" {
     rejected = post_and_wait(ann, stray_glide)
     expect ann.get("/compare?left={centered}&right={rejected}").status() == 409
     expect sign_up("bo").get("/compare?left={centered}&right={centered}").status() == 404
+  })
+}
+
+test "a member is told when their own set is closed or rejected" {
+  with_server(() => {
+    (ann, bo) = (sign_up("ann"), sign_up("bo"))
+    (for_ann, for_bo) = (ann.stream("/events"), bo.stream("/events"))
+    for stream in [for_ann, for_bo] { expect stream.read_for(1s).size == 1 }
+
+    set_disk_fault(:slow(3s))
+    id = ann.post("/sets", each(c2_over_c, stray_glide)).text_at("id")
+    expect for_ann.read_for(1s).size == 1 and scenes.status_of(ann, id) == "queued"
+    expect for_ann.read_for(10s).size == 1 and scenes.status_of(ann, id) != "queued"
+    expect for_bo.read_for(1s).is_empty()
+  })
+}
+
+test "nothing is kept of a member who leaves" {
+  with_server(() => {
+    ann = sign_up("ann")
+    _ = post_and_wait(ann, c2_over_c)
+    expect ann.delete("/me").status() == 204
+    wait(5s)
+    expect stored_rows("sets").is_empty() and stored_rows("revisions").is_empty()
   })
 }

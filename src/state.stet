@@ -47,6 +47,9 @@ pub SetIndexes is store.Indexes<SetKey, Private<Submission>> {
 pub type State {
   pub labs: Labs = Labs(),
   pub sets: store.Table<SetKey, Private<Submission>, store.InMemory, SetIndexes> = store.Table(),
+
+  // How many times each member's sets have changed, which their open pages watch.
+  pub revisions: store.Table<Text, Int> = store.Table(),
 }
 
 pub State is store.Tables
@@ -59,18 +62,28 @@ pub fn State.queued_after(self, id: Str, limit: Size) -> List<SetKey> {
 
 // Deletes what a removed member stored. The library calls it as that member.
 pub fn State.remove_member(edit self, edit tx: Tx, _member_id: Str) {
-  State { labs: _, sets: _ } = self  // A new table won't compile until it's listed here.
+  // A new table won't compile until it's listed here.
+  State { labs: _, sets: _, revisions: _ } = self
   @labs.leave(tx)
+  @revisions.remove(tx.user_id)
   _ = @sets.remove_range(:under(tx.user_id))
 }
 
 pub State is saved_state.Stored {
   keeps_members = true
 
+  fn add_to_change(before: State, edit after: State, edit tx: Tx) {
+    is_unchanged = after.sets.all_changes(before.sets, (_, _, _) => false)
+    has_left = after.labs.lab_of(tx.user_id) is none
+    if is_unchanged or has_left { return }
+    after.revisions.put(tx.user_id, (after.revisions.get(tx.user_id) else 0) + 1)
+  }
+
   // This runs after every change, whichever route or job made it. If a rule is broken, nothing is
   // saved.
   fn rules(before: State, after: State, edit tx: Tx) {
-    State { labs: _, sets } = after  // A new table won't compile until it's listed here.
+    // A new table won't compile until it's listed here.
+    State { labs: _, sets, revisions: _ } = after
 
     only_own_sets = sets.all_changes(before.sets, ((owner, _), _, _) => owner == tx.user_id)
     tx.guard_rule("a member can change only their own sets", only_own_sets)
