@@ -2,6 +2,7 @@
 // data, and access.stet says who may read what. NOTES.md lists the rules that must always hold.
 
 import cores
+import error
 import settings
 import system
 import server/auth
@@ -14,6 +15,9 @@ import server/work_queue
 import ./access
 import ./accounts
 import ./closing { Closures }
+import ./pages/home
+import ./pages/layout
+import ./pages/sign_in as sign_in_page
 import ./sets
 import ./state { database }
 
@@ -32,6 +36,9 @@ claim never uses private_rows.read_as except [
 fn add_routes(edit router: http.Router<Text>) {
   accounts.add_routes(edit router)
   sets.add_routes(edit router)
+  layout.add_routes(edit router)
+  sign_in_page.add_routes(edit router)
+  home.add_routes(edit router)
   closing.add_tasks(edit router)
   router.health("/healthz", () => true)
 }
@@ -40,6 +47,12 @@ fn add_routes(edit router: http.Router<Text>) {
 fn sign_in(request: http.SignInRequest) -> auth.SignIn<Text> {
   members.identify_caller(request, database.members())
     .limit_by_tenant(member => database.state().labs.lab_of(member) else "")
+}
+
+// Pages are at / and under /app/, and every other route speaks JSON.
+fn errors(request: http.Request, failure: error.Error) -> http.Response {
+  is_page = request.path == "/" or request.path.starts_with("/app/")
+  if is_page { sign_in_page.error_page(failure) } else { http.coded_errors(request, failure) }
 }
 
 // HOSTS lists the names that the server answers to, and DATA is the folder for its data.
@@ -62,15 +75,7 @@ fn main() {
     // Up to four cores serve requests. They share what's provided above, and each has its own
     // copy of anything that's created inside this call.
     cores.each(config.core_count(port), _ => {
-      http.serve(
-        host,
-        port,
-        http_config,
-        sign_in,
-        http.coded_errors,
-        add_routes,
-        store: database.upkeep(),
-      )
+      http.serve(host, port, http_config, sign_in, errors, add_routes, store: database.upkeep())
     })
   }
 }

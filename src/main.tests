@@ -14,7 +14,12 @@ fn set_up_customer(name: Str) -> Customer {
 
 test "each route keeps members apart" with scenarios {
   set_time_limit(5m)
-  access_test.run(with_server, set_up_customer)
+
+  // A lab's code is meant to work for whoever is given it.
+  access_test.run(with_server, set_up_customer, [
+    :shared_input("POST /app/join", "lab_code"),
+    :shared_input("POST /join", "lab_code"),
+  ])
 }
 
 // This fails if a generated request breaks a rule in state.stet, causes a panic or gets a 500.

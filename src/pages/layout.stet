@@ -1,0 +1,43 @@
+// What every page has around it.
+import markup
+import server/http { Anyone, Response }
+import server/page
+import server/verbs { Verbs }
+
+const style: Html = embed "style.html"
+const live_script: Literal = embed "live.js"
+
+pub fn add_routes(edit router: http.Router<Text>) {
+  router.read("GET /app/live.js", (_: Anyone) => http.asset("text/javascript", live_script))
+}
+
+pub fn for_anyone(status: u16, title: Str, content: Html) -> Response {
+  document(status, title, "", content)
+}
+
+pub fn for_member(title: Str, content: Html) -> Response {
+  sign_out: Html = `<form method="post" action="/app/logout"><button>Sign out</button></form>`
+  document(200, title, sign_out, content)
+}
+
+// A part that the browser draws again when one of the member's sets changes. A page has only one.
+pub fn live(content: Html) -> Html {
+  """
+    <div id="live">{content}</div>
+    <script type="module" src="/app/live.js"></script>
+    """
+}
+
+fn document(status: u16, title: Str, menu: Html, content: Html) -> Response {
+  page.html(status, """
+    <!doctype html>
+    <html lang="en">
+    <meta charset="utf-8">
+    <meta name="viewport" content="width=device-width, initial-scale=1">
+    <title>{title}</title>
+    {style}
+    <header><a href="/">Wyckoff positions</a>{menu}</header>
+    <main><h1>{title}</h1>{content}</main>
+    </html>
+    """)
+}

@@ -1,0 +1,76 @@
+// Joining and signing in from a browser, and the page for a request that's refused.
+import error
+import markup
+import server/account
+import server/http { Anyone, NoLimit, Request, Response, SignedIn }
+import server/members
+import server/saved_state
+import server/verbs { Verbs }
+import /src/state { database }
+import ./layout
+
+pub fn add_routes(edit router: http.Router<Text>) {
+  router.write("POST /app/logout", log_out)
+  router.with(members.slow, group => {
+    group.write("POST /app/join", join)
+    group.write("POST /app/login", log_in)
+  })
+}
+
+data JoinForm is http.Form { name: Text, password: account.Password, lab_code: Text? }
+
+fn join(_: Anyone<NoLimit>, request: Request, form: JoinForm) -> Response {
+  login = members.Login(form.name, form.password)
+  members.sign_up_and_log_in(request, login, database, (saved_state.Draft { state, tx }, _) => {
+    state.labs.join(edit tx, form.lab_code.map(code => code.trim()))
+    http.redirect("/")
+  })
+}
+
+fn log_in(_: Anyone<NoLimit>, request: Request) -> Response {
+  members.log_in(request, members.login_in(request, "name"), database, (_, _) => http.redirect("/"))
+}
+
+fn log_out(caller: SignedIn<Text>, request: Request) -> Response {
+  members.log_out(request, caller, database, http.redirect("/"))
+}
+
+// Someone who isn't signed in gets the forms for that, in place of the page that they asked for.
+pub fn error_page(failure: error.Error) -> Response {
+  if failure.status == 401 {
+    note: Html = if failure.client_code() == "bad_password" {
+      `<p class="rejected">That name and password don't match.</p>`
+    } else {
+      ""
+    }
+
+    return layout.for_anyone(401, "Space groups from their generators", "{note}{forms}")
+  }
+
+  layout.for_anyone(
+    failure.status,
+    "That didn't work",
+    """
+      <p class="rejected">{failure.public_message()}</p>
+      <p>Go back to try again, or see <a href="/">your sets</a>.</p>
+      """,
+  )
+}
+
+const forms: Html = """
+  <div class="columns">
+    <form method="post" action="/app/login">
+      <h2>Sign in</h2>
+      <label>Name <input name="name" autocomplete="username" required></label>
+      <label>Password <input name="password" type="password" autocomplete="current-password" required></label>
+      <button>Sign in</button>
+    </form>
+    <form method="post" action="/app/join">
+      <h2>Join</h2>
+      <label>Name <input name="name" autocomplete="username" required></label>
+      <label>Password <input name="password" type="password" autocomplete="new-password" minlength="8" required></label>
+      <label>Your lab's code, or blank to start a lab <input name="lab_code"></label>
+      <button>Join</button>
+    </form>
+  </div>
+  """
