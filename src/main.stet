@@ -15,8 +15,10 @@ import server/work_queue
 import ./access
 import ./accounts
 import ./closing { Closures }
-import ./pages/home
+import ./pages/compare as compare_page
+import ./pages/home as home_page
 import ./pages/layout
+import ./pages/set as set_page
 import ./pages/sign_in as sign_in_page
 import ./sets
 import ./state { database }
@@ -38,7 +40,9 @@ fn add_routes(edit router: http.Router<Text>) {
   sets.add_routes(edit router)
   layout.add_routes(edit router)
   sign_in_page.add_routes(edit router)
-  home.add_routes(edit router)
+  home_page.add_routes(edit router)
+  set_page.add_routes(edit router)
+  compare_page.add_routes(edit router)
   closing.add_tasks(edit router)
   router.health("/healthz", () => true)
 }

@@ -44,3 +44,33 @@ test "the home page follows progress, and escapes a set's name" {
     expect ann.get("/app/live.js").contains("EventSource")
   })
 }
+
+test "a set's page has its orbits or its rejection, and deletes it" {
+  with_server(() => {
+    ann = sign_up("ann")
+    id = post_and_wait(ann, c2_over_c)
+    page = ann.get("/app/sets/{id}")
+    expect page.contains("order 8")
+      and page.contains("0,y,1/4")
+      and page.contains("/sets/{id}/orbits.csv")
+
+    rejected = ann.get("/app/sets/{post_and_wait(ann, stray_glide)}")
+    expect rejected.contains("g2^2") and rejected.contains("(g2) -x+1/4,y+1/4,z+1/4")
+
+    expect ann.post("/app/sets/{id}/delete", "", :form).status() == 303
+    expect ann.get("/app/sets/{id}").status() == 404
+  })
+}
+
+test "two groups are picked and shown side by side" {
+  with_server(() => {
+    ann = sign_up("ann")
+    centered = post_and_wait(ann, c2_over_c)
+    primitive = post_and_wait(ann, c2_over_c.replace("[6,6,0]", "").replace("C2/c", "P2/c"))
+    expect ann.get("/").contains("<option value=\"{primitive}\">P2/c")
+
+    (left, right) = each((centered, primitive), (primitive, centered))
+    expect ann.get("/app/compare?left={left}&right={right}")
+      .contains("P2/c is a subgroup of C2/c, of index 2")
+  })
+}

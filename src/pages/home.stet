@@ -7,6 +7,7 @@ import /src/access
 import /src/replies { SetSummary }
 import /src/sets
 import /src/state { database, max_sets_per_member }
+import ./compare
 import ./layout
 
 pub fn add_routes(edit router: http.Router<Text>) { router.read("GET /", show) }
@@ -36,6 +37,7 @@ fn progress(own: [SetSummary]) -> Html {
       <tr><th>Set</th><th>Status</th><th>Point group</th><th>Order</th></tr>
       {own.map(row)}
     </table>
+    {compare.form(own)}
     """
 }
 
@@ -43,7 +45,7 @@ fn row(set: SetSummary) -> Html {
   order: Text = if set.order is some(n) { "{n}" } else { "" }
   """
     <tr>
-      <td>{set.name}</td>
+      <td><a href="/app/sets/{set.id}">{set.name}</a></td>
       <td class="{set.status}">{set.status}</td>
       <td>{set.point_group else ""}</td>
       <td>{order}</td>

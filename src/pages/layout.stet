@@ -28,6 +28,12 @@ pub fn live(content: Html) -> Html {
     """
 }
 
+pub fn codes(texts: [Text]) -> List<Html> {
+  var items = List<Html>()
+  for text in texts { items.push("<code>{text}</code> ") }
+  items
+}
+
 fn document(status: u16, title: Str, menu: Html, content: Html) -> Response {
   page.html(status, """
     <!doctype html>

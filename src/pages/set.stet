@@ -1,0 +1,76 @@
+// One set's page, with its group and orbits or the reason that it was rejected.
+import markup
+import server/http { Request, Response, SignedIn }
+import server/verbs { Verbs }
+import /src/access
+import /src/replies { GroupReply, OrbitReply, SetReply }
+import /src/sets
+import /src/state { database }
+import /src/triplet
+import ./layout
+
+pub fn add_routes(edit router: http.Router<Text>) {
+  router.read("GET /app/sets/:id", show)
+  router.write("POST /app/sets/:id/delete", delete)
+}
+
+fn show(caller: SignedIn<Text>, request: Request, id: Str) -> Response {
+  database.read(request, state => {
+    set = replies.of_set(id, access.submission(state, access.viewer_for(caller), id))
+    generators = set.generators.map(triplet.format_operation)
+    centering = set.centering.map(triplet.format_translation)
+    layout.for_member(set.name, """
+      {layout.live(answer(set))}
+      <h2>As posted</h2>
+      <p>{numbered("g", generators)}</p>
+      <p>{numbered("c", centering)}</p>
+      <form method="post" action="/app/sets/{id}/delete"><button>Delete this set</button></form>
+      """)
+  })
+}
+
+fn delete(caller: SignedIn<Text>, request: Request, id: Str) -> Response {
+  database.write(request, caller, (state, tx) => {
+    sets.remove(edit state, tx, id)
+    http.redirect("/")
+  })
+}
+
+fn answer(set: SetReply) -> Html {
+  if set.group is some(group) { return describe(set.id, group) }
+
+  detail = set.rejection?.message else ""
+  """
+    <p class="{set.status}">This set's status is {set.status}. {detail}</p>
+    """
+}
+
+fn describe(id: Str, group: GroupReply) -> Html {
+  """
+    <p class="closed">This set closes into a group of order {group.order}, with point group {group.point_group}.</p>
+    <h2>Wyckoff orbits</h2>
+    <p>To each position, add {layout.codes(group.centering.map(triplet.format_translation))}</p>
+    <table>
+      <tr><th>Multiplicity</th><th>Site symmetry</th><th>Representative</th><th>Coordinates</th></tr>
+      {group.orbits.map(row)}
+    </table>
+    <p><a href="/sets/{id}/orbits.csv">Download the orbit table</a></p>
+    <h2>Operations</h2>
+    <p>{numbered("", group.operations.map(op => op.triplet))}</p>
+    """
+}
+
+fn row(orbit: OrbitReply) -> Html {
+  """
+    <tr>
+      <td>{orbit.multiplicity}</td>
+      <td>{orbit.site_symmetry}</td>
+      <td><code>{orbit.representative}</code></td>
+      <td>{layout.codes(orbit.coordinates)}</td>
+    </tr>
+    """
+}
+
+fn numbered(prefix: Str, texts: [Text]) -> List<Html> {
+  layout.codes(List.filled_by(texts.size, at => "({prefix}{at + 1}) {texts[at]}"))
+}
