@@ -18,6 +18,7 @@ import ./closing { Closures }
 import ./pages/compare as compare_page
 import ./pages/home as home_page
 import ./pages/layout
+import ./pages/new_set as new_set_page
 import ./pages/set as set_page
 import ./pages/sign_in as sign_in_page
 import ./sets
@@ -41,6 +42,7 @@ fn add_routes(edit router: http.Router<Text>) {
   layout.add_routes(edit router)
   sign_in_page.add_routes(edit router)
   home_page.add_routes(edit router)
+  new_set_page.add_routes(edit router)
   set_page.add_routes(edit router)
   compare_page.add_routes(edit router)
   closing.add_tasks(edit router)

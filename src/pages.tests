@@ -74,3 +74,22 @@ test "two groups are picked and shown side by side" {
       .contains("P2/c is a subgroup of C2/c, of index 2")
   })
 }
+
+fn set_form(generators: Str, centering: Str) -> Text {
+  "name=a&generators={generators.percent_encode()}&centering={centering.percent_encode()}"
+}
+
+test "a set is posted as triplets" {
+  with_server(() => {
+    var ann = browser()
+    _ = ann.post("/app/join", "name=ann&password=ann+password")
+    _ = ann.post("/app/sets", set_form("'-x, y, 1/2-z'\r\n\r\n-x,-y,-z\r\n", "1/2,1/2,0"))
+    wait(1s)
+    expect ann.get(ann.path).contains("order 8")
+
+    expect ann.post("/app/sets", set_form("x,y,z\nx,y,z+1/8", "")).contains("Generator 2 isn't")
+    expect ann.post("/app/sets", set_form("", "x,y,z")).contains("Centering vector 1 isn't")
+    expect ann.post("/app/sets", set_form("x,y,z\n".repeat(257), "")).contains("at most 256")
+    expect ann.get("/").contains("1 of 1 done")
+  })
+}

@@ -26,7 +26,7 @@ pub fn add_routes(edit router: http.Router<Text>) {
 }
 
 // There's room to post all 192 operations of the largest space groups as generators.
-const max_list_size = 256
+pub const max_list_size = 256
 
 data NewGenerator { rotation: PostedRotation, translation: Vector = [0, 0, 0] }
 type NewGenerators = List<NewGenerator> where it.size <= max_list_size
@@ -43,14 +43,23 @@ fn NewSet.reduced(self) -> GeneratorSet {
   }
 }
 
-// Once the set is saved as queued, closing.stet picks it up.
 fn create(caller: SignedIn<Text>, request: Request, new: NewSet) -> Response {
   database.write(request, caller, (state, tx) => {
-    id = tx.new_id()
-    submission = Submission { name: new.name, posted_at: tx.now, set: new.reduced() }
-    state.sets.insert(access.writer_for(tx).key(id), Private(tx.user_id, submission))
+    (id, submission) = add(edit state, edit tx, new.name, new.reduced())
     Accepted(replies.of_set(id, submission)).respond()
   })
+}
+
+// Saves a set as queued, for closing.stet to pick up. Returns its id and its row.
+pub fn add(
+  edit state: State,
+  edit tx: Tx,
+  name: Name,
+  take set: GeneratorSet,
+) -> (Text, Submission) {
+  (id, submission) = (tx.new_id(), Submission { name, posted_at: tx.now, set })
+  state.sets.insert(access.writer_for(tx).key(id), Private(tx.user_id, submission))
+  (id, submission)
 }
 
 fn show(caller: SignedIn<Text>, request: Request, id: Str) -> SetReply {

@@ -9,6 +9,7 @@ import /src/sets
 import /src/state { database, max_sets_per_member }
 import ./compare
 import ./layout
+import ./new_set
 
 pub fn add_routes(edit router: http.Router<Text>) { router.read("GET /", show) }
 
@@ -20,6 +21,7 @@ fn show(caller: SignedIn<Text>, request: Request) -> Response {
       "Your sets",
       """
         {layout.live(progress(own))}
+        {new_set.form}
         <h2>Your lab</h2>
         <p>Labs take turns on the workers. Others join yours with the code <code>{lab_code}</code></p>
         """,

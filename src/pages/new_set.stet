@@ -1,0 +1,65 @@
+// The form that posts a set as triplets, which can be pasted from a structure file.
+import error
+import markup
+import server/http { Request, Response, SignedIn }
+import server/verbs { Verbs }
+import /src/operation { GeneratorSet }
+import /src/sets
+import /src/state { database, Name }
+import /src/triplet
+
+pub fn add_routes(edit router: http.Router<Text>) { router.write("POST /app/sets", create) }
+
+pub const form: Html = """
+  <h2>Post a set</h2>
+  <form method="post" action="/app/sets">
+    <label>Name <input name="name" maxlength="200" required></label>
+    <label>Generators, one on each line
+      <textarea name="generators" rows="5" placeholder="-x,y,-z+1/2&#10;-x,-y,-z"></textarea>
+    </label>
+    <label>Centering vectors, one on each line
+      <textarea name="centering" rows="3" placeholder="1/2,1/2,0"></textarea>
+    </label>
+    <button>Close this set</button>
+  </form>
+  """
+
+data SetForm is http.Form { name: Name, generators: Text = "", centering: Text = "" }
+
+fn create(caller: SignedIn<Text>, request: Request, posted: SetForm) -> Response {
+  set = read_set(posted)
+  database.write(request, caller, (state, tx) => {
+    (id, _) = sets.add(edit state, edit tx, posted.name, set)
+    http.redirect("/app/sets/{id}")
+  })
+}
+
+fn read_set(posted: SetForm) -> GeneratorSet {
+  var set = GeneratorSet { generators: [], centering: [] }
+  for at, line in filled_lines(posted.generators) {
+    set.generators.push(
+      triplet.parse_operation(line) else fail error.bad_request(
+        "Generator {at + 1} isn't a rotation with a translation in twelfths, such as -x,y+1/2,-z."
+      )
+    )
+  }
+
+  for at, line in filled_lines(posted.centering) {
+    set.centering.push(
+      triplet.parse_translation(line) else fail error.bad_request(
+        "Centering vector {at + 1} isn't a vector in twelfths, such as 1/2,1/2,0."
+      )
+    )
+  }
+
+  set
+}
+
+fn filled_lines(text: Str) -> List<Str> {
+  lines = text.lines().filter(line => not line.is_blank())
+  error.check(
+    lines.size <= sets.max_list_size,
+    "A list can have at most {sets.max_list_size} lines.",
+  )
+  lines
+}
