@@ -20,6 +20,13 @@ pub proof fn reducing_again_changes_nothing(twelfths: Vector, centering: Centeri
 }
 
 fn reduced(op: Operation, centering: Centering) -> Operation {
+  claim result.rotation == op.rotation, centering.is_reduced(result.translation)
+  claim centering.has(
+    op.translation[0] - result.translation[0],
+    op.translation[1] - result.translation[1],
+    op.translation[2] - result.translation[2],
+  )
+
   Operation { rotation: op.rotation, translation: reduce(op.translation, centering) }
 }
 

@@ -1,5 +1,7 @@
-// The Wyckoff position service. accounts.stet and sets.stet have the routes, state.stet has the
-// data, and access.stet says who may read what. NOTES.md lists the rules that must always hold.
+// The Wyckoff position service. accounts.stet and sets.stet have the JSON routes, and pages/ has
+// the browser's. state.stet has the data, and access.stet says who may read what. closing.stet runs
+// the jobs, whose mathematics is in group.stet and wyckoff.stet. NOTES.md lists what must always
+// hold.
 
 import cores
 import error
