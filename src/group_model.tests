@@ -1,7 +1,7 @@
 // Compares `close` with a plain model, which works on 4×4 matrices and only reduces modulo whole
 // cells. It shares no arithmetic with the code.
-import arrays
 import ./group
+import ./matrix
 import ./operation { GeneratorSet, Operation, Translation }
 import ./rejection { Rejection, Word }
 import ./samples { Change, GroupNumber, in_setting, known_group }
@@ -112,11 +112,10 @@ test "a set with mistakes closes or is rejected as the model says" (
     match slip {
       :translation(generator, axis, by) => if not set.generators.is_empty() {
         edit op = set.generators[Int(generator) % set.generators.size]
-        op.translation = operation.reduce(
-          arrays.map([0, 1, 2], i => op.translation[i] + if i == axis { 3 * by } else { 0 })
-        )
+        op.translation =
+          operation.reduce(matrix.add(op.translation, matrix.scale(matrix.identity[axis], 3 * by)))
       }
-      :centering(quarters) => set.centering.push(operation.reduce(arrays.map(quarters, n => 3 * n)))
+      :centering([x, y, z]) => set.centering.push(operation.reduce([3 * x, 3 * y, 3 * z]))
       :no_centering => set.centering.clear()
     }
   }

@@ -1,5 +1,4 @@
 // Lattices of integer vectors, and reduction modulo one.
-import arrays
 import ./matrix { Matrix, Vector }
 
 // Returns the Hermite normal form of `vectors`, which is a basis for their integer combinations.
@@ -19,7 +18,10 @@ pub fn normal_form<n>(vectors: [[Int; n]]) -> List<[Int; n]> {
 // Runs Euclid's algorithm on one axis, until just one vector is nonzero there, and removes that.
 fn take_pivot<n>(edit vectors: List<[Int; n]>, axis: Int) -> [Int; n]? {
   var pivot = vectors.swap_remove(try vectors.find_where(v => v[axis] != 0))
-  if pivot[axis] < 0 { pivot = arrays.map(pivot, entry => -entry) }
+  if pivot[axis] < 0 {
+    for edit entry in pivot { entry = -entry }
+  }
+
   loop {
     for edit v in vectors { v = remainder(v, pivot, axis) }
     next = vectors.find_where(v => v[axis] != 0) else return pivot
@@ -43,7 +45,7 @@ pub fn Lattice.new(cell: Int, vectors: [Vector]) -> Lattice {
   claim result.cell == cell
 
   edges = matrix.identity.map(edge => matrix.scale(edge, cell))
-  inside = vectors.map(v => arrays.map(v, entry => entry.floor_mod(cell)))
+  inside = vectors.map(v => matrix.in_cell(v, cell))
   [a, b, c] = normal_form(edges + inside) else panic("a cell has three dimensions")
   Lattice { cell, basis: [a, b, c] }
 }
@@ -111,7 +113,7 @@ pub fn Lattice.points(self) -> List<Vector> {
     for j in 0..@cell / b[1] {
       for k in 0..@cell / c[2] {
         point = matrix.apply(matrix.transposed(@basis), [i, j, k])
-        points.push(arrays.map(point, entry => entry.floor_mod(@cell)))
+        points.push(matrix.in_cell(point, @cell))
       }
     }
   }

@@ -40,7 +40,7 @@ test "reducing picks the first equivalent vector" (vectors: List<Translation>, v
 }
 
 test "coordinates add up to their vector" (vectors: List<Translation>, v: [i8; 3]) {
-  (lattice, cells) = (Lattice(12, vectors), arrays.map(v, entry => Int(entry)))
+  (lattice, cells) = (Lattice(12, vectors), [Int(v[0]), Int(v[1]), Int(v[2])])
   expect matrix.apply(matrix.transposed(lattice.basis), lattice.coordinates(cells))
     == matrix.scale(cells, 12)
 }

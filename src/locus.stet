@@ -1,5 +1,4 @@
 // Points, lines and planes in a crystal, and the parts of one that an operation leaves in place.
-import arrays
 import ./group { Centering }
 import ./lattice { Lattice }
 import ./matrix { Matrix, Vector }
@@ -34,7 +33,7 @@ pub fn Locus.dimension(self) -> Int { @directions.count(direction => direction !
 pub fn Locus.moved_by(self, op: Operation, fine: FineLattice) -> Locus {
   Locus {
     origin: fine.reduce(moved(@origin, op)),
-    directions: arrays.map(@directions, direction => matrix.apply(op.rotation, direction)),
+    directions: matrix.product(@directions, matrix.transposed(op.rotation)),
   }
 }
 

@@ -1,5 +1,3 @@
-import arrays
-
 expect reduce([-1, 12, 30]) == [11, 0, 6]
 expect reduce([Int.min_value(), Int.max_value(), 11]) == [4, 7, 11]
 
@@ -38,7 +36,10 @@ test "the order is finite exactly when the twelfth power is the identity" {
 }
 
 test "no entries within the limit overflow" (signs: [[Bool; 3]; 3]) {
-  huge =
-    arrays.map(signs, row => arrays.map(row, is_up => if is_up { max_entry } else { -max_entry }))
+  var huge = matrix.identity
+  for at in 0..9 {
+    huge[at / 3][at % 3] = if signs[at / 3][at % 3] { max_entry } else { -max_entry }
+  }
+
   expect not has_finite_order(huge)
 }

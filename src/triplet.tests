@@ -1,5 +1,3 @@
-import arrays
-
 test "an operation is read as structure files write it" {
   expect parse_operation(each("-y,x-y,z+1/3", " '-Y, +x - y, 1/3 + z' ", "-y+1,-y+x,z-4/6"))
     == Operation { rotation: [[0, -1, 0], [1, -1, 0], [0, 0, 1]], translation: [0, 0, 4] }
@@ -33,7 +31,8 @@ expect format([[1, 0, 0], [-2, 0, 0], [0, 0, 0]], [0, 144, 72], 576) == "x,-2x+1
 expect format_translation([6, 0, 10]) == "1/2,0,5/6"
 
 test "what's written reads back" (factors: [[i8; 3]; 3], translation: Translation) {
-  rows = arrays.map(factors, row => arrays.map(row, entry => Int(entry)))
+  var rows = matrix.identity
+  for at in 0..9 { rows[at / 3][at % 3] = factors[at / 3][at % 3] }
   expect parse(format(rows, translation, 12)) == (rows, translation)
 }
 

@@ -1,8 +1,7 @@
-import arrays
 import random
 import sim
 import tasks
-import ./matrix { Vector }
+import ./matrix { Vector, in_cell }
 import ./samples { Change, GroupNumber, in_setting, known_group, set_of }
 
 fn table_of(set: GeneratorSet) -> Text {
@@ -74,8 +73,6 @@ fn check_by_brute_force(found: SpaceGroup) {
     expect images.size == orbit.multiplicity and fixing == orbit.site.operations
   }
 }
-
-fn in_cell(v: Vector, cell: Int) -> Vector { arrays.map(v, entry => entry.floor_mod(cell)) }
 
 test "each of the 230 space groups has as many positions as in the International Tables" {
   known = known_group(each(1..231))
