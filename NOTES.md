@@ -6,6 +6,11 @@
   multiplicities count the whole cell, so that both agree with the International Tables.
 - **Is a sum of centering vectors a centering vector?** It's taken to be one, so two of F's three
   vectors give the same group as all three.
+- **Who may start a lab, and what does a lab share?** Anyone may, and it shares only a turn on the
+  workers. So a class whose students don't use its code gets a turn for each of them, and a teacher
+  can't see a student's sets.
+- **Should a comparison see through a change of origin or axes?** It doesn't. The two origin choices
+  of Fd-3m compare as different groups, though their point groups and multiplicities match.
 
 ## Rules that must always hold
 1. Every translation that I get back is reduced, between 0 and 11 twelfths, and reducing it again
@@ -18,3 +23,20 @@
 5. A set that was accepted gets its answer, even after a crash, and the answer never changes.
 6. Another lab's backlog doesn't stall my set.
 7. Nobody else can see, change or delete my sets.
+
+## Other rules
+- A posted translation may be any integer, and is reduced as it's stored. One that's left out is zero.
+- A set may have no generators, and then gives just the lattice.
+- A matrix of which no power is the identity, or with an entry beyond ±100, is refused with 400.
+- A set has a name of up to 200 characters, and at most 256 generators and 256 centering vectors.
+- A member has at most 1,000 sets, and one more gets 409.
+- A rejection's product numbers generators (g1) and centering vectors (c1) from 1, as posted. Its rightmost factor acts first, and a power may be negative.
+- A rotation that takes a centering vector to a vector that isn't one is rejected as the stray translation `g1 c1 g1^-1`.
+- A set is also rejected if its rotations never close (`infinite_order`, `too_many_rotations`), or a product has an entry beyond ±1,000,000 (`entry_too_large`).
+- If a bug stops a job, its set's status is `failed`, and it isn't tried again.
+- Of an operation's translations that differ by centering, a group lists the least, by x, then y, then z.
+- Orbits are listed by falling multiplicity. They have no Wyckoff letters, which are a convention of the Tables, and a representative may be another point of the orbit than the one that the Tables print.
+- A site symmetry's symbol isn't oriented, so it's `mm2` where the Tables have `m.2m`. Its `site_operations` number the group's operations from 1, and fix the representative up to a lattice vector.
+- The CSV has symbols such as `-3m` as they are, so a spreadsheet should import its columns as text.
+- Comparing or downloading a set that isn't closed gets 409.
+- A member's lab is fixed when they join. Its code works for as long as the lab has a member.
