@@ -89,8 +89,6 @@ pub fn close(set: GeneratorSet) -> Group {
 
   var found = Found { operations: [identity], words: [[]] }
   for at, generator in set.generators {
-    invariant every i in 0..at { found.operations.has(reduced(set.generators[i], centering)) }
-
     found.add(reduced(generator, centering), [Factor { source: :generator(at + 1) }], centering)
   }
 

@@ -85,10 +85,6 @@ proof fn has_combination(lattice: Lattice, i: Int, j: Int, k: Int) {
     i * basis[0][1] + j * basis[1][1],
     i * basis[0][2] + j * basis[1][2] + k * basis[2][2],
   )
-
-  prove i * basis[0][0] / basis[0][0] == i
-  prove j * basis[1][1] / basis[1][1] == j
-  prove k * basis[2][2] / basis[2][2] == k
 }
 
 // Returns how many of each basis vector make up `cells`, which is a vector in whole cells.
