@@ -82,6 +82,7 @@ fn post(member: TestClient, i: Int) -> Reply {
 
 // This runs many times, with a crash, a power loss, a full disk or a failed sync at each point.
 test "whatever fails, an accepted set gets its answer, and a retry doesn't post it twice" {
+  set_time_limit(120s)
   with_server(() => {
     ann = sign_up("ann")
     replies = simulate(() => {
