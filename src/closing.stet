@@ -12,21 +12,30 @@ import server/saved_state { Operator }
 import server/work_queue
 import ./access
 import ./state { database, Outcome, SetKey }
-import ./operation { GeneratorSet }
-import ./wyckoff
+import ./rejection { Rejection }
+import ./wyckoff { SpaceGroup }
 
 pub locked port Closures = work_queue.Queue<SetKey, ()>
 
-// Any more sets than this wait in the store. The queue keeps some room for labs that have few.
-pub const queue_capacity = 10_000
+// Tests pass smaller ones.
+pub data Limits {
+  // Any more sets than this wait their turn outside the queue.
+  queue_capacity: Size = 10_000,
+
+  // The hardest sets take a fraction of a second.
+  cpu_per_set: Duration = 30s,
+}
 
 const worker_count = 4
 const retry_interval = 10s
 
-pub fn add_tasks(edit router: http.Router<Text>) {
+pub fn add_tasks(edit router: http.Router<Text>, limits: Limits) {
   router.background(hand_out_sets)
   database.background(edit router, operator => {
-    tasks.each_index(worker_count, _ => work_queue.worker(Closures, key => finish(operator, key)))
+    tasks.each_index(
+      worker_count,
+      _ => work_queue.worker(Closures, key => finish(operator, key, limits)),
+    )
   })
 }
 
@@ -63,9 +72,9 @@ fn tenant_number(lab: Str) -> Int {
 }
 
 // A set may be handed out twice, or deleted while it's being closed. The first answer stands.
-fn finish(operator: Operator, key: SetKey) {
+fn finish(operator: Operator, key: SetKey, limits: Limits) {
   set = access.queued_set(database.state(), key) else return
-  outcome = outcome_of(set)
+  outcome = outcome_of(limits, () => wyckoff.solve(set))
   database.change(rules.no_caller(), (state, tx) => {
     if access.queued_set(state, key) is none { return }
     tx.act_for(operator, key.0)
@@ -75,10 +84,9 @@ fn finish(operator: Operator, key: SetKey) {
   })
 }
 
-fn outcome_of(set: GeneratorSet) -> Outcome {
-  // The hardest sets take a fraction of a second.
-  tasks.isolated_yielding(tasks.Limits { cpu: :total(30s) }, 5m, () => {
-    Outcome.closed(wyckoff.solve(set)) catch rejection { :rejected(rejection) }
+fn outcome_of(limits: Limits, solve: concurrent fn() -> SpaceGroup fails Rejection) -> Outcome {
+  tasks.isolated_yielding(tasks.Limits { cpu: :total(limits.cpu_per_set) }, 5m, () => {
+    Outcome.closed(solve()) catch rejection { :rejected(rejection) }
   }) catch stop {
     match stop.reason {
       // This is a bug, and would happen at every try.

@@ -1,6 +1,9 @@
+import sim
 import tasks
 import server/scenarios { Reply, TestClient, becomes_true, power_loss, set_disk_fault, start, wait }
-import ./scenes { c2_over_c, post_and_wait, sign_up, status_of, stray_glide, with_server }
+import ./scenes {
+  c2_over_c, post_and_wait, sign_up, status_of, stray_glide, with_limits, with_server,
+}
 
 with scenarios
 
@@ -59,6 +62,34 @@ test "a class that posts fifty sets doesn't stall a researcher's one" {
 
     expect becomes_true(1m, () => status_of(students[24], class_ids[49]) == "closed")
   })
+}
+
+test "a set whose job runs out of time has failed for good, and holds up no other" {
+  with_limits(Limits { cpu_per_set: 2ms }, () => {
+    sim.allow_panics(1)
+    (ann, since) = (sign_up("ann"), scenarios.checkpoint())
+    id = post_and_wait(ann, cubic)
+    set = ann.get("/sets/{id}")
+    expect set.text_at("status") == "failed"
+    expect not set.contains(`"group"`) and not set.contains("rejection")
+    expect ann.get("/sets/{id}/orbits.csv").status() == 409
+    expect ann.get("/app/sets/{id}").contains("status is failed")
+    expect status_of(ann, post_and_wait(ann, stray_glide)) == "rejected"
+
+    power_loss()
+    start([])
+    wait(1m)
+    expect ann.get("/sets/{id}").body == set.body
+    expect since.log_lines().count(line => line.contains("a closure failed")) == 1
+  })
+}
+
+const cubic = `{"name":"Pm-3m","generators":[{"rotation":[[0,-1,0],[1,0,0],[0,0,1]]},`
+  + `{"rotation":[[0,0,1],[1,0,0],[0,1,0]]},{"rotation":[[-1,0,0],[0,-1,0],[0,0,-1]]}]}`
+
+test "a job that panics ends as failed" {
+  sim.allow_panics(1)
+  expect outcome_of(Limits {}, () => panic("a bug")) is :failed
 }
 
 test "an answer that couldn't be saved is worked out again" {

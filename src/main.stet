@@ -38,7 +38,7 @@ claim never uses private_rows.read_as except [
   access.queued_set,
 ]
 
-fn add_routes(edit router: http.Router<Text>) {
+fn add_routes(edit router: http.Router<Text>, limits: closing.Limits) {
   accounts.add_routes(edit router)
   sets.add_routes(edit router)
   layout.add_routes(edit router)
@@ -47,7 +47,7 @@ fn add_routes(edit router: http.Router<Text>) {
   new_set_page.add_routes(edit router)
   set_page.add_routes(edit router)
   compare_page.add_routes(edit router)
-  closing.add_tasks(edit router)
+  closing.add_tasks(edit router, limits)
   router.health("/healthz", () => true)
 }
 
@@ -63,8 +63,10 @@ fn errors(request: http.Request, failure: error.Error) -> http.Response {
   if is_page { sign_in_page.error_page(failure) } else { http.coded_errors(request, failure) }
 }
 
+fn main() { serve(closing.Limits {}) }
+
 // HOSTS lists the names that the server answers to, and DATA is the folder for its data.
-fn main() {
+pub fn serve(limits: closing.Limits) {
   system.private_file_modes()  // so that this machine's other users can't read what it saves
   host = settings.host("HOST") else "127.0.0.1"
   port = settings.port("PORT") else 8080
@@ -76,14 +78,22 @@ fn main() {
 
   // Check the settings first, since opening the data may upgrade it, and that can't be undone.
   http_config.validate(host)
-  with Closures = work_queue.new(closing.queue_capacity),
+  with Closures = work_queue.new(limits.queue_capacity),
       saved_state.Store = database.open(saved_state.Options {
         members: members.Options { token_transport: :cookie },
       }) {
     // Up to four cores serve requests. They share what's provided above, and each has its own
     // copy of anything that's created inside this call.
     cores.each(config.core_count(port), _ => {
-      http.serve(host, port, http_config, sign_in, errors, add_routes, store: database.upkeep())
+      http.serve(
+        host,
+        port,
+        http_config,
+        sign_in,
+        errors,
+        router => add_routes(edit router, limits),
+        store: database.upkeep(),
+      )
     })
   }
 }

@@ -1,9 +1,17 @@
 // Helpers for the tests that run the real server on a simulated network, disk and clock.
 import json
 import server/scenarios { Reply, TestClient, anonymous, as_user, becomes_true }
+import ./closing
 import ./main
 
 pub fn with_server(scenario: fn()) { scenarios.run(main.main, scenario) }
+
+pub fn with_limits(limits: closing.Limits, scenario: fn()) {
+  scenarios.run(() => {
+    main.serve(limits)
+    0
+  }, scenario)
+}
 
 pub fn join(name: Str, lab_code: Str? = none) -> Reply {
   body =
