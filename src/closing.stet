@@ -11,11 +11,21 @@ import server/rules
 import server/saved_state { Operator }
 import server/work_queue
 import ./access
+import ./backlog { Backlog }
 import ./state { database, Outcome, SetKey }
 import ./rejection { Rejection }
 import ./wyckoff { SpaceGroup }
 
 pub locked port Closures = work_queue.Queue<SetKey, ()>
+
+// The sets whose answers couldn't be saved, which are tried again however busy the queue is.
+pub locked port Unsaved = KeyList { add, take_all }
+
+pub data KeyList { keys: List<SetKey> = [] }
+
+pub fn KeyList.add(edit self, key: SetKey) { @keys.push(key) }
+
+pub fn KeyList.take_all(edit self) -> List<SetKey> { replace(edit @keys, []) }
 
 // Tests pass smaller ones.
 pub data Limits {
@@ -28,42 +38,59 @@ pub data Limits {
 
 const worker_count = 4
 const retry_interval = 10s
+const room_interval = 100ms
 
 pub fn add_tasks(edit router: http.Router<Text>, limits: Limits) {
   router.background(hand_out_sets)
   database.background(edit router, operator => {
-    tasks.each_index(
-      worker_count,
-      _ => work_queue.worker(Closures, key => finish(operator, key, limits)),
-    )
+    tasks.each_index(worker_count, _ => work_queue.worker(Closures, key => {
+      finish(operator, key, limits) catch failure {
+        Unsaved.add(key)
+        fail failure
+      }
+    }))
   })
 }
 
 fn hand_out_sets() {
-  var last_id = "", retry_at = Clock.monotonic() + retry_interval
+  var backlog = Backlog<SetKey>(), last_id = "", retry_at = Clock.monotonic() + retry_interval
   while not tasks.is_canceled() {
     for key in database.state().queued_after(last_id, limit: 1_000) {
-      hand_out(key)
+      line_up(edit backlog, key)
       last_id = key.1
     }
 
+    backlog.hand_out(offer)
+
     news = database.watch(state => not state.queued_after(last_id, limit: 1).is_empty())
-    _ = news.key.wait_until(retry_interval, () => news.is_due())
+    patience = if backlog.is_empty() { retry_interval } else { room_interval }
+    _ = news.key.wait_until(patience, () => news.is_due())
     _ = tasks.yield_now()
 
-    // Go back for any set that didn't fit in the queue, or whose answer couldn't be saved.
-    if Clock.monotonic() >= retry_at and Closures.waiting() == 0 {
-      (last_id, retry_at) = ("", Clock.monotonic() + retry_interval)
+    if Clock.monotonic() >= retry_at {
+      retry_at = Clock.monotonic() + retry_interval
+      unsaved = Unsaved.take_all()
+      if backlog.is_empty() and Closures.waiting() == 0 {
+        last_id = ""  // This also finds a set whose job was stopped before it could say so.
+      } else {
+        for key in unsaved { line_up(edit backlog, key) }
+      }
     }
   }
 }
 
-fn hand_out(key: SetKey) {
+fn line_up(edit backlog: Backlog<SetKey>, key: SetKey) {
   // A member has no lab once they've left, and their sets went with them.
-  lab = database.state().labs.lab_of(key.0) else return
+  backlog.add(database.state().labs.lab_of(key.0) else return, key)
+}
+
+// Returns false if the queue has no room for this lab.
+fn offer(lab: Str, key: SetKey) -> Bool {
   runtime.set_tenant(tenant_number(lab))
-  work_queue.add(Closures, key) catch error.Error { status: 503, .. } {}  // It's tried again.
+  var has_room = true
+  work_queue.add(Closures, key) catch error.Error { status: 503, .. } { has_room = false }
   runtime.set_tenant(0)
+  has_room
 }
 
 // An id ends in random hex digits. 0 would mean no tenant.

@@ -64,6 +64,51 @@ test "a class that posts fifty sets doesn't stall a researcher's one" {
   })
 }
 
+const small_queue = Limits { queue_capacity: 16 }
+
+fn post_many(member: TestClient, count: Int) {
+  _ = tasks.map_index(count, _ => member.post("/sets", c2_over_c).text_at("id"))
+}
+
+fn queued_count(member: TestClient) -> Int { member.get("/sets?limit=200").body.count(`"queued"`) }
+
+test "a backlog is all answered and doesn't stall another lab, whether or not it fits in the queue" {
+  (lab_count, backlog, own_count) = each((1, 150, 10), (15, 10, 1))
+  with_limits(each(Limits {}, small_queue), () => {
+    classes = List.filled_by(lab_count, i => sign_up("class{i}"))
+    researcher = sign_up("researcher")
+
+    set_disk_fault(:slow(1s))
+    for class in classes { post_many(class, backlog) }
+    post_many(researcher, own_count)
+    if each(false, true) {
+      power_loss()
+      start([])
+    }
+
+    before = classes.sum(queued_count)
+    expect becomes_true(2m, () => queued_count(researcher) == 0)
+    expect before >= 80 and classes.sum(queued_count) >= before - 50
+    expect becomes_true(2m, () => classes.sum(queued_count) == 0)
+  })
+}
+
+test "an answer that couldn't be saved doesn't wait for another lab's backlog" {
+  with_limits(each(Limits {}, small_queue), () => {
+    (class, researcher) = (sign_up("class"), sign_up("researcher"))
+    set_disk_fault(:slow(1s))
+    post_many(researcher, 12)
+    set_disk_fault(:full)
+    wait(3s)
+    expect queued_count(researcher) > 0
+
+    set_disk_fault(:slow(1s))
+    post_many(class, 150)
+    expect becomes_true(2m, () => queued_count(researcher) == 0)
+    expect queued_count(class) >= 75
+  })
+}
+
 test "a set whose job runs out of time has failed for good, and holds up no other" {
   with_limits(Limits { cpu_per_set: 2ms }, () => {
     sim.allow_panics(1)
@@ -79,6 +124,7 @@ test "a set whose job runs out of time has failed for good, and holds up no othe
     power_loss()
     start([])
     wait(1m)
+    expect status_of(ann, post_and_wait(ann, stray_glide)) == "rejected"
     expect ann.get("/sets/{id}").body == set.body
     expect since.log_lines().count(line => line.contains("a closure failed")) == 1
   })

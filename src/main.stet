@@ -16,7 +16,7 @@ import server/saved_state
 import server/work_queue
 import ./access
 import ./accounts
-import ./closing { Closures }
+import ./closing { Closures, Unsaved }
 import ./pages/compare as compare_page
 import ./pages/home as home_page
 import ./pages/layout
@@ -79,6 +79,7 @@ pub fn serve(limits: closing.Limits) {
   // Check the settings first, since opening the data may upgrade it, and that can't be undone.
   http_config.validate(host)
   with Closures = work_queue.new(limits.queue_capacity),
+      Unsaved = closing.KeyList {},
       saved_state.Store = database.open(saved_state.Options {
         members: members.Options { token_transport: :cookie },
       }) {

@@ -2,16 +2,25 @@
 import json
 import server/scenarios { Reply, TestClient, anonymous, as_user, becomes_true }
 import ./closing
-import ./main
+import ./main as server
 
-pub fn with_server(scenario: fn()) { scenarios.run(main.main, scenario) }
+pub fn with_server(scenario: fn()) { scenarios.run(server.main, scenario) }
 
 pub fn with_limits(limits: closing.Limits, scenario: fn()) {
-  scenarios.run(() => {
-    main.serve(limits)
-    0
-  }, scenario)
+  settings = ["QUEUE={limits.queue_capacity}", "CPU_MS={limits.cpu_per_set.ms()}"]
+  scenarios.run(main, settings: settings, scenario)
 }
+
+// This can't be a closure. Only a function named `main` gets new providers at each start, and
+// without those the background jobs don't start again.
+fn main() {
+  server.serve(closing.Limits {
+    queue_capacity: setting("QUEUE"),
+    cpu_per_set: Duration.from_ms(setting("CPU_MS")),
+  })
+}
+
+fn setting(name: Literal) -> Int { Env.get(name)?.to_int() else panic("with_limits sets it") }
 
 pub fn join(name: Str, lab_code: Str? = none) -> Reply {
   body =
