@@ -1,4 +1,5 @@
 // Space groups, and closing a generator set into one.
+import ./exact
 import ./lattice { Lattice }
 import ./matrix { Vector }
 import ./operation { GeneratorSet, Operation, Rotation, Translation }
@@ -21,11 +22,7 @@ pub proof fn reducing_again_changes_nothing(twelfths: Vector, centering: Centeri
 
 fn reduced(op: Operation, centering: Centering) -> Operation {
   claim result.rotation == op.rotation, centering.is_reduced(result.translation)
-  claim centering.has(
-    op.translation[0] - result.translation[0],
-    op.translation[1] - result.translation[1],
-    op.translation[2] - result.translation[2],
-  )
+  claim centering.has(exact.vector(op.translation).minus(exact.vector(result.translation)))
 
   Operation { rotation: op.rotation, translation: reduce(op.translation, centering) }
 }
@@ -78,6 +75,7 @@ pub fn Group.has_all_of(self, set: GeneratorSet) -> Bool {
 // product shows that they aren't a space group with this centering.
 pub fn close(set: GeneratorSet) -> Group {
   claim if succeeds { result.centering == Lattice(12, set.centering) }
+  claim if succeeds { result.centering.is_made_of(set.centering) }
   claim if succeeds {
     every generator in set.generators {
       result.operations.has(reduced(generator, result.centering))
@@ -192,11 +190,11 @@ spec fn is_product(ab: Operation, a: Operation, b: Operation, centering: Centeri
     every j in 0..3 { ab.rotation[i][j] == entry_of_product(a, b, i, j) }
   })
     and centering.is_reduced(ab.translation)
-    and centering.has(
-      shift_of_product(a, b, 0) - ab.translation[0],
-      shift_of_product(a, b, 1) - ab.translation[1],
-      shift_of_product(a, b, 2) - ab.translation[2],
-    )
+    and centering.has(exact.Vector {
+      x: shift_of_product(a, b, 0) - ab.translation[0],
+      y: shift_of_product(a, b, 1) - ab.translation[1],
+      z: shift_of_product(a, b, 2) - ab.translation[2],
+    })
 }
 
 spec fn entry_of_product(a: Operation, b: Operation, i: Int, j: Int) -> Int {

@@ -44,3 +44,27 @@ test "coordinates add up to their vector" (vectors: List<Translation>, v: [i8; 3
   expect matrix.apply(matrix.transposed(lattice.basis), lattice.coordinates(cells))
     == matrix.scale(cells, 12)
 }
+
+// Z₄³ has 129 subgroups and Z₃³ has 28, so there are 3,612 centerings in twelfths.
+test "every centering has the points that its vectors add up to, and is rebuilt from its basis" {
+  set_time_limit(120s)
+  var all = Set<Lattice>()
+  sizes = [1, 2, 3, 4, 6, 12]
+  for a in sizes {
+    for b in sizes {
+      for c in sizes {
+        for code in 0..b * c * c {
+          all.add(Lattice(12, [[a, code / c / c, code / c % c], [0, b, code % c], [0, 0, c]]))
+        }
+      }
+    }
+  }
+
+  expect all.size == 129 * 28
+  for lattice in all {
+    vectors = lattice.basis.map(operation.reduce)
+    sums = all_sums(vectors)
+    expect lattice.points() == sums and lattice.points_per_cell() == sums.size
+    expect Lattice(12, vectors) == lattice
+  }
+}

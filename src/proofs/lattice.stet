@@ -1,0 +1,240 @@
+// Lemmas about sums of vectors, and about a lattice's members.
+part of lattice
+
+proof fn totals_combine<n>(
+  vectors: [[Int; n]],
+  a: [Int],
+  b: [Int],
+  ab: [Int],
+  factor: Int,
+  axis: Int,
+) {
+  require 0 <= axis < n
+  require every i in 0..vectors.size { count(ab, i) == count(a, i) + factor * count(b, i) }
+  claim total(vectors, ab, axis) == total(vectors, a, axis) + factor * total(vectors, b, axis)
+
+  if vectors.size > 0 {
+    totals_combine(vectors[..vectors.size - 1], a, b, ab, factor, axis)
+  }
+}
+
+proof fn has_counts<n>(v: [Int; n], vectors: [[Int; n]], counts: Counts) {
+  require adds_up(v, vectors, counts)
+  claim is_sum(v, vectors)
+}
+
+// If `a` and `b` are sums, then so is a + factor b.
+proof fn sums_combine<n>(vectors: [[Int; n]], a: [Int; n], b: [Int; n], ab: [Int; n], factor: Int) {
+  require every axis in 0..n { ab[axis] == a[axis] + factor * b[axis] }
+  claim if is_sum(a, vectors) and is_sum(b, vectors) { is_sum(ab, vectors) }
+
+  prove every p: Counts {
+    every q: Counts {
+      if adds_up(a, vectors, p) and adds_up(b, vectors, q) { is_sum(ab, vectors) }
+    }
+  } by {
+    each = range_list(0, vectors.size).map(i => count(p.each, i) + factor * count(q.each, i))
+    prove every axis in 0..n { ab[axis] == total(vectors, each, axis) } by {
+      totals_combine(vectors, p.each, q.each, each, factor, axis)
+    }
+
+    has_counts(ab, vectors, Counts { each })
+  }
+}
+
+proof fn total_of_one<n>(vectors: [[Int; n]], counts: [Int], at: Int, axis: Int) {
+  require 0 <= axis < n, 0 <= at
+  require every i in 0..vectors.size { count(counts, i) == Int(i == at) }
+  claim total(vectors, counts, axis) == if at < vectors.size { vectors[at][axis] } else { 0 }
+
+  if vectors.size > 0 { total_of_one(vectors[..vectors.size - 1], counts, at, axis) }
+}
+
+// Each of the vectors is a sum of them, and so is zero.
+proof fn is_simple_sum<n>(v: [Int; n], vectors: [[Int; n]], at: Int) {
+  require 0 <= at
+  require every axis in 0..n {
+    v[axis] == if at < vectors.size { vectors[at][axis] } else { 0 }
+  }
+
+  claim is_sum(v, vectors)
+
+  each = range_list(0, vectors.size).map(i => Int(i == at))
+  prove every axis in 0..n { v[axis] == total(vectors, each, axis) } by {
+    total_of_one(vectors, each, at, axis)
+  }
+
+  has_counts(v, vectors, Counts { each })
+}
+
+proof fn are_own_sums<n>(vectors: [[Int; n]]) {
+  claim are_sums(vectors, vectors)
+
+  prove every at in 0..vectors.size { is_sum(vectors[at], vectors) } by {
+    is_simple_sum(vectors[at], vectors, at)
+  }
+}
+
+proof fn has_combination(lattice: Lattice, counts: exact.Vector) {
+  claim lattice.has(exact.matrix(lattice.basis).combine(counts))
+
+  prove lattice.counts_for(exact.matrix(lattice.basis).combine(counts)) == counts
+}
+
+pub proof fn has_zero(lattice: Lattice) {
+  claim lattice.has(exact.zero())
+
+  has_combination(lattice, exact.zero())
+}
+
+pub proof fn has_basis(lattice: Lattice) {
+  claim every v in lattice.basis { lattice.has(exact.vector(v)) }
+
+  has_combination(lattice, exact.identity().x)
+  has_combination(lattice, exact.identity().y)
+  has_combination(lattice, exact.identity().z)
+}
+
+pub proof fn has_sum(lattice: Lattice, a: exact.Vector, b: exact.Vector, factor: Int) {
+  require lattice.has(a), lattice.has(b)
+  claim lattice.has(a.plus(b.times(factor)))
+
+  (p, q) = (lattice.counts_for(a), lattice.counts_for(b))
+  exact.combine_is_linear(exact.matrix(lattice.basis), p, q, factor)
+  has_combination(lattice, p.plus(q.times(factor)))
+}
+
+// No two reduced vectors differ by a lattice vector.
+pub proof fn reduced_is_unique(lattice: Lattice, a: Vector, b: Vector) {
+  require lattice.is_reduced(a), lattice.is_reduced(b)
+  require lattice.has(exact.vector(a).minus(exact.vector(b)))
+  claim a == b
+
+  prove lattice.counts_for(exact.vector(a).minus(exact.vector(b))) == exact.zero()
+}
+
+spec fn exact_total(vectors: [Vector], counts: [Int]) -> exact.Vector {
+  exact.Vector {
+    x: total(vectors, counts, 0),
+    y: total(vectors, counts, 1),
+    z: total(vectors, counts, 2),
+  }
+}
+
+proof fn has_image_of_total(lattice: Lattice, m: exact.Matrix, vectors: [Vector], counts: [Int]) {
+  require every v in vectors { lattice.has(m.apply(exact.vector(v))) }
+  claim lattice.has(m.apply(exact_total(vectors, counts)))
+
+  if vectors.last() is some(last) {
+    (rest, times) = (vectors[..vectors.size - 1], count(counts, vectors.size - 1))
+    has_image_of_total(lattice, m, rest, counts)
+    prove exact_total(vectors, counts)
+      == exact_total(rest, counts).plus(exact.vector(last).times(times))
+    has_image_of_sum(lattice, m, exact_total(rest, counts), exact.vector(last), times)
+  } else {
+    has_zero(lattice)
+    prove m.apply(exact.zero()) == exact.zero()
+  }
+}
+
+proof fn has_image_of_sum(
+  lattice: Lattice,
+  m: exact.Matrix,
+  a: exact.Vector,
+  b: exact.Vector,
+  factor: Int,
+) {
+  require lattice.has(m.apply(a)), lattice.has(m.apply(b))
+  claim lattice.has(m.apply(a.plus(b.times(factor))))
+
+  exact.apply_is_linear(m, a, b, factor)
+  has_sum(lattice, m.apply(a), m.apply(b), factor)
+}
+
+proof fn has_images_of_sums(lattice: Lattice, m: exact.Matrix, sums: [Vector], vectors: [Vector]) {
+  require are_sums(sums, vectors), every v in vectors { lattice.has(m.apply(exact.vector(v))) }
+  claim every v in sums { lattice.has(m.apply(exact.vector(v))) } by {
+    prove every counts: Counts {
+      if adds_up(v, vectors, counts) { lattice.has(m.apply(exact.vector(v))) }
+    } by {
+      prove exact.vector(v) == exact_total(vectors, counts.each)
+      has_image_of_total(lattice, m, vectors, counts.each)
+    }
+
+    prove is_sum(v, vectors)
+  }
+}
+
+// Moving a vector into the cell doesn't change what it's a sum of, if the cell's edges are too.
+proof fn in_cell_is_sum(v: Vector, inside: Vector, cell: Int, known: [Vector]) {
+  require 1 <= cell, are_sums(cell_edges(cell), known)
+  require every axis in 0..3 { inside[axis] == v[axis].floor_mod(cell) }
+  claim is_sum(inside, known) == is_sum(v, known)
+
+  edges = cell_edges(cell)
+  first: Vector = [inside[0], v[1], v[2]]
+  second: Vector = [inside[0], inside[1], v[2]]
+  step_is_sum(known, v, edges[0], first, -v[0].floor_div(cell))
+  step_is_sum(known, first, edges[1], second, -v[1].floor_div(cell))
+  step_is_sum(known, second, edges[2], inside, -v[2].floor_div(cell))
+}
+
+proof fn step_is_sum<n>(
+  known: [[Int; n]],
+  v: [Int; n],
+  step: [Int; n],
+  moved: [Int; n],
+  factor: Int,
+) {
+  require every axis in 0..n { moved[axis] == v[axis] + factor * step[axis] }
+  claim if is_sum(step, known) { is_sum(moved, known) == is_sum(v, known) }
+
+  sums_combine(known, v, step, moved, factor)
+  sums_combine(known, moved, step, v, -factor)
+}
+
+proof fn all_in_cell_are_sums(vectors: [Vector], inside: [Vector], cell: Int, known: [Vector]) {
+  require 1 <= cell, are_in_cell(inside, vectors, cell)
+  claim are_sums(cell_edges(cell) + inside, known) == are_sums(cell_edges(cell) + vectors, known)
+
+  joined_are_sums(cell_edges(cell), inside, known)
+  joined_are_sums(cell_edges(cell), vectors, known)
+  if are_sums(cell_edges(cell), known) {
+    prove every at in 0..vectors.size {
+      is_sum(inside[at], known) == is_sum(vectors[at], known)
+    } by {
+      in_cell_is_sum(vectors[at], inside[at], cell, known)
+    }
+  }
+}
+
+proof fn joined_are_sums(a: [Vector], b: [Vector], known: [Vector]) {
+  claim are_sums(a + b, known) == (are_sums(a, known) and are_sums(b, known))
+}
+
+spec fn are_in_cell(inside: [Vector], vectors: [Vector], cell: Int) -> Bool {
+  require 1 <= cell
+
+  inside.size == vectors.size and every at, v in vectors {
+    every axis in 0..3 { inside[at][axis] == v[axis].floor_mod(cell) }
+  }
+}
+
+proof fn basis_gives_lattice(lattice: Lattice, vectors: [Vector], inside: [Vector]) {
+  spec edges = cell_edges(lattice.cell)
+
+  require are_in_cell(inside, vectors, lattice.cell), (edges + vectors).size <= 1 << 48
+  require every known: List<Vector> {
+    are_sums(lattice.basis, known) == are_sums(edges + inside, known)
+  }
+
+  claim lattice.is_made_of(vectors)
+
+  are_own_sums(edges + vectors)
+  all_in_cell_are_sums(vectors, inside, lattice.cell, edges + vectors)
+  are_own_sums(lattice.basis)
+  all_in_cell_are_sums(vectors, inside, lattice.cell, lattice.basis)
+  has_basis(lattice)
+  prove every v: exact.Vector { exact.identity().apply(v) == v }
+  has_images_of_sums(lattice, exact.identity(), edges + vectors, lattice.basis)
+}
