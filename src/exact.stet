@@ -1,6 +1,7 @@
-// The vectors and matrices that claims are written in. Their integers have no limit, and they share
-// no arithmetic with the code.
+// The vectors, matrices and operations that claims are written in. Their integers have no limit,
+// and they share no arithmetic with the code.
 import ./matrix as code
+import ./operation { Operation }
 
 pub spec data Vector { x: Int, y: Int, z: Int }
 
@@ -47,10 +48,38 @@ pub spec fn Matrix.combine(self, counts: Vector) -> Vector {
   @x.times(counts.x).plus(@y.times(counts.y)).plus(@z.times(counts.z))
 }
 
+pub spec fn Matrix.times(self, m: Matrix) -> Matrix {
+  opaque
+  Matrix { x: m.combine(@x), y: m.combine(@y), z: m.combine(@z) }
+}
+
+// An operation that isn't reduced.
+pub spec data Motion { rotation: Matrix, shift: Vector }
+
+pub spec fn motion(op: Operation) -> Motion {
+  Motion { rotation: matrix(op.rotation), shift: vector(op.translation) }
+}
+
+// Does `first`, and then this: (A, s)(B, t) = (AB, At + s).
+pub spec fn Motion.times(self, first: Motion) -> Motion {
+  Motion {
+    rotation: @rotation.times(first.rotation),
+    shift: @rotation.apply(first.shift).plus(@shift),
+  }
+}
+
 pub proof fn apply_is_linear(m: Matrix, a: Vector, b: Vector, factor: Int) {
   claim m.apply(a.plus(b.times(factor))) == m.apply(a).plus(m.apply(b).times(factor))
 }
 
+pub proof fn apply_to_difference(m: Matrix, a: Vector, b: Vector) {
+  claim m.apply(a.minus(b)) == m.apply(a).minus(m.apply(b))
+}
+
 pub proof fn combine_is_linear(m: Matrix, a: Vector, b: Vector, factor: Int) {
   claim m.combine(a.plus(b.times(factor))) == m.combine(a).plus(m.combine(b).times(factor))
+}
+
+pub proof fn apply_in_turn(a: Matrix, b: Matrix, v: Vector) {
+  claim a.times(b).apply(v) == a.apply(b.apply(v))
 }

@@ -1,9 +1,11 @@
 // Space groups, and closing a generator set into one.
-import ./exact
+import ./exact { Motion }
 import ./lattice { Lattice }
 import ./matrix { Vector }
 import ./operation { GeneratorSet, Operation, Rotation, Translation }
 import ./rejection { Factor, Rejection, Word }
+
+part proofs/group
 
 // The whole cells, the centering vectors and their sums, in twelfths.
 pub type Centering = Lattice where it.cell == 12
@@ -21,8 +23,7 @@ pub proof fn reducing_again_changes_nothing(twelfths: Vector, centering: Centeri
 }
 
 fn reduced(op: Operation, centering: Centering) -> Operation {
-  claim result.rotation == op.rotation, centering.is_reduced(result.translation)
-  claim centering.has(exact.vector(op.translation).minus(exact.vector(result.translation)))
+  claim centering.is_reduced(result.translation), stands_for(result, exact.motion(op), centering)
 
   Operation { rotation: op.rotation, translation: reduce(op.translation, centering) }
 }
@@ -49,6 +50,26 @@ pub type Group { pub readonly operations: List<Operation>, pub readonly centerin
 
   // It has no stray translation, which would be a second operation with the identity's rotation.
   claim @operations.first() == identity, rotations_differ(@operations)
+
+  // Each rotation keeps the centering, without which a whole cell's operations needn't be closed.
+  claim every op in @operations { suits(op, @centering) }
+
+// Whether `motion` is one of its operations, plus a vector of its lattice.
+pub spec fn Group.contains(self, motion: Motion) -> Bool {
+  any op in @operations { stands_for(op, motion, @centering) }
+}
+
+pub proof fn is_closed_before_reducing(group: Group, a: Motion, b: Motion) {
+  require group.contains(a), group.contains(b)
+  claim group.contains(a.times(b))
+
+  (operations, centering) = (group.operations, group.centering)
+  if operations.first_where(op => stands_for(op, a, centering)) is some(left)
+      and operations.first_where(op => stands_for(op, b, centering)) is some(right)
+      and operations.first_where(op => is_product(op, left, right, centering)) is some(ab) {
+    product_stands_for(ab, left, right, a, b, centering)
+  }
+}
 
 // A saved group is closed again as it's read, which keeps its operations in the same order.
 pub Group is StandIn {
@@ -85,18 +106,32 @@ pub fn close(set: GeneratorSet) -> Group {
   centering: Centering = Lattice(12, set.centering)
   check_centering(set, centering)
 
-  var found = Found { operations: [identity], words: [[]] }
+  proof lattice.identity_keeps(centering)
+  var found = Found { operations: [identity], words: [[]], centering }
   for at, generator in set.generators {
-    found.add(reduced(generator, centering), [Factor { source: :generator(at + 1) }], centering)
+    proof lattice.keeps_what_it_is_made_of(
+      centering,
+      set.centering,
+      exact.matrix(generator.rotation),
+    )
+    found.add(reduced(generator, centering), [Factor { source: :generator(at + 1) }])
   }
 
-  found.add_all_products(centering)
+  found.add_all_products()
   Group { operations: found.operations, centering }
 }
 
 // For a generator g and a centering vector c, g c g^-1 is the translation by the rotated c. Unless
 // that's a centering vector too, reducing modulo centering would hide it.
 fn check_centering(set: GeneratorSet, centering: Centering) {
+  claim if succeeds {
+    every generator in set.generators {
+      every v in set.centering {
+        centering.has(exact.matrix(generator.rotation).apply(exact.vector(v)))
+      }
+    }
+  }
+
   for at, generator in set.generators {
     for place, vector in set.centering {
       rotated = matrix.apply(generator.rotation, vector)
@@ -112,49 +147,54 @@ fn check_centering(set: GeneratorSet, centering: Centering) {
 }
 
 // The operations so far, and for each the word that first gave it.
-type Found { operations: List<Operation>, words: List<Word> }
+type Found { operations: List<Operation>, words: List<Word>, centering: Centering }
   claim @operations.first() == identity, rotations_differ(@operations)
+  claim every op in @operations { suits(op, @centering) }
 
-fn Found.add_all_products(edit self, centering: Centering) {
+fn Found.add_all_products(edit self) {
   claim @follows(old self)
-  claim if succeeds { @is_multiplied(@operations.size, centering) }
+  claim if succeeds { @is_multiplied(@operations.size) }
 
   var done = 0
   while done < @operations.size {
-    invariant 0 <= done <= @operations.size, @follows(old self), @is_multiplied(done, centering)
+    invariant 0 <= done <= @operations.size, @follows(old self), @is_multiplied(done)
 
     for other in 0..done + 1 {
-      invariant done < @operations.size, @follows(old self), @is_multiplied(done, centering)
-      invariant every i in 0..other {
-        @has_product_at(i, done, centering) and @has_product_at(done, i, centering)
-      }
+      invariant done < @operations.size, @follows(old self), @is_multiplied(done)
+      invariant every i in 0..other { @has_product_at(i, done) and @has_product_at(done, i) }
 
-      @add_product(other, done, centering)
-      @add_product(done, other, centering)
+      @add_product(other, done)
+      @add_product(done, other)
     }
 
     done += 1
   }
 }
 
-fn Found.add_product(edit self, left: Int, right: Int, centering: Centering) {
+fn Found.add_product(edit self, left: Int, right: Int) {
   require 0 <= left < @operations.size, 0 <= right < @operations.size
   claim @follows(old self)
-  claim if succeeds { @has_product_at(left, right, centering) }
+  claim if succeeds { @has_product_at(left, right) }
   claim every i in 0..old @operations.size {
     every j in 0..old @operations.size {
-      if (old self).has_product_at(i, j, centering) { @has_product_at(i, j, centering) }
+      if (old self).has_product_at(i, j) { @has_product_at(i, j) }
     }
   }
 
   word = rejection.join(@words[left], @words[right])
-  op = product(@operations[left], @operations[right], centering)
+  op = product(@operations[left], @operations[right], @centering)
     else fail Rejection { reason: :entry_too_large, product: word }
 
-  @add(op, word, centering)
+  proof lattice.product_keeps(
+    @centering,
+    exact.matrix(@operations[left].rotation),
+    exact.matrix(@operations[right].rotation),
+  )
+  @add(op, word)
 }
 
-fn Found.add(edit self, op: Operation, take word: Word, centering: Centering) {
+fn Found.add(edit self, op: Operation, take word: Word) {
+  proved require suits(op, @centering)
   claim @follows(old self)
   claim if succeeds { @operations.has(op) }
 
@@ -164,7 +204,7 @@ fn Found.add(edit self, op: Operation, take word: Word, centering: Centering) {
     // With the same rotation, one operation times the inverse of the other is a pure translation.
     difference = matrix.subtract(op.translation, @operations[at].translation)
     fail Rejection {
-      reason: :stray_translation(reduce(difference, centering)),
+      reason: :stray_translation(reduce(difference, @centering)),
       product: rejection.join(word, rejection.inverse(@words[at])),
     }
   }
@@ -183,31 +223,21 @@ fn Found.add(edit self, op: Operation, take word: Word, centering: Centering) {
 
 // The rest is what the claims above say.
 
-// Whether `ab` is the reduced product of `a` and `b`: (A, s)(B, t) = (AB, At + s).
-spec fn is_product(ab: Operation, a: Operation, b: Operation, centering: Centering) -> Bool {
+// Whether `motion` is `op`, followed by a vector of the lattice.
+pub spec fn stands_for(op: Operation, motion: Motion, centering: Centering) -> Bool {
+  exact.matrix(op.rotation) == motion.rotation
+    and centering.has(motion.shift.minus(exact.vector(op.translation)))
+}
+
+// Whether `ab` is the reduced product of `a` and `b`.
+pub spec fn is_product(ab: Operation, a: Operation, b: Operation, centering: Centering) -> Bool {
   opaque
-  (every i in 0..3 {
-    every j in 0..3 { ab.rotation[i][j] == entry_of_product(a, b, i, j) }
-  })
-    and centering.is_reduced(ab.translation)
-    and centering.has(exact.Vector {
-      x: shift_of_product(a, b, 0) - ab.translation[0],
-      y: shift_of_product(a, b, 1) - ab.translation[1],
-      z: shift_of_product(a, b, 2) - ab.translation[2],
-    })
+  centering.is_reduced(ab.translation)
+    and stands_for(ab, exact.motion(a).times(exact.motion(b)), centering)
 }
 
-spec fn entry_of_product(a: Operation, b: Operation, i: Int, j: Int) -> Int {
-  a.rotation[i][0] * b.rotation[0][j]
-    + a.rotation[i][1] * b.rotation[1][j]
-    + a.rotation[i][2] * b.rotation[2][j]
-}
-
-spec fn shift_of_product(a: Operation, b: Operation, i: Int) -> Int {
-  a.rotation[i][0] * b.translation[0]
-    + a.rotation[i][1] * b.translation[1]
-    + a.rotation[i][2] * b.translation[2]
-    + a.translation[i]
+spec fn suits(op: Operation, centering: Centering) -> Bool {
+  centering.is_reduced(op.translation) and centering.is_kept_by(exact.matrix(op.rotation))
 }
 
 spec fn has_product(
@@ -226,17 +256,18 @@ spec fn rotations_differ(operations: [Operation]) -> Bool {
 }
 
 spec fn Found.follows(self, earlier: Found) -> Bool {
-  earlier.operations.size <= @operations.size
+  @centering == earlier.centering
+    and earlier.operations.size <= @operations.size
     and every i in 0..earlier.operations.size { @operations[i] == earlier.operations[i] }
 }
 
-spec fn Found.has_product_at(self, left: Int, right: Int, centering: Centering) -> Bool {
-  has_product(@operations, @operations[left], @operations[right], centering)
+spec fn Found.has_product_at(self, left: Int, right: Int) -> Bool {
+  has_product(@operations, @operations[left], @operations[right], @centering)
 }
 
 // Whether the first `count` operations have all been multiplied by each other.
-spec fn Found.is_multiplied(self, count: Int, centering: Centering) -> Bool {
+spec fn Found.is_multiplied(self, count: Int) -> Bool {
   every i in 0..count {
-    every j in 0..count { @has_product_at(i, j, centering) }
+    every j in 0..count { @has_product_at(i, j) }
   }
 }

@@ -147,6 +147,12 @@ spec fn Lattice.counts_for(self, v: exact.Vector) -> exact.Vector {
   exact.Vector { x: i, y: j, z: (v.z - i * a[2] - j * b[2]) / c[2] }
 }
 
+// Whether `rotation` takes each of its basis vectors, and so all of its vectors, to one of them.
+pub spec fn Lattice.is_kept_by(self, rotation: exact.Matrix) -> Bool {
+  opaque
+  every v in @basis { @has(rotation.apply(exact.vector(v))) }
+}
+
 // Of the vectors that differ from `v` by one of the lattice's, returns the first in the cell, in
 // order of x, then y, then z.
 pub fn Lattice.reduce(self, v: Vector) -> Vector {

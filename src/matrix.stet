@@ -1,4 +1,5 @@
 // Exact integer vectors and matrices in three dimensions.
+import ./exact
 
 pub type Vector = [Int; 3]
 
@@ -22,13 +23,19 @@ pub fn in_cell(v: Vector, cell: Int) -> Vector {
 
 pub fn dot(a: Vector, b: Vector) -> Int { a[0] * b[0] + a[1] * b[1] + a[2] * b[2] }
 
-pub fn apply(m: Matrix, v: Vector) -> Vector { [dot(m[0], v), dot(m[1], v), dot(m[2], v)] }
+pub fn apply(m: Matrix, v: Vector) -> Vector {
+  claim exact.vector(result) == exact.matrix(m).apply(exact.vector(v))
+
+  [dot(m[0], v), dot(m[1], v), dot(m[2], v)]
+}
 
 pub fn transposed(m: Matrix) -> Matrix {
   [[m[0][0], m[1][0], m[2][0]], [m[0][1], m[1][1], m[2][1]], [m[0][2], m[1][2], m[2][2]]]
 }
 
 pub fn product(a: Matrix, b: Matrix) -> Matrix {
+  claim exact.matrix(result) == exact.matrix(a).times(exact.matrix(b))
+
   columns = transposed(b)
   [apply(columns, a[0]), apply(columns, a[1]), apply(columns, a[2])]
 }

@@ -238,3 +238,83 @@ proof fn basis_gives_lattice(lattice: Lattice, vectors: [Vector], inside: [Vecto
   prove every v: exact.Vector { exact.identity().apply(v) == v }
   has_images_of_sums(lattice, exact.identity(), edges + vectors, lattice.basis)
 }
+
+pub proof fn keeps_member(lattice: Lattice, m: exact.Matrix, v: exact.Vector) {
+  require lattice.is_kept_by(m), lattice.has(v)
+  claim lattice.has(m.apply(v))
+
+  has_image_of_combination(lattice, m, exact.matrix(lattice.basis), lattice.counts_for(v))
+}
+
+proof fn has_image_of_combination(
+  lattice: Lattice,
+  m: exact.Matrix,
+  rows: exact.Matrix,
+  counts: exact.Vector,
+) {
+  require lattice.has(m.apply(rows.x)), lattice.has(m.apply(rows.y)), lattice.has(m.apply(rows.z))
+  claim lattice.has(m.apply(rows.combine(counts)))
+
+  has_zero(lattice)
+  prove m.apply(exact.zero()) == exact.zero()
+  first = exact.zero().plus(rows.x.times(counts.x))
+  second = first.plus(rows.y.times(counts.y))
+  has_image_of_sum(lattice, m, exact.zero(), rows.x, counts.x)
+  has_image_of_sum(lattice, m, first, rows.y, counts.y)
+  has_image_of_sum(lattice, m, second, rows.z, counts.z)
+  prove rows.combine(counts) == second.plus(rows.z.times(counts.z))
+}
+
+pub proof fn identity_keeps(lattice: Lattice) {
+  claim lattice.is_kept_by(exact.identity())
+
+  has_basis(lattice)
+  prove every v: exact.Vector { exact.identity().apply(v) == v }
+}
+
+pub proof fn product_keeps(lattice: Lattice, a: exact.Matrix, b: exact.Matrix) {
+  require lattice.is_kept_by(a), lattice.is_kept_by(b)
+  claim lattice.is_kept_by(a.times(b))
+
+  prove every v in lattice.basis { lattice.has(a.times(b).apply(exact.vector(v))) } by {
+    keeps_member(lattice, a, b.apply(exact.vector(v)))
+    exact.apply_in_turn(a, b, exact.vector(v))
+  }
+}
+
+pub proof fn has_whole_cells(lattice: Lattice, vectors: [Vector], cells: exact.Vector) {
+  require lattice.is_made_of(vectors)
+  claim lattice.has(cells.times(lattice.cell))
+
+  edges = cell_edges(lattice.cell)
+  prove every at in 0..3 {
+    (edges + vectors)[at] == edges[at] and lattice.has(exact.vector(edges[at]))
+  }
+
+  rows = exact.Matrix {
+    x: exact.vector(edges[0]),
+    y: exact.vector(edges[1]),
+    z: exact.vector(edges[2]),
+  }
+
+  prove every v: exact.Vector { exact.identity().apply(v) == v }
+  has_image_of_combination(lattice, exact.identity(), rows, cells)
+  prove rows.combine(cells) == cells.times(lattice.cell)
+}
+
+// An integer matrix takes whole cells to whole cells, so only the other vectors need a test.
+pub proof fn keeps_what_it_is_made_of(lattice: Lattice, vectors: [Vector], m: exact.Matrix) {
+  require lattice.is_made_of(vectors), every v in vectors { lattice.has(m.apply(exact.vector(v))) }
+  claim lattice.is_kept_by(m)
+
+  edges = cell_edges(lattice.cell)
+  prove every axis in [exact.identity().x, exact.identity().y, exact.identity().z] {
+    lattice.has(m.apply(axis.times(lattice.cell)))
+  } by {
+    has_whole_cells(lattice, vectors, m.apply(axis))
+    prove m.apply(axis.times(lattice.cell)) == m.apply(axis).times(lattice.cell)
+  }
+
+  prove every v in edges { lattice.has(m.apply(exact.vector(v))) }
+  has_images_of_sums(lattice, m, lattice.basis, edges + vectors)
+}
