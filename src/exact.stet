@@ -3,6 +3,8 @@
 import ./matrix as code
 import ./operation { Operation }
 
+part proofs/exact
+
 pub spec data Vector { x: Int, y: Int, z: Int }
 
 // A matrix is its rows, and acts on column vectors.
@@ -53,6 +55,40 @@ pub spec fn Matrix.times(self, m: Matrix) -> Matrix {
   Matrix { x: m.combine(@x), y: m.combine(@y), z: m.combine(@z) }
 }
 
+spec fn Vector.cross(self, v: Vector) -> Vector {
+  Vector { x: @y * v.z - @z * v.y, y: @z * v.x - @x * v.z, z: @x * v.y - @y * v.x }
+}
+
+pub spec fn Matrix.determinant(self) -> Int {
+  opaque
+  @x.dot(@y.cross(@z))
+}
+
+// Whether its inverse has integer entries.
+pub spec fn Matrix.is_invertible(self) -> Bool { @determinant() == 1 or @determinant() == -1 }
+
+pub spec fn Matrix.transposed(self) -> Matrix {
+  Matrix {
+    x: Vector { x: @x.x, y: @y.x, z: @z.x },
+    y: Vector { x: @x.y, y: @y.y, z: @z.y },
+    z: Vector { x: @x.z, y: @y.z, z: @z.z },
+  }
+}
+
+spec fn Matrix.scaled(self, factor: Int) -> Matrix {
+  Matrix { x: @x.times(factor), y: @y.times(factor), z: @z.times(factor) }
+}
+
+spec fn Matrix.adjugate(self) -> Matrix {
+  opaque
+  Matrix { x: @y.cross(@z), y: @z.cross(@x), z: @x.cross(@y) }.transposed()
+}
+
+pub spec fn Matrix.inverse(self) -> Matrix {
+  opaque
+  @adjugate().scaled(@determinant())
+}
+
 // An operation that isn't reduced.
 pub spec data Motion { rotation: Matrix, shift: Vector }
 
@@ -60,26 +96,29 @@ pub spec fn motion(op: Operation) -> Motion {
   Motion { rotation: matrix(op.rotation), shift: vector(op.translation) }
 }
 
+pub spec fn translation(by: Vector) -> Motion { Motion { rotation: identity(), shift: by } }
+
+pub spec fn no_motion() -> Motion { translation(zero()) }
+
 // Does `first`, and then this: (A, s)(B, t) = (AB, At + s).
 pub spec fn Motion.times(self, first: Motion) -> Motion {
+  opaque
   Motion {
     rotation: @rotation.times(first.rotation),
     shift: @rotation.apply(first.shift).plus(@shift),
   }
 }
 
-pub proof fn apply_is_linear(m: Matrix, a: Vector, b: Vector, factor: Int) {
-  claim m.apply(a.plus(b.times(factor))) == m.apply(a).plus(m.apply(b).times(factor))
+pub spec fn Motion.inverse(self) -> Motion {
+  opaque
+  Motion { rotation: @rotation.inverse(), shift: zero().minus(@rotation.inverse().apply(@shift)) }
 }
 
-pub proof fn apply_to_difference(m: Matrix, a: Vector, b: Vector) {
-  claim m.apply(a.minus(b)) == m.apply(a).minus(m.apply(b))
-}
+pub spec fn Motion.power(self, n: Int) -> Motion {
+  opaque
 
-pub proof fn combine_is_linear(m: Matrix, a: Vector, b: Vector, factor: Int) {
-  claim m.combine(a.plus(b.times(factor))) == m.combine(a).plus(m.combine(b).times(factor))
-}
+  decreases n.abs()
 
-pub proof fn apply_in_turn(a: Matrix, b: Matrix, v: Vector) {
-  claim a.times(b).apply(v) == a.apply(b.apply(v))
+  if n == 0 { return no_motion() }
+  if n > 0 { @power(n - 1).times(self) } else { @power(n + 1).times(@inverse()) }
 }

@@ -52,7 +52,7 @@ pub type Group { pub readonly operations: List<Operation>, pub readonly centerin
   claim @operations.first() == identity, rotations_differ(@operations)
 
   // Each rotation keeps the centering, without which a whole cell's operations needn't be closed.
-  claim every op in @operations { suits(op, @centering) }
+  claim every op in @operations { suits(op, @centering) and is_invertible(op) }
 
 // Whether `motion` is one of its operations, plus a vector of its lattice.
 pub spec fn Group.contains(self, motion: Motion) -> Bool {
@@ -103,27 +103,43 @@ pub fn close(set: GeneratorSet) -> Group {
     }
   }
 
+  // It has nothing but products of the set, so it's the smallest group that has them.
+  claim if succeeds {
+    every op in result.operations { is_generated(op, set, result.centering) }
+  }
+
+  claim if fails rejected and rejection.has_inverses(set) {
+    is_shown(rejected, set, Lattice(12, set.centering))
+  }
+
   centering: Centering = Lattice(12, set.centering)
   check_centering(set, centering)
 
-  proof lattice.identity_keeps(centering)
-  var found = Found { operations: [identity], words: [[]], centering }
+  proof identity_suits(centering)
+  var found = Found { operations: [identity], words: [[]], centering, set: proof_only(set) }
   for at, generator in set.generators {
     proof lattice.keeps_what_it_is_made_of(
       centering,
       set.centering,
       exact.matrix(generator.rotation),
     )
+    proof generator_is_own_word(set, at)
     found.add(reduced(generator, centering), [Factor { source: :generator(at + 1) }])
   }
 
   found.add_all_products()
+  prove rejection.has_inverses(set)
+  prove every at, op in found.operations { is_generated(op, set, centering) } by {
+    prove stands_for(op, rejection.value(found.words[at], set), centering)
+  }
+
   Group { operations: found.operations, centering }
 }
 
 // For a generator g and a centering vector c, g c g^-1 is the translation by the rotated c. Unless
 // that's a centering vector too, reducing modulo centering would hide it.
 fn check_centering(set: GeneratorSet, centering: Centering) {
+  claim if fails rejected and rejection.has_inverses(set) { is_shown(rejected, set, centering) }
   claim if succeeds {
     every generator in set.generators {
       every v in set.centering {
@@ -137,23 +153,34 @@ fn check_centering(set: GeneratorSet, centering: Centering) {
       rotated = matrix.apply(generator.rotation, vector)
       if centering.reduce(rotated) != matrix.zero {
         g = Factor { source: :generator(at + 1) }
-        fail Rejection {
-          reason: :stray_translation(reduce(rotated, centering)),
-          product: [g, Factor { source: :centering(place + 1) }, Factor { ..g, power: -1 }],
+        word: Word = [g, Factor { source: :centering(place + 1) }, Factor { ..g, power: -1 }]
+        proof {
+          conjugate_word_is_rotated(word, set, at, place)
+          lattice.member_reduces_to_zero(centering, rotated)
         }
+
+        fail Rejection { reason: :stray_translation(reduce(rotated, centering)), product: word }
       }
     }
   }
 }
 
 // The operations so far, and for each the word that first gave it.
-type Found { operations: List<Operation>, words: List<Word>, centering: Centering }
+type Found {
+  operations: List<Operation>,
+  words: List<Word>,
+  centering: Centering,
+  set: ProofOnly<GeneratorSet>,
+}
   claim @operations.first() == identity, rotations_differ(@operations)
-  claim every op in @operations { suits(op, @centering) }
+  claim every op in @operations { suits(op, @centering) and is_invertible(op) }
+  claim @words.size == @operations.size
+  claim every at, op in @operations { is_value_of(op, @words[at], @set, @centering) }
 
 fn Found.add_all_products(edit self) {
   claim @follows(old self)
   claim if succeeds { @is_multiplied(@operations.size) }
+  claim if fails rejected and rejection.has_inverses(@set) { is_shown(rejected, @set, @centering) }
 
   var done = 0
   while done < @operations.size {
@@ -175,6 +202,7 @@ fn Found.add_product(edit self, left: Int, right: Int) {
   require 0 <= left < @operations.size, 0 <= right < @operations.size
   claim @follows(old self)
   claim if succeeds { @has_product_at(left, right) }
+  claim if fails rejected and rejection.has_inverses(@set) { is_shown(rejected, @set, @centering) }
   claim every i in 0..old @operations.size {
     every j in 0..old @operations.size {
       if (old self).has_product_at(i, j) { @has_product_at(i, j) }
@@ -185,28 +213,36 @@ fn Found.add_product(edit self, left: Int, right: Int) {
   op = product(@operations[left], @operations[right], @centering)
     else fail Rejection { reason: :entry_too_large, product: word }
 
-  proof lattice.product_keeps(
-    @centering,
-    exact.matrix(@operations[left].rotation),
-    exact.matrix(@operations[right].rotation),
-  )
+  proof product_suits(self, left, right, op, word)
   @add(op, word)
 }
 
 fn Found.add(edit self, op: Operation, take word: Word) {
-  proved require suits(op, @centering)
+  proved require suits(op, @centering), is_value_of(op, word, @set, @centering)
   claim @follows(old self)
   claim if succeeds { @operations.has(op) }
+  claim if fails rejected and rejection.has_inverses(@set) { is_shown(rejected, @set, @centering) }
 
   if @operations.find_where(known => known.rotation == op.rotation) is some(at) {
     if @operations[at] == op { return }
 
     // With the same rotation, one operation times the inverse of the other is a pure translation.
     difference = matrix.subtract(op.translation, @operations[at].translation)
-    fail Rejection {
-      reason: :stray_translation(reduce(difference, @centering)),
-      product: rejection.join(word, rejection.inverse(@words[at])),
+    stray = reduce(difference, @centering)
+    undo = rejection.inverse(@words[at])
+    proof if rejection.has_inverses(@set) {
+      quotient_is_stray(
+        op,
+        @operations[at],
+        rejection.value(word, @set),
+        rejection.value(@words[at], @set),
+        rejection.value(undo, @set),
+        stray,
+        @centering,
+      )
     }
+
+    fail Rejection { reason: :stray_translation(stray), product: rejection.join(word, undo) }
   }
 
   if not operation.has_finite_order(op.rotation) {
@@ -236,6 +272,30 @@ pub spec fn is_product(ab: Operation, a: Operation, b: Operation, centering: Cen
     and stands_for(ab, exact.motion(a).times(exact.motion(b)), centering)
 }
 
+// Whether `op` is some product of the set's generators and centering vectors, reduced.
+pub spec fn is_generated(op: Operation, set: GeneratorSet, centering: Centering) -> Bool {
+  any word: Word { stands_for(op, rejection.value(word, set), centering) }
+}
+
+// Whether a rejection's product is the stray translation that it reports, if it reports one.
+pub spec fn is_shown(rejected: Rejection, set: GeneratorSet, centering: Centering) -> Bool {
+  :stray_translation(by) = rejected.reason else return true
+  is_stray(rejection.value(rejected.product, set), by, centering)
+}
+
+// Whether `motion` is the pure translation `by`, give or take a lattice vector, and isn't one.
+spec fn is_stray(motion: Motion, by: Translation, centering: Centering) -> Bool {
+  motion.rotation == exact.identity()
+    and centering.has(motion.shift.minus(exact.vector(by)))
+    and not centering.has(motion.shift)
+}
+
+spec fn is_value_of(op: Operation, word: Word, set: GeneratorSet, centering: Centering) -> Bool {
+  if rejection.has_inverses(set) { stands_for(op, rejection.value(word, set), centering) }
+}
+
+spec fn is_invertible(op: Operation) -> Bool { exact.matrix(op.rotation).is_invertible() }
+
 spec fn suits(op: Operation, centering: Centering) -> Bool {
   centering.is_reduced(op.translation) and centering.is_kept_by(exact.matrix(op.rotation))
 }
@@ -257,6 +317,7 @@ spec fn rotations_differ(operations: [Operation]) -> Bool {
 
 spec fn Found.follows(self, earlier: Found) -> Bool {
   @centering == earlier.centering
+    and @set == earlier.set
     and earlier.operations.size <= @operations.size
     and every i in 0..earlier.operations.size { @operations[i] == earlier.operations[i] }
 }

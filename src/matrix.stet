@@ -43,6 +43,8 @@ pub fn product(a: Matrix, b: Matrix) -> Matrix {
 pub fn trace(m: Matrix) -> Int { m[0][0] + m[1][1] + m[2][2] }
 
 pub fn determinant(m: Matrix) -> Int {
+  claim result == exact.matrix(m).determinant()
+
   [a, b, c] = m
   dot(a, [b[1] * c[2] - b[2] * c[1], b[2] * c[0] - b[0] * c[2], b[0] * c[1] - b[1] * c[0]])
 }

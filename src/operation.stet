@@ -1,5 +1,6 @@
 // Symmetry operations: an integer rotation, followed by a translation in twelfths of a cell.
 import json { Json }
+import ./exact
 import ./matrix { Matrix, Vector }
 
 pub type Translation = Vector where 0 <= it[0] <= 11 and 0 <= it[1] <= 11 and 0 <= it[2] <= 11
@@ -32,6 +33,8 @@ pub type PostedRotation = Rotation
 // Returns whether some power of `rotation` is the identity. This goes by the eigenvalues, as the
 // powers themselves could overflow.
 pub fn has_finite_order(rotation: Rotation) -> Bool {
+  claim if result { exact.matrix(rotation).is_invertible() }
+
   sign = matrix.determinant(rotation)
   square = matrix.product(rotation, rotation)
   trace = matrix.trace(rotation)

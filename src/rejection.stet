@@ -1,6 +1,9 @@
 // Why a generator set isn't a space group, and the product that shows it.
-import ./operation { Translation }
+import ./exact { Motion }
+import ./operation { GeneratorSet, Translation }
 import ./triplet
+
+part proofs/rejection
 
 // One of a set's generators or centering vectors, numbered from 1 in the order they were posted.
 pub type Source = generator(Int) | centering(Int)
@@ -10,23 +13,97 @@ pub data Factor { source: Source, power: Int = 1 }
 // A product of factors, of which the rightmost acts first.
 pub type Word = List<Factor>
 
+// The motion that a word stands for in a set, with nothing reduced.
+pub spec fn value(word: [Factor], set: GeneratorSet) -> Motion {
+  last = word.last() else return exact.no_motion()
+  value(word[..word.size - 1], set).times(motion_of(last.source, set).power(last.power))
+}
+
+pub spec fn motion_of(source: Source, set: GeneratorSet) -> Motion {
+  opaque
+  match source {
+    :generator(number) if 1 <= number <= set.generators.size =>
+      exact.motion(set.generators[number - 1])
+    :centering(number) if 1 <= number <= set.centering.size =>
+      exact.translation(exact.vector(set.centering[number - 1]))
+    else => exact.no_motion()
+  }
+}
+
+// Whether each generator has an inverse, as any that can be posted does.
+pub spec fn has_inverses(set: GeneratorSet) -> Bool {
+  opaque
+  every generator in set.generators { exact.matrix(generator.rotation).is_invertible() }
+}
+
 // Returns the product of two words, in which neighbors with the same source are one power.
 pub fn join(left: Word, right: Word) -> Word {
+  claim every set: GeneratorSet {
+    if has_inverses(set) {
+      value(result, set) == value(left, set).times(value(right, set))
+    }
+  }
+
   var word = copy left
-  for factor in right {
-    var power = factor.power
-    if word.last() is some(last) and last.source == factor.source {
-      power += last.power
-      _ = word.pop()
+  prove every set: GeneratorSet {
+    value(left, set) == value(left, set).times(value(right[..0], set))
+  } by {
+    exact.no_motion_is_neutral(value(left, set))
+  }
+
+  for at, factor in right {
+    invariant every set: GeneratorSet {
+      if has_inverses(set) {
+        value(word, set) == value(left, set).times(value(right[..at], set))
+      }
     }
 
-    if power != 0 { word.push(Factor { ..factor, power }) }
+    append(edit word, factor)
+    prove every set: GeneratorSet {
+      if has_inverses(set) {
+        value(word, set) == value(left, set).times(value(right[..at + 1], set))
+      }
+    } by {
+      value_with(right[..at], factor, right[..at + 1], set)
+      exact.motions_associate(
+        value(left, set),
+        value(right[..at], set),
+        motion_of(factor.source, set).power(factor.power),
+      )
+    }
   }
 
   word
 }
 
+fn append(edit word: Word, factor: Factor) {
+  claim every set: GeneratorSet {
+    if has_inverses(set) {
+      value(word, set)
+        == value(old word, set).times(motion_of(factor.source, set).power(factor.power))
+    }
+  } by {
+    merging_keeps_value(old word, factor, word, set)
+  }
+
+  var power = factor.power
+  if word.last() is some(last) and last.source == factor.source {
+    power += last.power
+    _ = word.pop()
+  }
+
+  if power != 0 { word.push(Factor { ..factor, power }) }
+}
+
 pub fn inverse(word: Word) -> Word {
+  claim every set: GeneratorSet {
+    if has_inverses(set) {
+      value(word, set).times(value(result, set)) == exact.no_motion()
+    }
+  } by {
+    opposite_undoes(word, result, set)
+  }
+
   word.reversed().map(factor => Factor { ..factor, power: -factor.power })
 }
 

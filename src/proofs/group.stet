@@ -22,3 +22,92 @@ proof fn product_stands_for(
   rest = a.rotation.apply(t).plus(s).minus(exact.vector(ab.translation))
   lattice.has_sum(centering, turned.plus(a.shift.minus(s).times(1)), rest, 1)
 }
+
+proof fn identity_suits(centering: Centering) {
+  claim suits(identity, centering), is_invertible(identity)
+  claim stands_for(identity, exact.no_motion(), centering)
+
+  lattice.identity_keeps(centering)
+  lattice.has_zero(centering)
+}
+
+proof fn generator_is_own_word(set: GeneratorSet, at: Int) {
+  require 0 <= at < set.generators.size
+  claim rejection.value([Factor { source: :generator(at + 1) }], set)
+    == exact.motion(set.generators[at])
+
+  rejection.value_of_one(Factor { source: :generator(at + 1) }, set)
+  exact.small_powers(exact.motion(set.generators[at]))
+}
+
+proof fn conjugate_word_is_rotated(word: Word, set: GeneratorSet, at: Int, place: Int) {
+  require 0 <= at < set.generators.size, 0 <= place < set.centering.size
+
+  spec g = Factor { source: :generator(at + 1) }
+  spec generator = exact.motion(set.generators[at])
+  spec vector = exact.vector(set.centering[place])
+
+  require word == [g, Factor { source: :centering(place + 1) }, Factor { ..g, power: -1 }]
+
+  claim if rejection.has_inverses(set) {
+    rejection.value(word, set) == exact.translation(generator.rotation.apply(vector))
+  } by {
+    exact.small_powers(generator)
+    exact.small_powers(exact.translation(vector))
+    exact.no_motion_is_neutral(generator)
+    exact.conjugate_is_rotated(generator, vector)
+    prove rejection.motion_of(g.source, set) == generator
+    prove rejection.motion_of(word[1].source, set) == exact.translation(vector)
+    unfold rejection.value(word, set) 4
+  }
+}
+
+proof fn product_suits(found: Found, left: Int, right: Int, ab: Operation, word: Word) {
+  require 0 <= left < found.operations.size, 0 <= right < found.operations.size
+
+  spec (a, b) = (found.operations[left], found.operations[right])
+  spec (first, second) =
+    (rejection.value(found.words[left], found.set), rejection.value(found.words[right], found.set))
+
+  require is_product(ab, a, b, found.centering)
+  require if rejection.has_inverses(found.set) {
+    rejection.value(word, found.set) == first.times(second)
+  }
+
+  claim suits(ab, found.centering), is_value_of(ab, word, found.set, found.centering)
+
+  lattice.product_keeps(found.centering, exact.matrix(a.rotation), exact.matrix(b.rotation))
+  if rejection.has_inverses(found.set) {
+    product_stands_for(ab, a, b, first, second, found.centering)
+  }
+}
+
+// Two reduced operations that differ only in their translations don't differ by a lattice vector.
+proof fn quotient_is_stray(
+  op: Operation,
+  known: Operation,
+  a: Motion,
+  b: Motion,
+  undo_b: Motion,
+  by: Translation,
+  centering: Centering,
+) {
+  spec (s, t) = (exact.vector(op.translation), exact.vector(known.translation))
+
+  require stands_for(op, a, centering),
+    stands_for(known, b, centering),
+    b.times(undo_b) == exact.no_motion()
+  require suits(op, centering), suits(known, centering), op.rotation == known.rotation, op != known
+  require centering.has(s.minus(t).minus(exact.vector(by)))
+
+  claim is_stray(a.times(undo_b), by, centering)
+
+  exact.quotient_is_translation(a, b, undo_b)
+  (shift, slack) = (a.shift.minus(b.shift), a.shift.minus(s).minus(b.shift.minus(t)))
+  lattice.has_difference(centering, a.shift.minus(s), b.shift.minus(t))
+  lattice.has_difference(centering, shift, slack)
+  lattice.has_difference(centering, shift.minus(exact.vector(by)), slack)
+  if centering.has(s.minus(t)) {
+    lattice.reduced_is_unique(centering, op.translation, known.translation)
+  }
+}

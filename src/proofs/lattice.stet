@@ -318,3 +318,24 @@ pub proof fn keeps_what_it_is_made_of(lattice: Lattice, vectors: [Vector], m: ex
   prove every v in edges { lattice.has(m.apply(exact.vector(v))) }
   has_images_of_sums(lattice, m, lattice.basis, edges + vectors)
 }
+
+pub proof fn has_difference(lattice: Lattice, a: exact.Vector, b: exact.Vector) {
+  require lattice.has(b)
+  claim lattice.has(a.minus(b)) == lattice.has(a)
+
+  if lattice.has(a) { has_sum(lattice, a, b, -1) }
+  if lattice.has(a.minus(b)) { has_sum(lattice, a.minus(b), b, 1) }
+}
+
+pub proof fn member_reduces_to_zero(lattice: Lattice, v: Vector) {
+  claim every rest: Vector {
+    if lattice.has(exact.vector(v))
+        and lattice.is_reduced(rest)
+        and lattice.has(exact.vector(v).minus(exact.vector(rest))) {
+      rest == matrix.zero
+    }
+  } by {
+    has_sum(lattice, exact.vector(v), exact.vector(v).minus(exact.vector(rest)), -1)
+    reduced_is_unique(lattice, rest, matrix.zero)
+  }
+}
