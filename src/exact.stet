@@ -75,7 +75,7 @@ pub spec fn Matrix.transposed(self) -> Matrix {
   }
 }
 
-spec fn Matrix.scaled(self, factor: Int) -> Matrix {
+pub spec fn Matrix.scaled(self, factor: Int) -> Matrix {
   Matrix { x: @x.times(factor), y: @y.times(factor), z: @z.times(factor) }
 }
 

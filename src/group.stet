@@ -87,11 +87,6 @@ pub fn Group.order(self) -> Int { @operations.size * @centering.points_per_cell(
 
 pub fn Group.has(self, op: Operation) -> Bool { @operations.has(reduced(op, @centering)) }
 
-// Whether it has the set's centering, and each of its generators.
-pub fn Group.has_all_of(self, set: GeneratorSet) -> Bool {
-  @centering == Lattice(12, set.centering) and set.generators.all(generator => @has(generator))
-}
-
 // Multiplies a set's operations until no new ones appear. Fails with a Rejection as soon as a
 // product shows that they aren't a space group with this centering.
 pub fn close(set: GeneratorSet) -> Group {
@@ -100,6 +95,19 @@ pub fn close(set: GeneratorSet) -> Group {
   claim if succeeds {
     every generator in set.generators {
       result.operations.has(reduced(generator, result.centering))
+    }
+  }
+
+  // It has every product of the set, so a set that yields a stray translation never closes.
+  claim if succeeds {
+    every word: Word { result.contains(rejection.value(word, set)) }
+  }
+
+  claim if succeeds {
+    every word: Word {
+      if rejection.value(word, set).rotation == exact.identity() {
+        result.centering.has(rejection.value(word, set).shift)
+      }
     }
   }
 
@@ -133,7 +141,13 @@ pub fn close(set: GeneratorSet) -> Group {
     prove stands_for(op, rejection.value(found.words[at], set), centering)
   }
 
-  Group { operations: found.operations, centering }
+  closed = Group { operations: found.operations, centering }
+  prove every generator in set.generators { closed.contains(exact.motion(generator)) } by {
+    prove stands_for(reduced(generator, centering), exact.motion(generator), centering)
+  }
+
+  proof contains_every_word(closed, set)
+  closed
 }
 
 // For a generator g and a centering vector c, g c g^-1 is the translation by the rotated c. Unless

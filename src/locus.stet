@@ -1,9 +1,12 @@
 // Points, lines and planes in a crystal, and the parts of one that an operation leaves in place.
+import ./exact { Motion }
 import ./group { Centering }
 import ./lattice { Lattice }
 import ./matrix { Matrix, Vector }
 import ./operation { Operation }
 import ./triplet
+
+part proofs/locus
 
 // Coordinates are counted in 576ths of a cell, which is exact. A site's operations fix the mean of
 // their translations, which are in twelfths, and the number of them divides 48.
@@ -13,7 +16,18 @@ pub const grid = 12 * 48
 pub type FineLattice = Lattice where it.cell == grid
 
 pub fn fine_lattice(centering: Centering) -> FineLattice {
-  Lattice(grid, centering.basis.map(v => matrix.scale(v, grid / 12)))
+  claim is_fine_form(result, centering)
+
+  [a, b, c] = centering.basis
+  Lattice { cell: grid, basis: [on_grid(a), on_grid(b), on_grid(c)] }
+}
+
+fn on_grid(twelfths: Vector) -> Vector { matrix.scale(twelfths, grid / 12) }
+
+pub spec fn is_fine_form(fine: FineLattice, centering: Centering) -> Bool {
+  every at in 0..3 {
+    exact.vector(fine.basis[at]) == exact.vector(centering.basis[at]).times(grid / 12)
+  }
 }
 
 // The points `origin + x directions[0] + y directions[1] + z directions[2]`, for any x, y and z.
@@ -29,8 +43,25 @@ pub fn Locus.text(self) -> Text {
 
 pub fn Locus.dimension(self) -> Int { @directions.count(direction => direction != matrix.zero) }
 
+// Whether `motion` takes each point of `from` to the same point of `to`, give or take a lattice
+// vector.
+pub spec fn takes(motion: Motion, from: Locus, to: Locus, fine: FineLattice) -> Bool {
+  opaque
+  fine.has(miss(motion, from, to)) and every at in 0..3 {
+    motion.rotation.apply(exact.vector(from.directions[at])) == exact.vector(to.directions[at])
+  }
+}
+
+spec fn miss(motion: Motion, from: Locus, to: Locus) -> exact.Vector {
+  motion.rotation.apply(exact.vector(from.origin))
+    .plus(motion.shift.times(grid / 12))
+    .minus(exact.vector(to.origin))
+}
+
 // Returns where `op` takes each point. So it's the same Locus only if no point moves.
 pub fn Locus.moved_by(self, op: Operation, fine: FineLattice) -> Locus {
+  claim takes(exact.motion(op), self, result, fine), fine.is_reduced(result.origin)
+
   Locus {
     origin: fine.reduce(moved(@origin, op)),
     directions: matrix.product(@directions, matrix.transposed(op.rotation)),
@@ -38,18 +69,27 @@ pub fn Locus.moved_by(self, op: Operation, fine: FineLattice) -> Locus {
 }
 
 fn moved(point: Vector, op: Operation) -> Vector {
-  matrix.add(matrix.apply(op.rotation, point), matrix.scale(op.translation, grid / 12))
+  matrix.add(matrix.apply(op.rotation, point), on_grid(op.translation))
 }
 
 // Returns the one way of writing these points, which is the same for their copies in other cells.
 // Each direction is named after the first axis that it moves along.
 pub fn Locus.normalized(self, fine: FineLattice) -> Locus {
+  claim fine.is_reduced(result.origin)
+
   var directions = [matrix.zero; 3]
   for direction in lattice.normal_form(@directions) {
     directions[first_axis(direction)] = direction
   }
 
-  Locus { origin: Lattice(grid, fine.basis[..] + directions[..]).reduce(@origin), directions }
+  steps = fine.basis[..] + directions[..]
+  along = Lattice(grid, steps)
+  prove every at, v in fine.basis {
+    (lattice.cell_edges(grid) + steps)[at + 3] == v and along.has(exact.vector(v))
+  }
+
+  proof lattice.larger_has_shorter_basis(along, fine)
+  Locus { origin: along.reduce(@origin), directions }
 }
 
 fn first_axis(v: [Int]) -> Int {

@@ -23,6 +23,7 @@ import ./pages/layout
 import ./pages/new_set as new_set_page
 import ./pages/set as set_page
 import ./pages/sign_in as sign_in_page
+import ./privacy
 import ./sets
 import ./state { database }
 

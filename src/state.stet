@@ -5,6 +5,7 @@ import server/private_rows { Private }
 import server/saved_state { Tx }
 import server/store
 import ./access
+import ./group
 import ./labs { Labs }
 import ./operation { GeneratorSet }
 import ./rejection { Rejection }
@@ -22,6 +23,16 @@ pub table Outcome.status(self) -> Str {
   :closed(_)   => "closed"
   :rejected(_) => "rejected"
   :failed      => "failed"
+}
+
+// Closes the set again, which takes far less time than finding its orbits.
+fn Outcome.fits(self, set: GeneratorSet) -> Bool {
+  if self is :queued | :failed { return true }
+  closed = group.close(set) catch rejected {
+    return self is :rejected(stored) and stored == rejected
+  }
+
+  self is :closed(found) and found.group == closed
 }
 
 pub data Submission { name: Name, posted_at: Moment, set: GeneratorSet, outcome: Outcome = :queued }
@@ -86,11 +97,13 @@ pub State is saved_state.Stored {
     State { labs: _, sets, revisions: _ } = after
 
     only_own_sets = sets.all_changes(before.sets, ((owner, _), _, _) => owner == tx.user_id)
-    tx.guard_rule("a member can change only their own sets", only_own_sets)
+    kept_only_own_sets = tx.keeps_rule("a member can change only their own sets", only_own_sets)
+    proved require kept_only_own_sets
 
     // A row's owner decides who can read it.
     true_owner = sets.all_new_values(before.sets, row => row.owner, id => id == tx.user_id)
-    tx.guard_rule("a set belongs to the member who posted it", true_owner)
+    kept_true_owner = tx.keeps_rule("a set belongs to the member who posted it", true_owner)
+    proved require kept_true_owner
 
     // The two rules above refuse any row that the writer can't open.
     writer = access.writer_for(tx)
@@ -101,16 +114,15 @@ pub State is saved_state.Stored {
         and writer.open(now)?.set == queued.set
     })
 
-    tx.guard_rule("a set's generators and its answer never change", is_final)
+    kept_is_final = tx.keeps_rule("a set's generators and its answer never change", is_final)
+    proved require kept_is_final
 
-    // A Group is closed and has no stray translation, so none has all of a set that yields one.
-    is_own_group = sets.all_changes(before.sets, (_, _, new_row) => {
+    is_own_answer = sets.all_changes(before.sets, (_, _, new_row) => {
       submission = writer.open(new_row else return true) else return false
-      :closed(found) = submission.outcome else return true
-      found.group.has_all_of(submission.set)
+      submission.outcome.fits(submission.set)
     })
 
-    tx.guard_rule("a stored group has its set's generators and centering", is_own_group)
+    tx.guard_rule("a stored group or rejection is the one that its set gives", is_own_answer)
 
     // A request may break this rule, and then gets 409 with the message.
     tx.guard_rule(

@@ -1,5 +1,6 @@
 // These tests break each rule in `State.rules` on purpose. The routes never do, so nothing else
 // would notice if a rule were weakened or removed.
+import ./rejection { Factor }
 import ./samples { set_of }
 
 // Returns whether the rules let `user_id` make this edit, starting from a State in which Ann has
@@ -46,23 +47,43 @@ test "a set's generators and its answer never change" {
   )
 
   var before = State {}, tx = saved_state.fake_tx("ann", Moment.epoch())
-  rejection = Rejection { reason: :infinite_order, product: [] }
-  before.sets.put(("ann", "0"), with_outcome(:rejected(rejection)))
+  rejected = Rejection { reason: :infinite_order, product: [] }
+  before.sets.put(("ann", "0"), with_outcome(:rejected(rejected)))
   var after = copy before
   after.sets.put(("ann", "0"), closed)
   saved_state.run_rules(before, after, edit tx)
   expect tx.broken_rule is not none
 }
 
-test "a stored group has its set's generators and centering" {
-  mirror = Outcome.closed(wyckoff.solve(set_of("-x,y,z")))
-  expect is_allowed(
-    "ann",
-    state => state.sets.put(("ann", "1"), with_outcome(mirror, set_of("-x,y,z"))),
-  )
+fn may_store(outcome: Outcome, set: GeneratorSet) -> Bool {
+  is_allowed("ann", state => state.sets.put(("ann", "1"), with_outcome(outcome, set)))
+}
 
-  other = each(set_of("-x,y,z -x,y+1/2,z"), set_of("-x,y,z", "1/2,1/2,0"))
-  expect not is_allowed("ann", state => state.sets.put(("ann", "1"), with_outcome(mirror, other)))
+test "a stored group is the one that its set gives, and no smaller or larger" {
+  mirror = Outcome.closed(wyckoff.solve(set_of("-x,y,z")))
+  expect may_store(mirror, set_of("-x,y,z"))
+
+  other = each(
+    set_of("-x,y,z -x,y+1/2,z"),
+    set_of("-x,y,z", "1/2,1/2,0"),
+    set_of("-x,y,z x,-y,z"),
+    no_generators,
+  )
+  expect not may_store(mirror, other)
+}
+
+test "a stored rejection is the one that its set gives" {
+  stray = set_of("x+1/2,y,z")
+  rejected = Outcome.rejected(Rejection {
+    reason: :stray_translation([6, 0, 0]),
+    product: [Factor { source: :generator(1) }],
+  })
+
+  expect may_store(rejected, stray)
+  expect not may_store(
+    rejected,
+    each(no_generators, set_of("x,y+1/2,z"), set_of("x,y,z x+1/2,y,z")),
+  )
 }
 
 test "a member has at most 1,000 sets" {

@@ -82,6 +82,91 @@ test "each of the 230 space groups has as many positions as in the International
   check_by_brute_force(found)
 }
 
+// In the Tables' settings, every special point has its coordinates in 24ths.
+const steps = 24
+
+fn image_of(point: Vector, op: Operation) -> Vector {
+  [a, b, c] = op.rotation
+  [x, y, z] = point
+  [
+    (a[0] * x + a[1] * y + a[2] * z + 2 * op.translation[0]).floor_mod(steps),
+    (b[0] * x + b[1] * y + b[2] * z + 2 * op.translation[1]).floor_mod(steps),
+    (c[0] * x + c[1] * y + c[2] * z + 2 * op.translation[2]).floor_mod(steps),
+  ]
+}
+
+fn number_of(point: Vector) -> Int { (point[0] * steps + point[1]) * steps + point[2] }
+
+fn point_at(number: Int) -> Vector {
+  [number / steps / steps, number / steps % steps, number % steps]
+}
+
+// Returns whether each special point of the grid is in exactly one of the orbits, and each special
+// orbit has such a point. This uses none of the code that searches for orbits.
+fn covers_special_points(closed: Group, orbits: [Orbit]) -> Bool {
+  // This numbers each point's images, and counts the operations that fix it.
+  var classes = List.filled(steps.pow(3), -1), site_orders = Map<Int, Int>()
+  vectors = closed.centering.points().map(v => matrix.scale(v, 2))
+  for number in 0..classes.size {
+    if classes[number] >= 0 { continue }
+    for op in closed.operations {
+      image = image_of(point_at(number), op)
+      for vector in vectors {
+        other = number_of(in_cell(matrix.add(image, vector), steps))
+        classes[other] = number
+        if other == number { site_orders.increment(number) }
+      }
+    }
+  }
+
+  var owners = Map<Int, Int>()
+  for at, orbit in orbits {
+    Locus { origin, directions } = orbit.representative()
+    used = directions.filter(direction => direction != matrix.zero)
+    if used.size == 3 { continue }
+    if origin.any(entry => entry * steps % locus.grid != 0) { return false }
+
+    for code in 0..steps.pow(used.size) {
+      var point: Vector = [
+        origin[0] * steps / locus.grid,
+        origin[1] * steps / locus.grid,
+        origin[2] * steps / locus.grid,
+      ]
+      for i, direction in used {
+        point = matrix.add(point, matrix.scale(direction, code / steps.pow(i)))
+      }
+
+      // A point that has more symmetry belongs to another orbit.
+      class = classes[number_of(in_cell(point, steps))]
+      if site_orders.get(class) == orbit.site.operations.size
+          and owners.get_or_insert(class, at) != at {
+        return false
+      }
+    }
+
+    if not owners.any((_, owner) => owner == at) { return false }
+  }
+
+  site_orders.all((class, order) => owners.has(class) == (order > 1))
+}
+
+test "in each of the 230 space groups, each special point is in exactly one orbit" {
+  set_time_limit(120s)
+  found = solve(known_group(each(1..231)).set)
+  expect covers_special_points(found.group, found.orbits)
+}
+
+test "that count notices a missing orbit, and one that's repeated from another of its points" {
+  found = solve(known_group(194).set)
+  at = each(1..12)
+  var fewer = copy found.orbits, more = copy found.orbits, twin = copy found.orbits[at]
+  fewer.remove(at)
+  twin.coordinates.reverse()
+  more.push(twin)
+  expect not covers_special_points(found.group, fewer)
+    and not covers_special_points(found.group, more)
+}
+
 fn pattern(found: SpaceGroup) -> List<Text> {
   found.orbits
     .map(orbit => "{orbit.multiplicity} {orbit.site.symbol} {orbit.representative().dimension()}")
@@ -115,6 +200,22 @@ test "an orbit that breaks the rule about the order is refused" {
   expect tasks.isolated(() => SpaceGroup {
     group: group.close(known_group(2).set),
     orbits: found,
+  }) fails tasks.StopReport { reason: :panic, .. }
+}
+
+test "a table that's empty, lacks the general position or repeats an orbit is refused" {
+  orbits = solve(known_group(2).set).orbits
+  damaged: List<Orbit> = each([], copy orbits[1..], orbits + [orbits[1]])
+  expect Table.of(orbits) is not none and Table.of(damaged) is none
+}
+
+test "the search refuses an orbit that it has, from any of its loci" {
+  sim.allow_panics(1)
+  found = solve(known_group(14).set)
+  fine = locus.fine_lattice(found.group.centering)
+  expect tasks.isolated(() => {
+    var search = Search { found: [], seen: Set() }
+    for place in found.orbits[1].coordinates { search.add(place, found.group, fine) }
   }) fails tasks.StopReport { reason: :panic, .. }
 }
 

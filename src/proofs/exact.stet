@@ -53,7 +53,7 @@ proof fn scaling_commutes(a: Matrix, b: Matrix, factor: Int) {
   row_scales(b.z, a, factor)
 }
 
-proof fn row_scales(row: Vector, m: Matrix, factor: Int) {
+pub proof fn row_scales(row: Vector, m: Matrix, factor: Int) {
   claim m.scaled(factor).combine(row) == m.combine(row).times(factor)
   claim m.combine(row.times(factor)) == m.combine(row).times(factor)
 }
@@ -149,4 +149,28 @@ pub proof fn conjugate_is_rotated(a: Motion, by: Vector) {
   identity_is_neutral(a.rotation, by)
   inverse_undoes(a)
   quotient_is_translation(a.times(translation(by)), a, a.inverse())
+}
+
+pub proof fn left_factor_cancels(m: Matrix, a: Matrix, b: Matrix) {
+  require m.is_invertible()
+  claim if m.times(a) == m.times(b) { a == b }
+
+  matrix_inverse_undoes(m)
+  matrices_associate(m.inverse(), m, a)
+  matrices_associate(m.inverse(), m, b)
+  identity_is_neutral(a, zero())
+  identity_is_neutral(b, zero())
+}
+
+pub proof fn inverse_is_unique(a: Motion, b: Motion) {
+  require a.rotation.is_invertible(), a.times(b) == no_motion()
+  claim b == a.inverse()
+
+  inverse_undoes(a)
+  cancel(a.inverse(), a, b)
+  no_motion_is_neutral(b)
+}
+
+pub proof fn apply_to_multiple(m: Matrix, v: Vector, factor: Int) {
+  claim m.apply(v.times(factor)) == m.apply(v).times(factor)
 }

@@ -111,3 +111,115 @@ proof fn quotient_is_stray(
     lattice.reduced_is_unique(centering, op.translation, known.translation)
   }
 }
+
+// Multiplying by an operation only reorders the rotations, so one of them gives the identity.
+pub proof fn has_inverse_rotation(group: Group, rotation: exact.Matrix) {
+  require any op in group.operations { exact.matrix(op.rotation) == rotation }
+  claim any op in group.operations {
+    rotation.times(exact.matrix(op.rotation)) == exact.identity()
+  }
+
+  operations = group.operations
+  rotations = operations.map(op => exact.matrix(op.rotation))
+  if operations.first_where(op => exact.matrix(op.rotation) == rotation) is some(a) {
+    prove every b in operations { rotations.has(rotation.times(exact.matrix(b.rotation))) } by {
+      if operations.find_where(op => is_product(op, a, b, group.centering)) is some(at) {
+        prove rotations[at] == rotation.times(exact.matrix(b.rotation))
+      }
+    }
+
+    prove every i in 0..operations.size {
+      every j in 0..i { rotation.times(rotations[i]) != rotation.times(rotations[j]) }
+    } by {
+      exact.left_factor_cancels(rotation, rotations[i], rotations[j])
+    }
+
+    pigeonhole(operations, op => rotation.times(exact.matrix(op.rotation)), rotations)
+    prove rotations[0] == exact.identity()
+  }
+}
+
+proof fn contains_translation(group: Group, by: exact.Vector) {
+  claim group.contains(exact.translation(by)) == group.centering.has(by)
+
+  prove stands_for(group.operations[0], exact.translation(by), group.centering)
+    == group.centering.has(by)
+  prove every at, op in group.operations {
+    if exact.matrix(op.rotation) == exact.identity() { at == 0 }
+  }
+}
+
+pub proof fn contains_inverse(group: Group, a: Motion) {
+  require group.contains(a)
+  claim group.contains(a.inverse())
+
+  has_inverse_rotation(group, a.rotation)
+  if group.operations.first_where(
+    op => a.rotation.times(exact.matrix(op.rotation)) == exact.identity()
+  ) is some(op) {
+    b = exact.motion(op)
+    lattice.has_zero(group.centering)
+    prove stands_for(op, b, group.centering)
+    is_closed_before_reducing(group, a, b)
+
+    // So a b is a lattice vector, and b is the inverse once that's taken off.
+    slack = a.times(b).shift
+    prove a.times(b) == exact.translation(slack)
+    contains_translation(group, slack)
+    back = exact.zero().minus(slack)
+    lattice.has_difference(group.centering, exact.zero(), slack)
+    contains_translation(group, back)
+    is_closed_before_reducing(group, b, exact.translation(back))
+    exact.identity_is_neutral(exact.identity(), back)
+    prove a.times(b).times(exact.translation(back)) == exact.no_motion()
+    exact.motions_associate(a, b, exact.translation(back))
+    exact.inverse_is_unique(a, b.times(exact.translation(back)))
+  }
+}
+
+proof fn contains_power(group: Group, a: Motion, n: Int) {
+  require group.contains(a)
+  decreases n.abs()
+  claim group.contains(a.power(n))
+
+  if n == 0 {
+    lattice.has_zero(group.centering)
+    contains_translation(group, exact.zero())
+  } else {
+    (nearer, step) = if n > 0 { (n - 1, a) } else { (n + 1, a.inverse()) }
+    contains_inverse(group, a)
+    contains_power(group, a, nearer)
+    is_closed_before_reducing(group, a.power(nearer), step)
+  }
+}
+
+proof fn contains_word(group: Group, set: GeneratorSet, word: [Factor]) {
+  require every generator in set.generators { group.contains(exact.motion(generator)) }
+  require every v in set.centering { group.centering.has(exact.vector(v)) }
+  claim group.contains(rejection.value(word, set))
+
+  lattice.has_zero(group.centering)
+  contains_translation(group, exact.zero())
+  if word.last() is some(last) {
+    (rest, base) = (word[..word.size - 1], rejection.motion_of(last.source, set))
+    contains_translation(group, base.shift)
+    contains_word(group, set, rest)
+    contains_power(group, base, last.power)
+    is_closed_before_reducing(group, rejection.value(rest, set), base.power(last.power))
+  }
+}
+
+proof fn contains_every_word(group: Group, set: GeneratorSet) {
+  require every generator in set.generators { group.contains(exact.motion(generator)) }
+  require group.centering.is_made_of(set.centering)
+  claim every word: Word {
+    group.contains(rejection.value(word, set))
+      and if rejection.value(word, set).rotation == exact.identity() {
+        group.centering.has(rejection.value(word, set).shift)
+      }
+  } by {
+    prove every at, v in set.centering { (lattice.cell_edges(12) + set.centering)[at + 3] == v }
+    contains_word(group, set, word)
+    contains_translation(group, rejection.value(word, set).shift)
+  }
+}

@@ -339,3 +339,26 @@ pub proof fn member_reduces_to_zero(lattice: Lattice, v: Vector) {
     reduced_is_unique(lattice, rest, matrix.zero)
   }
 }
+
+pub proof fn larger_has_shorter_basis(larger: Lattice, lattice: Lattice) {
+  require every v in lattice.basis { larger.has(exact.vector(v)) }
+  claim every axis in 0..3 { larger.basis[axis][axis] <= lattice.basis[axis][axis] }
+
+  unfold larger.has(exact.vector(lattice.basis[0]))
+  unfold larger.has(exact.vector(lattice.basis[1]))
+  unfold larger.has(exact.vector(lattice.basis[2]))
+}
+
+pub proof fn scaled_has_member(scaled: Lattice, lattice: Lattice, factor: Int, v: exact.Vector) {
+  require every at in 0..3 {
+    exact.vector(scaled.basis[at]) == exact.vector(lattice.basis[at]).times(factor)
+  }
+
+  require lattice.has(v)
+  claim scaled.has(v.times(factor))
+
+  counts = lattice.counts_for(v)
+  prove exact.matrix(scaled.basis) == exact.matrix(lattice.basis).scaled(factor)
+  exact.row_scales(counts, exact.matrix(lattice.basis), factor)
+  has_combination(scaled, counts)
+}
