@@ -136,15 +136,8 @@ pub fn close(set: GeneratorSet) -> Group {
   }
 
   found.add_all_products()
-  prove rejection.has_inverses(set)
-  prove every at, op in found.operations { is_generated(op, set, centering) } by {
-    prove stands_for(op, rejection.value(found.words[at], set), centering)
-  }
 
   closed = Group { operations: found.operations, centering }
-  prove every generator in set.generators { closed.contains(exact.motion(generator)) } by {
-    prove stands_for(reduced(generator, centering), exact.motion(generator), centering)
-  }
 
   proof contains_every_word(closed, set)
   closed

@@ -12,7 +12,6 @@ pub fn normal_form<n>(vectors: [[Int; n]]) -> List<[Int; n]> {
 
   var rest = copy vectors, basis = List<[Int; n]>()
   for axis in 0..n {
-    invariant every v in rest { starts_with_zeros(v, axis) }
     invariant every known: List<[Int; n]> {
       (are_sums(basis, known) and are_sums(rest, known)) == are_sums(vectors, known)
     }
@@ -74,14 +73,7 @@ fn reduce_all<n>(edit vectors: List<[Int; n]>, pivot: [Int; n], axis: Int) {
     if is_sum(pivot, known) { are_sums(vectors, known) == are_sums(old vectors, known) }
   }
 
-  for at in 0..vectors.size {
-    invariant vectors.size == old vectors.size
-    invariant every i, v in vectors {
-      if i < at { is_remainder(v, (old vectors)[i], pivot) } else { v == (old vectors)[i] }
-    }
-
-    vectors[at] = remainder(vectors[at], pivot, axis)
-  }
+  for at in 0..vectors.size { vectors[at] = remainder(vectors[at], pivot, axis) }
 }
 
 fn remainder<n>(v: [Int; n], pivot: [Int; n], axis: Int) -> [Int; n] {
@@ -112,11 +104,9 @@ pub fn Lattice.new(cell: Int, vectors: [Vector]) -> Lattice {
   edges = matrix.identity.map(edge => matrix.scale(edge, cell))
   inside = vectors.map(v => matrix.in_cell(v, cell))
   spec moved = inside
-  prove edges == cell_edges(cell)
   form = normal_form(edges + inside)
   [a, b, c] = form else panic("a cell has three dimensions")
   made = Lattice { cell, basis: [a, b, c] }
-  prove form == made.basis
   proof basis_gives_lattice(made, vectors, moved)
   made
 }

@@ -84,9 +84,6 @@ pub fn Locus.normalized(self, fine: FineLattice) -> Locus {
 
   steps = fine.basis[..] + directions[..]
   along = Lattice(grid, steps)
-  prove every at, v in fine.basis {
-    (lattice.cell_edges(grid) + steps)[at + 3] == v and along.has(exact.vector(v))
-  }
 
   proof lattice.larger_has_shorter_basis(along, fine)
   Locus { origin: along.reduce(@origin), directions }

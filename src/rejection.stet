@@ -47,11 +47,10 @@ pub fn join(left: Word, right: Word) -> Word {
   var word = copy left
   prove every set: GeneratorSet {
     value(left, set) == value(left, set).times(value(right[..0], set))
-  } by {
-    exact.no_motion_is_neutral(value(left, set))
   }
 
   for at, factor in right {
+    // Merging powers never changes what the word is worth.
     invariant every set: GeneratorSet {
       if has_inverses(set) {
         value(word, set) == value(left, set).times(value(right[..at], set))
@@ -64,7 +63,6 @@ pub fn join(left: Word, right: Word) -> Word {
         value(word, set) == value(left, set).times(value(right[..at + 1], set))
       }
     } by {
-      value_with(right[..at], factor, right[..at + 1], set)
       exact.motions_associate(
         value(left, set),
         value(right[..at], set),

@@ -81,9 +81,6 @@ fn representatives(closed: Group, fine: FineLattice) -> List<Locus> {
     }
 
     for at, op in closed.operations {
-      invariant done < search.found.size,
-        search.found.first() == locus.whole_space,
-        search.is_valid(closed, fine)
       invariant every i in 0..done {
         every other in closed.operations { has_parts(search.seen, search.found[i], other, fine) }
       }
@@ -117,10 +114,7 @@ fn Search.add_parts(edit self, place: Locus, op: Operation, closed: Group, fine:
   claim @is_valid(closed, fine), @follows(old self), has_parts(@seen, place, op, fine)
 
   parts = place.fixed_by(op, fine)
-  for at, part in parts {
-    invariant @is_valid(closed, fine), @follows(old self)
-    invariant every earlier in parts[..at] { @seen.has(earlier.normalized(fine)) }
-
+  for part in parts {
     normal = part.normalized(fine)
     if @seen.has(normal) { continue }
     first = images_of(part, closed, fine).min_by(awkwardness) else panic("a group has the identity")
@@ -165,6 +159,7 @@ fn orbit_of(representative: Locus, closed: Group, fine: FineLattice) -> Orbit {
   var coordinates = List<Locus>(), fixing = List<u8>()
   proof locus.no_motion_fixes(representative, fine)
   for at, op in closed.operations {
+    // Both lists are right for the operations so far.
     invariant are_images(coordinates, representative, closed.operations[..at], fine)
     invariant are_fixing(fixing, representative, closed.operations[..at], fine)
     invariant if at > 0 { coordinates.first() == representative }

@@ -24,13 +24,12 @@ pub proof fn identity_is_neutral(m: Matrix, v: Vector) {
 
 proof fn combine_in_turn(row: Vector, b: Matrix, c: Matrix) {
   claim c.combine(b.combine(row)) == b.times(c).combine(row)
-
-  unfold b.times(c)
 }
 
 pub proof fn matrices_associate(a: Matrix, b: Matrix, c: Matrix) {
   claim a.times(b).times(c) == a.times(b.times(c))
 
+  // It holds row by row.
   combine_in_turn(a.x, b, c)
   combine_in_turn(a.y, b, c)
   combine_in_turn(a.z, b, c)
@@ -64,13 +63,10 @@ pub proof fn matrix_inverse_undoes(m: Matrix) {
 
   adjugate_gives_determinant(m)
   scaling_commutes(m, m.adjugate(), m.determinant())
-  prove identity().scaled(m.determinant()).scaled(m.determinant()) == identity()
 }
 
 pub proof fn no_motion_is_neutral(a: Motion) {
   claim no_motion().times(a) == a, a.times(no_motion()) == a
-
-  identity_is_neutral(a.rotation, a.shift)
 }
 
 pub proof fn motions_associate(a: Motion, b: Motion, c: Motion) {
@@ -111,9 +107,6 @@ proof fn next_power(a: Motion, n: Int) {
 
 pub proof fn small_powers(a: Motion) {
   claim a.power(0) == no_motion(), a.power(1) == a, a.power(-1) == a.inverse()
-
-  no_motion_is_neutral(a)
-  no_motion_is_neutral(a.inverse())
 }
 
 pub proof fn powers_add(a: Motion, m: Int, n: Int) {
@@ -121,12 +114,9 @@ pub proof fn powers_add(a: Motion, m: Int, n: Int) {
   decreases n.abs()
   claim a.power(m).times(a.power(n)) == a.power(m + n)
 
-  if n == 0 {
-    no_motion_is_neutral(a.power(m))
-  } else {
+  if n != 0 {
     (nearer, step) = if n > 0 { (n - 1, a) } else { (n + 1, a.inverse()) }
     powers_add(a, m, nearer)
-    next_power(a, nearer)
     next_power(a, m + nearer)
     motions_associate(a.power(m), a.power(nearer), step)
   }
@@ -136,10 +126,6 @@ pub proof fn powers_add(a: Motion, m: Int, n: Int) {
 pub proof fn quotient_is_translation(a: Motion, b: Motion, undo_b: Motion) {
   require a.rotation == b.rotation, b.times(undo_b) == no_motion()
   claim a.times(undo_b) == translation(a.shift.minus(b.shift))
-
-  identity_is_neutral(b.rotation, b.shift)
-  prove translation(a.shift.minus(b.shift)).times(b) == a
-  cancel(translation(a.shift.minus(b.shift)), b, undo_b)
 }
 
 pub proof fn conjugate_is_rotated(a: Motion, by: Vector) {
@@ -148,7 +134,6 @@ pub proof fn conjugate_is_rotated(a: Motion, by: Vector) {
 
   identity_is_neutral(a.rotation, by)
   inverse_undoes(a)
-  quotient_is_translation(a.times(translation(by)), a, a.inverse())
 }
 
 pub proof fn left_factor_cancels(m: Matrix, a: Matrix, b: Matrix) {

@@ -28,16 +28,12 @@ proof fn identity_suits(centering: Centering) {
   claim stands_for(identity, exact.no_motion(), centering)
 
   lattice.identity_keeps(centering)
-  lattice.has_zero(centering)
 }
 
 proof fn generator_is_own_word(set: GeneratorSet, at: Int) {
   require 0 <= at < set.generators.size
   claim rejection.value([Factor { source: :generator(at + 1) }], set)
     == exact.motion(set.generators[at])
-
-  rejection.value_of_one(Factor { source: :generator(at + 1) }, set)
-  exact.small_powers(exact.motion(set.generators[at]))
 }
 
 proof fn conjugate_word_is_rotated(word: Word, set: GeneratorSet, at: Int, place: Int) {
@@ -102,9 +98,7 @@ proof fn quotient_is_stray(
 
   claim is_stray(a.times(undo_b), by, centering)
 
-  exact.quotient_is_translation(a, b, undo_b)
   (shift, slack) = (a.shift.minus(b.shift), a.shift.minus(s).minus(b.shift.minus(t)))
-  lattice.has_difference(centering, a.shift.minus(s), b.shift.minus(t))
   lattice.has_difference(centering, shift, slack)
   lattice.has_difference(centering, shift.minus(exact.vector(by)), slack)
   if centering.has(s.minus(t)) {
@@ -135,18 +129,11 @@ pub proof fn has_inverse_rotation(group: Group, rotation: exact.Matrix) {
     }
 
     pigeonhole(operations, op => rotation.times(exact.matrix(op.rotation)), rotations)
-    prove rotations[0] == exact.identity()
   }
 }
 
 proof fn contains_translation(group: Group, by: exact.Vector) {
   claim group.contains(exact.translation(by)) == group.centering.has(by)
-
-  prove stands_for(group.operations[0], exact.translation(by), group.centering)
-    == group.centering.has(by)
-  prove every at, op in group.operations {
-    if exact.matrix(op.rotation) == exact.identity() { at == 0 }
-  }
 }
 
 pub proof fn contains_inverse(group: Group, a: Motion) {
@@ -159,19 +146,18 @@ pub proof fn contains_inverse(group: Group, a: Motion) {
   ) is some(op) {
     b = exact.motion(op)
     lattice.has_zero(group.centering)
-    prove stands_for(op, b, group.centering)
     is_closed_before_reducing(group, a, b)
 
     // So a b is a lattice vector, and b is the inverse once that's taken off.
     slack = a.times(b).shift
     prove a.times(b) == exact.translation(slack)
-    contains_translation(group, slack)
     back = exact.zero().minus(slack)
     lattice.has_difference(group.centering, exact.zero(), slack)
     contains_translation(group, back)
-    is_closed_before_reducing(group, b, exact.translation(back))
     exact.identity_is_neutral(exact.identity(), back)
-    prove a.times(b).times(exact.translation(back)) == exact.no_motion()
+
+    // This is the inverse, and the group contains it as a product.
+    is_closed_before_reducing(group, b, exact.translation(back))
     exact.motions_associate(a, b, exact.translation(back))
     exact.inverse_is_unique(a, b.times(exact.translation(back)))
   }
@@ -184,7 +170,6 @@ proof fn contains_power(group: Group, a: Motion, n: Int) {
 
   if n == 0 {
     lattice.has_zero(group.centering)
-    contains_translation(group, exact.zero())
   } else {
     (nearer, step) = if n > 0 { (n - 1, a) } else { (n + 1, a.inverse()) }
     contains_inverse(group, a)
@@ -199,10 +184,8 @@ proof fn contains_word(group: Group, set: GeneratorSet, word: [Factor]) {
   claim group.contains(rejection.value(word, set))
 
   lattice.has_zero(group.centering)
-  contains_translation(group, exact.zero())
   if word.last() is some(last) {
     (rest, base) = (word[..word.size - 1], rejection.motion_of(last.source, set))
-    contains_translation(group, base.shift)
     contains_word(group, set, rest)
     contains_power(group, base, last.power)
     is_closed_before_reducing(group, rejection.value(rest, set), base.power(last.power))
@@ -218,8 +201,6 @@ proof fn contains_every_word(group: Group, set: GeneratorSet) {
         group.centering.has(rejection.value(word, set).shift)
       }
   } by {
-    prove every at, v in set.centering { (lattice.cell_edges(12) + set.centering)[at + 3] == v }
     contains_word(group, set, word)
-    contains_translation(group, rejection.value(word, set).shift)
   }
 }

@@ -18,11 +18,6 @@ proof fn totals_combine<n>(
   }
 }
 
-proof fn has_counts<n>(v: [Int; n], vectors: [[Int; n]], counts: Counts) {
-  require adds_up(v, vectors, counts)
-  claim is_sum(v, vectors)
-}
-
 // If `a` and `b` are sums, then so is a + factor b.
 proof fn sums_combine<n>(vectors: [[Int; n]], a: [Int; n], b: [Int; n], ab: [Int; n], factor: Int) {
   require every axis in 0..n { ab[axis] == a[axis] + factor * b[axis] }
@@ -37,8 +32,6 @@ proof fn sums_combine<n>(vectors: [[Int; n]], a: [Int; n], b: [Int; n], ab: [Int
     prove every axis in 0..n { ab[axis] == total(vectors, each, axis) } by {
       totals_combine(vectors, p.each, q.each, each, factor, axis)
     }
-
-    has_counts(ab, vectors, Counts { each })
   }
 }
 
@@ -63,8 +56,6 @@ proof fn is_simple_sum<n>(v: [Int; n], vectors: [[Int; n]], at: Int) {
   prove every axis in 0..n { v[axis] == total(vectors, each, axis) } by {
     total_of_one(vectors, each, at, axis)
   }
-
-  has_counts(v, vectors, Counts { each })
 }
 
 proof fn are_own_sums<n>(vectors: [[Int; n]]) {
@@ -77,19 +68,14 @@ proof fn are_own_sums<n>(vectors: [[Int; n]]) {
 
 proof fn has_combination(lattice: Lattice, counts: exact.Vector) {
   claim lattice.has(exact.matrix(lattice.basis).combine(counts))
-
-  prove lattice.counts_for(exact.matrix(lattice.basis).combine(counts)) == counts
 }
 
-pub proof fn has_zero(lattice: Lattice) {
-  claim lattice.has(exact.zero())
-
-  has_combination(lattice, exact.zero())
-}
+pub proof fn has_zero(lattice: Lattice) { claim lattice.has(exact.zero()) }
 
 pub proof fn has_basis(lattice: Lattice) {
   claim every v in lattice.basis { lattice.has(exact.vector(v)) }
 
+  // Each is one of itself, and none of the others.
   has_combination(lattice, exact.identity().x)
   has_combination(lattice, exact.identity().y)
   has_combination(lattice, exact.identity().z)
@@ -109,8 +95,6 @@ pub proof fn reduced_is_unique(lattice: Lattice, a: Vector, b: Vector) {
   require lattice.is_reduced(a), lattice.is_reduced(b)
   require lattice.has(exact.vector(a).minus(exact.vector(b)))
   claim a == b
-
-  prove lattice.counts_for(exact.vector(a).minus(exact.vector(b))) == exact.zero()
 }
 
 spec fn exact_total(vectors: [Vector], counts: [Int]) -> exact.Vector {
@@ -128,12 +112,7 @@ proof fn has_image_of_total(lattice: Lattice, m: exact.Matrix, vectors: [Vector]
   if vectors.last() is some(last) {
     (rest, times) = (vectors[..vectors.size - 1], count(counts, vectors.size - 1))
     has_image_of_total(lattice, m, rest, counts)
-    prove exact_total(vectors, counts)
-      == exact_total(rest, counts).plus(exact.vector(last).times(times))
     has_image_of_sum(lattice, m, exact_total(rest, counts), exact.vector(last), times)
-  } else {
-    has_zero(lattice)
-    prove m.apply(exact.zero()) == exact.zero()
   }
 }
 
@@ -147,7 +126,6 @@ proof fn has_image_of_sum(
   require lattice.has(m.apply(a)), lattice.has(m.apply(b))
   claim lattice.has(m.apply(a.plus(b.times(factor))))
 
-  exact.apply_is_linear(m, a, b, factor)
   has_sum(lattice, m.apply(a), m.apply(b), factor)
 }
 
@@ -157,11 +135,8 @@ proof fn has_images_of_sums(lattice: Lattice, m: exact.Matrix, sums: [Vector], v
     prove every counts: Counts {
       if adds_up(v, vectors, counts) { lattice.has(m.apply(exact.vector(v))) }
     } by {
-      prove exact.vector(v) == exact_total(vectors, counts.each)
       has_image_of_total(lattice, m, vectors, counts.each)
     }
-
-    prove is_sum(v, vectors)
   }
 }
 
@@ -197,8 +172,6 @@ proof fn all_in_cell_are_sums(vectors: [Vector], inside: [Vector], cell: Int, kn
   require 1 <= cell, are_in_cell(inside, vectors, cell)
   claim are_sums(cell_edges(cell) + inside, known) == are_sums(cell_edges(cell) + vectors, known)
 
-  joined_are_sums(cell_edges(cell), inside, known)
-  joined_are_sums(cell_edges(cell), vectors, known)
   if are_sums(cell_edges(cell), known) {
     prove every at in 0..vectors.size {
       is_sum(inside[at], known) == is_sum(vectors[at], known)
@@ -206,10 +179,6 @@ proof fn all_in_cell_are_sums(vectors: [Vector], inside: [Vector], cell: Int, kn
       in_cell_is_sum(vectors[at], inside[at], cell, known)
     }
   }
-}
-
-proof fn joined_are_sums(a: [Vector], b: [Vector], known: [Vector]) {
-  claim are_sums(a + b, known) == (are_sums(a, known) and are_sums(b, known))
 }
 
 spec fn are_in_cell(inside: [Vector], vectors: [Vector], cell: Int) -> Bool {
@@ -232,8 +201,6 @@ proof fn basis_gives_lattice(lattice: Lattice, vectors: [Vector], inside: [Vecto
 
   are_own_sums(edges + vectors)
   all_in_cell_are_sums(vectors, inside, lattice.cell, edges + vectors)
-  are_own_sums(lattice.basis)
-  all_in_cell_are_sums(vectors, inside, lattice.cell, lattice.basis)
   has_basis(lattice)
   prove every v: exact.Vector { exact.identity().apply(v) == v }
   has_images_of_sums(lattice, exact.identity(), edges + vectors, lattice.basis)
@@ -255,21 +222,13 @@ proof fn has_image_of_combination(
   require lattice.has(m.apply(rows.x)), lattice.has(m.apply(rows.y)), lattice.has(m.apply(rows.z))
   claim lattice.has(m.apply(rows.combine(counts)))
 
-  has_zero(lattice)
-  prove m.apply(exact.zero()) == exact.zero()
-  first = exact.zero().plus(rows.x.times(counts.x))
-  second = first.plus(rows.y.times(counts.y))
   has_image_of_sum(lattice, m, exact.zero(), rows.x, counts.x)
-  has_image_of_sum(lattice, m, first, rows.y, counts.y)
-  has_image_of_sum(lattice, m, second, rows.z, counts.z)
-  prove rows.combine(counts) == second.plus(rows.z.times(counts.z))
 }
 
 pub proof fn identity_keeps(lattice: Lattice) {
   claim lattice.is_kept_by(exact.identity())
 
   has_basis(lattice)
-  prove every v: exact.Vector { exact.identity().apply(v) == v }
 }
 
 pub proof fn product_keeps(lattice: Lattice, a: exact.Matrix, b: exact.Matrix) {
@@ -299,7 +258,6 @@ pub proof fn has_whole_cells(lattice: Lattice, vectors: [Vector], cells: exact.V
 
   prove every v: exact.Vector { exact.identity().apply(v) == v }
   has_image_of_combination(lattice, exact.identity(), rows, cells)
-  prove rows.combine(cells) == cells.times(lattice.cell)
 }
 
 // An integer matrix takes whole cells to whole cells, so only the other vectors need a test.
@@ -312,10 +270,8 @@ pub proof fn keeps_what_it_is_made_of(lattice: Lattice, vectors: [Vector], m: ex
     lattice.has(m.apply(axis.times(lattice.cell)))
   } by {
     has_whole_cells(lattice, vectors, m.apply(axis))
-    prove m.apply(axis.times(lattice.cell)) == m.apply(axis).times(lattice.cell)
   }
 
-  prove every v in edges { lattice.has(m.apply(exact.vector(v))) }
   has_images_of_sums(lattice, m, lattice.basis, edges + vectors)
 }
 

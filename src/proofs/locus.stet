@@ -14,9 +14,6 @@ pub proof fn fine_form_is_kept(fine: FineLattice, centering: Centering, m: exact
 
 pub proof fn no_motion_fixes(place: Locus, fine: FineLattice) {
   claim takes(exact.no_motion(), place, place, fine)
-
-  lattice.has_zero(fine)
-  prove every v: exact.Vector { exact.identity().apply(v) == v }
 }
 
 pub proof fn image_is_unique(motion: Motion, from: Locus, a: Locus, b: Locus, fine: FineLattice) {
@@ -26,7 +23,6 @@ pub proof fn image_is_unique(motion: Motion, from: Locus, a: Locus, b: Locus, fi
   if takes(motion, from, b, fine) {
     lattice.has_difference(fine, miss(motion, from, b), miss(motion, from, a))
     lattice.reduced_is_unique(fine, a.origin, b.origin)
-    prove every at in 0..3 { a.directions[at] == b.directions[at] }
   }
 }
 

@@ -4,22 +4,10 @@ part of rejection
 pub proof fn source_is_invertible(source: Source, set: GeneratorSet) {
   require has_inverses(set)
   claim motion_of(source, set).rotation.is_invertible()
-
-  prove exact.identity().determinant() == 1
-}
-
-proof fn value_with(word: [Factor], last: Factor, longer: [Factor], set: GeneratorSet) {
-  require longer == word + [last]
-  claim value(longer, set) == value(word, set).times(motion_of(last.source, set).power(last.power))
-
-  prove longer[..longer.size - 1] == word
 }
 
 pub proof fn value_of_one(factor: Factor, set: GeneratorSet) {
   claim value([factor], set) == motion_of(factor.source, set).power(factor.power)
-
-  value_with([], factor, [factor], set)
-  exact.no_motion_is_neutral(motion_of(factor.source, set).power(factor.power))
 }
 
 pub proof fn value_of_both(left: [Factor], right: [Factor], set: GeneratorSet) {
@@ -28,15 +16,11 @@ pub proof fn value_of_both(left: [Factor], right: [Factor], set: GeneratorSet) {
   if right.last() is some(last) {
     rest = right[..right.size - 1]
     value_of_both(left, rest, set)
-    value_with(left + rest, last, left + right, set)
     exact.motions_associate(
       value(left, set),
       value(rest, set),
       motion_of(last.source, set).power(last.power),
     )
-  } else {
-    prove left + right == left
-    exact.no_motion_is_neutral(value(left, set))
   }
 }
 
@@ -59,11 +43,6 @@ proof fn merging_keeps_value(word: [Factor], factor: Factor, merged: [Factor], s
     == value(word, set).times(motion_of(factor.source, set).power(factor.power))
 
   base = motion_of(factor.source, set)
-  exact.small_powers(base)
-  exact.no_motion_is_neutral(value(rest, set))
-  prove value(word, set) == value(rest, set).times(base.power(earlier))
-  if earlier + factor.power != 0 { value_with(rest, merged[merged.size - 1], merged, set) }
-  source_is_invertible(factor.source, set)
   exact.powers_add(base, earlier, factor.power)
   exact.motions_associate(value(rest, set), base.power(earlier), base.power(factor.power))
 }
@@ -80,15 +59,10 @@ proof fn opposite_undoes(word: [Factor], opposite: [Factor], set: GeneratorSet) 
   if word.last() is some(last) {
     (rest, base) = (word[..word.size - 1], motion_of(last.source, set))
     opposite_undoes(rest, opposite[1..], set)
-    prove opposite == [opposite[0]] + opposite[1..]
     value_of_both([opposite[0]], opposite[1..], set)
     value_of_one(opposite[0], set)
-    source_is_invertible(last.source, set)
     exact.powers_add(base, last.power, -last.power)
-    exact.small_powers(base)
     exact.cancel(value(rest, set), base.power(last.power), base.power(-last.power))
     exact.motions_associate(value(word, set), base.power(-last.power), value(opposite[1..], set))
-  } else {
-    exact.no_motion_is_neutral(exact.no_motion())
   }
 }

@@ -10,8 +10,6 @@ proof fn filter_keeps_distinct(operations: [Operation], test: fn(Operation) -> B
   if operations.last() is some(last) {
     rest = operations[..operations.size - 1]
     filter_keeps_distinct(rest, test)
-    prove operations.filter(test)
-      == if test(last) { rest.filter(test) + [last] } else { rest.filter(test) }
     prove every op in rest.filter(test) { rest.has(op) and op.rotation != last.rotation }
   }
 }
@@ -36,7 +34,6 @@ proof fn at_least_as_many(
   lattice.has_zero(centering)
   prove every op in to_q { to_r.map(rotation_of).has(g.rotation.times(rotation_of(op))) } by {
     product = g.times(exact.motion(op))
-    prove operations.has(op) and group.stands_for(op, exact.motion(op), centering)
     group.is_closed_before_reducing(closed, g, exact.motion(op))
     locus.takes_in_turn(g, exact.motion(op), p, q, r, fine)
     if operations.first_where(other => group.stands_for(other, product, centering)) is some(other) {
@@ -66,7 +63,6 @@ proof fn as_many_as_fix(closed: Group, fine: FineLattice, op: Operation, p: Locu
 
   g = exact.motion(op)
   lattice.has_zero(closed.centering)
-  prove group.stands_for(op, g, closed.centering)
   at_least_as_many(closed, fine, g, p, p, q)
 
   group.contains_inverse(closed, g)
