@@ -15,9 +15,10 @@
 ## Rules that must always hold
 1. Every translation that I get back is reduced, between 0 and 11 twelfths, and reducing it again
    changes nothing.
-2. My group is closed, and has my generators in it: the reduced product of any two of its
-   operations is one of them.
-3. In each orbit, the multiplicity times the order of the site symmetry is the order of the group.
+2. My group is closed: the reduced product of any two of its operations is one of them. It has my
+   generators and centering vectors, and nothing that they don't give.
+3. My table has each orbit once. In each, the multiplicity times the order of the site symmetry is
+   the order of the group.
 4. A set that yields a stray translation is rejected, names the generators that show it, and is
    never stored as a group.
 5. A set that was accepted gets its answer, even after a crash, and the answer never changes.
@@ -33,7 +34,7 @@
 - A rejection's product numbers generators (g1) and centering vectors (c1) from 1, as posted. Its rightmost factor acts first, and a power may be negative.
 - A rotation that takes a centering vector to a vector that isn't one is rejected as the stray translation `g1 c1 g1^-1`.
 - A set is also rejected if its rotations never close (`infinite_order`, `too_many_rotations`), or a product has an entry beyond ±1,000,000 (`entry_too_large`).
-- If a bug stops a job, its set's status is `failed`, and it isn't tried again.
+- If a bug stops a job, or it takes 30 seconds of processor time, its set's status is `failed`, and it isn't tried again.
 - Of an operation's translations that differ by centering, a group lists the least, by x, then y, then z.
 - Orbits are listed by falling multiplicity. They have no Wyckoff letters, which are a convention of the Tables, and a representative may be another point of the orbit than the one that the Tables print.
 - A site symmetry's symbol isn't oriented, so it's `mm2` where the Tables have `m.2m`. Its `site_operations` number the group's operations from 1, and fix the representative up to a lattice vector.

@@ -40,29 +40,49 @@ twelfths.
 
 ## How sure it is
 
-**Proved**
+**Proved**, for calls that return. A job that panics, as on an overflow, ends as `failed`.
 - Reducing a translation gives components from 0 to 11, moves it only by a lattice vector, and
   leaves a reduced one unchanged. That holds modulo whole cells, and modulo centering too.
+- A group's lattice has the whole cells and the posted centering vectors, and nothing but their sums.
 - Every group, whether just closed or read back from the disk, is closed: the reduced product of any
-  two of its operations is one of them. It has the identity, and no other pure translation among
-  its operations.
-- When a set closes, its group has every one of its generators.
+  two of its operations is one of them. Each rotation keeps the lattice, so the operations of a
+  whole cell are closed too.
+- When a set closes, its group has every product of its generators, their inverses and its lattice,
+  and nothing else. So a set that yields a stray translation never closes.
+- When a set is rejected for a stray translation, the product that's named really is that
+  translation, give or take a lattice vector, and isn't a lattice vector itself. That's for
+  generators that have inverses, as all that can be posted do. The three other reasons for a
+  rejection are only tested, and so is that a valid set does close.
+- Each orbit lists each image of its representative once, and just the operations that fix it. Its
+  multiplicity times the order of its site symmetry is the order of the group. Both sides count the
+  lattice points in a cell by one formula, which is only tested.
+- No route or job changes another member's sets, a set's generators, or an answer once it's given.
+- Looking up a set by its id gives the same set or refusal, whatever sets other members have. That
+  trusts each route to pass the real caller, and doesn't cover timing. Lists and events are only
+  tested.
 
-Those take the centering lattice as given. Building it from the posted vectors, and checking that
-each rotation keeps it, are only tested.
+The last two trust Stet's store. The proofs stop at the stored values: reading a request, and
+writing JSON, CSV, triplets and a rejection's words, are only tested.
 
 **Checked at run time**
 - Every stored translation is from 0 to 11.
-- In each orbit, the multiplicity times the order of the site symmetry is the order of the group.
-  The two are counted separately, and a table that breaks the rule can't be built or read back.
-- At each save: a stored group has its own set's generators and centering, so a rejected set is
-  never stored as a group. An answer never changes, and members change only their own sets.
+- As each table is built: it begins with the general position, and no two orbits share a point, line
+  or plane. Each part of an orbit's representative that an operation fixes is in one of its orbits,
+  by a proof that rests on a check at each new orbit. Finding those parts, and telling whether two
+  are the same, are only tested.
+- As a table is read from the disk: each orbit keeps the rule about the order.
+- At each save: a group or a rejection is the one that closing its set gives, so a rejected set is
+  never stored as a group. A member has at most 1,000 sets.
 
 **Tested**
 - All 230 space groups have the point group and the number of Wyckoff positions that the
-  International Tables give, 1,731 in all. Samples of them are also tried in other origins and in
-  skewed cells. Multiplicities and site symmetries agree with a brute-force count.
-- Closure agrees with a plain model on which sets are rejected, and a rejection's product really is
-  the translation that it reports.
-- Comparison, turns between labs, recovery from crashes and full disks, live events, the pages, and
-  keeping members apart. The script that redraws a page in the browser has no test.
+  International Tables give, 1,731 in all. In each, every special point on a grid of 24ths is in
+  exactly one orbit, and multiplicities and site symmetries agree with a brute-force count. Samples
+  of them are also tried in other origins and in skewed cells.
+- All 3,612 centerings list and count the right lattice points.
+- Closure agrees with a plain model on which sets are rejected.
+- Turns between labs, even with more sets than the queue holds, and a job that ends as `failed`.
+- Comparison, recovery from crashes and full disks, live events, the pages, and keeping members
+  apart.
+- The script that redraws a page runs against the built server, with a stand-in for the browser. That
+  test needs `nodejs`, and is skipped without it.
