@@ -66,10 +66,10 @@ writing JSON, CSV, triplets and a rejection's words, are only tested.
 
 **Checked at run time**
 - Every stored translation is from 0 to 11.
-- As each table is built: it begins with the general position, and no two orbits share a point, line
-  or plane. Each part of an orbit's representative that an operation fixes is in one of its orbits,
-  by a proof that rests on a check at each new orbit. Finding those parts, and telling whether two
-  are the same, are only tested.
+- As each table is built: it begins with the general position, and no orbit comes twice. The table
+  also has the orbit of each point, line or plane that one more operation fixes in a representative,
+  by a proof that rests on a check at each new orbit. Finding those points, lines and planes, and
+  telling whether two are the same, are only tested.
 - As a table is read from the disk: each orbit keeps the rule about the order.
 - At each save: a group or a rejection is the one that closing its set gives, so a rejected set is
   never stored as a group. A member has at most 1,000 sets.
