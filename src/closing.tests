@@ -153,6 +153,21 @@ test "an answer that couldn't be saved is worked out again" {
   })
 }
 
+test "while the disk is full, the workers don't close the whole backlog over and over" {
+  with_server(() => {
+    ann = sign_up("ann")
+    set_disk_fault(:slow(1s))
+    post_many(ann, 150)
+    set_disk_fault(:full)
+    since = scenarios.checkpoint()
+    wait(1m)
+    expect queued_count(ann) >= 100
+
+    // Each try that fails is logged.
+    expect since.log_lines().size <= 60
+  })
+}
+
 fn post(member: TestClient, i: Int) -> Reply {
   member.with_header("idempotency-key", "key-{i}").post("/sets", [c2_over_c, stray_glide][i])
 }
