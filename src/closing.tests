@@ -168,6 +168,25 @@ test "while the disk is full, the workers don't close the whole backlog over and
   })
 }
 
+test "while nothing can be saved, tries are few whatever the backlog, and none is lost" {
+  (lab_count, backlog) = each((1, 12), (1, 150), (15, 10))
+  with_limits(each(Limits {}, small_queue), () => {
+    labs = List.filled_by(lab_count, i => sign_up("lab{i}"))
+    set_disk_fault(:slow(1s))
+    _ = tasks.map_index(lab_count, i => post_many(labs[i], backlog))
+    set_disk_fault(each(:full, :error))
+    for _ in 0..3 {
+      since = scenarios.checkpoint()
+      wait(1m)
+      expect since.log_lines().count(line => line.contains("work_queue")) <= 60
+    }
+
+    expect labs.sum(queued_count) > 0
+    set_disk_fault(:ok)
+    expect becomes_true(30s, () => labs.sum(queued_count) == 0)
+  })
+}
+
 fn post(member: TestClient, i: Int) -> Reply {
   member.with_header("idempotency-key", "key-{i}").post("/sets", [c2_over_c, stray_glide][i])
 }

@@ -29,9 +29,10 @@ class Member:
         )
         self.json("/join", {"name": name, "password": "a long password"})
 
-    def text(self, path, body=None):
+    def text(self, path, body=None, method=None):
         data = None if body is None else json.dumps(body).encode()
-        request = urllib.request.Request(URL + path, data, {"content-type": "application/json"})
+        headers = {"content-type": "application/json"}
+        request = urllib.request.Request(URL + path, data, headers, method=method)
         return self.opener.open(request, timeout=60).read().decode()
 
     def json(self, path, body=None):
