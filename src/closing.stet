@@ -40,12 +40,16 @@ const worker_count = 4
 const retry_interval = 10s
 const room_interval = 100ms
 
+// What stopped one job, such as a full store, is likely to stop the next too.
+const rest_after_failure = 5s
+
 pub fn add_tasks(edit router: http.Router<Text>, limits: Limits) {
   router.background(hand_out_sets)
   database.background(edit router, operator => {
     tasks.each_index(worker_count, _ => work_queue.worker(Closures, key => {
       finish(operator, key, limits) catch failure {
         Unsaved.add(key)
+        _ = tasks.sleep(rest_after_failure)
         fail failure
       }
     }))
