@@ -8,9 +8,9 @@ import vm from "node:vm";
 const INVERSION = [[-1, 0, 0], [0, -1, 0], [0, 0, -1]];
 let cookie = "";
 
-function call(method, path, body) {
+function call(method, path, body, signal) {
   const headers = { cookie, "content-type": "application/json" };
-  return fetch(process.env.URL + path, { method, headers, body: body && JSON.stringify(body) });
+  return fetch(process.env.URL + path, { method, headers, body: body && JSON.stringify(body), signal });
 }
 
 async function post(name) {
@@ -52,31 +52,61 @@ function parse(html) {
 }
 
 // `tab.network` is given each response on its way to the script, and may hold it up or replace it.
+// `tab.streamNetwork` is given each request for the event stream, and may answer it instead.
 async function openTab(path) {
   const html = await (await call("GET", path)).text();
   const tab = { document: parse(html), network: (response) => response };
-  Object.assign(tab, { events: 0, loading: 0, reloads: 0, pauses: [] });
+  Object.assign(tab, { events: 0, loading: 0, reloads: 0, pauses: [], streams: new Set() });
+  tab.streamNetwork = (send) => send();
+  tab.loseStream = () => tab.streams.forEach((connection) => connection.abort());
   tab.shows = (text) => until(`${path} shows ${text}`, () => tab.document.live.html.includes(text));
 
-  class EventSource {
+  // As the HTML standard has it, a stream that's lost is opened again, and one that's refused isn't.
+  class EventSource extends EventTarget {
+    static CLOSED = 2;
+    readyState = 0;
+
     constructor(url) {
-      this.url = url;
+      super();
+      this.#follow(url);
     }
 
-    async addEventListener(name, listener) {
-      let unread = "";
+    close() {
+      this.readyState = EventSource.CLOSED;
+      this.connection.abort();
+    }
+
+    async #follow(url) {
+      while (this.readyState !== EventSource.CLOSED) {
+        const isRefused = await this.#read(url).catch(() => false);
+        if (this.readyState === EventSource.CLOSED) return;
+        if (isRefused) this.close();
+        this.dispatchEvent(new Event("error"));
+        await sleep(10);
+      }
+    }
+
+    async #read(url) {
+      const connection = (this.connection = new AbortController());
+      tab.streams.add(connection);
       try {
-        const stream = (await call("GET", this.url)).body.pipeThrough(new TextDecoderStream());
-        for await (const chunk of stream) {
+        const response = await tab.streamNetwork(() => call("GET", url, undefined, connection.signal));
+        if (response.status !== 200) return true;
+
+        let unread = "";
+        for await (const chunk of response.body.pipeThrough(new TextDecoderStream())) {
           const events = (unread + chunk).split("\n\n");
           unread = events.pop();
           for (const event of events) {
-            if (event.match(/^event: ?(.*)$/m)?.[1] !== name) continue;
+            const name = event.match(/^event: ?(.*)$/m)?.[1];
+            if (name === undefined) continue;
             tab.events += 1;
-            listener();
+            this.dispatchEvent(new Event(name));
           }
         }
-      } catch {} // The server has been stopped.
+      } finally {
+        tab.streams.delete(connection);
+      }
     }
   }
 
@@ -152,6 +182,16 @@ try {
     assert(home.pauses.every((ms) => ms >= 1000));
   }
   assert.equal(home.reloads, 0);
+
+  // The server restarts behind a proxy, which answers 502 meanwhile.
+  let refusals = 0;
+  home.streamNetwork = async () => ((refusals += 1), new Response("", { status: 502 }));
+  home.loseStream();
+  await until("the stream is refused", () => refusals > 0);
+  await until("the page is quiet", () => home.loading === 0);
+  home.streamNetwork = (send) => send();
+  await post("after a restart");
+  await home.shows("8 of 8 done");
 
   // A deleted set's page is loaded again as a whole.
   const page = await openTab(`/app/sets/${ids[0]}`);
