@@ -13,6 +13,11 @@ function call(method, path, body, signal) {
   return fetch(process.env.URL + path, { method, headers, body: body && JSON.stringify(body), signal });
 }
 
+async function signIn(path) {
+  const response = await call("POST", path, { name: "ann", password: "a long password" });
+  cookie = response.headers.get("set-cookie").split(";")[0];
+}
+
 async function post(name) {
   const response = await call("POST", "/sets", { name, generators: [{ rotation: INVERSION }] });
   return (await response.json()).id;
@@ -24,10 +29,12 @@ async function until(what, isTrue) {
   }
 }
 
-// As much of a document as the script uses: the live part, and the menus in it.
+// As much of a document as the script uses: the live part, the menus in it, and the fields.
 function parse(html) {
   const document = {
     live: null,
+    fields: [...html.matchAll(/<(?:input|textarea) /g)].map(() => ({ value: "" })),
+    querySelectorAll: (selector) => (selector === "input, textarea" ? document.fields : []),
     getElementById: (id) =>
       [document.live, ...(document.live?.selects ?? [])].find((node) => node?.id === id) ?? null,
   };
@@ -40,8 +47,13 @@ function parse(html) {
   document.live = {
     id: "live",
     html: part,
+    set textContent(text) {
+      Object.assign(this, { html: text, selects: [] });
+    },
     selects,
-    querySelectorAll: (selector) => (selector === "select" ? selects : []),
+    querySelectorAll(selector) {
+      return selector === "select" ? this.selects : [];
+    },
     replaceWith(fresh) {
       assert.equal(this.owner.live, this);
       this.owner.live = Object.assign(fresh, { owner: this.owner });
@@ -139,8 +151,7 @@ async function openTab(path) {
 const server = spawn(process.env.PROGRAM, { stdio: ["ignore", "pipe", "inherit"] });
 try {
   await once(server.stdout, "data");
-  const joined = await call("POST", "/join", { name: "ann", password: "a long password" });
-  cookie = joined.headers.get("set-cookie").split(";")[0];
+  await signIn("/join");
 
   // The page follows its member's sets.
   const home = await openTab("/");
@@ -193,12 +204,48 @@ try {
   await post("after a restart");
   await home.shows("8 of 8 done");
 
+  // However the stream, the page or both fail, it catches up by itself once they work again.
+  let count = 8;
+  for (const status of ["lost", 403, 408, 421, 429, 500, 502, 503, 504]) {
+    for (const parts of [["streamNetwork"], ["network"], ["streamNetwork", "network"]]) {
+      const working = { network: home.network, streamNetwork: home.streamNetwork };
+      let tries = 0;
+      for (const part of parts) {
+        home[part] = async () => {
+          tries += 1;
+          if (status === "lost") throw new Error("lost");
+          return new Response("", { status });
+        };
+      }
+      home.loseStream();
+      await post("during an outage");
+      await until(`${parts} is tried again after ${status}`, () => tries >= 5);
+      Object.assign(home, working);
+      count += 1;
+      await home.shows(`${count} of ${count} done`);
+      await until("it has one stream", () => home.streams.size === 1);
+    }
+  }
+  assert.equal(home.reloads, 0);
+  assert(home.pauses.every((ms) => ms >= 1000));
+
   // A deleted set's page is loaded again as a whole.
   const page = await openTab(`/app/sets/${ids[0]}`);
   await page.shows("order 2");
   assert.equal(page.reloads, 0);
   await call("DELETE", `/sets/${ids[0]}`);
   await until("the page is loaded again", () => page.reloads > 0);
+
+  // So is a page whose session has ended, unless that would lose what the member has typed.
+  const untouched = await openTab("/");
+  home.document.fields[1].value = "-x,y,-z+1/2";
+  await call("POST", "/logout");
+  for (const tab of [home, untouched]) tab.loseStream();
+  await until("the untouched page is loaded again", () => untouched.reloads > 0);
+  await home.shows("signed out");
+  await signIn("/login");
+  await home.shows(`${count - 1} of ${count - 1} done`);
+  assert.equal(home.reloads, 0);
 } finally {
   server.kill("SIGKILL");
 }
