@@ -1,16 +1,22 @@
 // Redraws the page's #live part whenever the server says that the member's sets have changed.
+const RETRY_MS = 2000;
 let isLoading = false;
 let isStale = false;
 
 async function redraw() {
   const response = await fetch(location.href);
-  if (response.status >= 500) throw new Error(`the server answered ${response.status}`);
-  const fresh = new DOMParser().parseFromString(await response.text(), "text/html").getElementById("live");
-
-  // The set was deleted or the session has ended, and the whole page says so.
-  if (!fresh) return location.reload();
-
   const shown = document.getElementById("live");
+  if (response.status === 401 && [...document.querySelectorAll("input, textarea")].some((field) => field.value)) {
+    shown.textContent = "You've been signed out. To keep what you've typed, sign in again in another tab.";
+    return;
+  }
+
+  // The session has ended or the set was deleted, and the whole page says so.
+  if (response.status === 401 || response.status === 404) return location.reload();
+
+  const fresh = new DOMParser().parseFromString(await response.text(), "text/html").getElementById("live");
+  if (!fresh) throw new Error(`the server answered ${response.status}`);
+
   const choices = [...shown.querySelectorAll("select")].map((select) => [select.id, select.value]);
   shown.replaceWith(fresh);
   for (const [id, value] of choices) {
@@ -30,10 +36,22 @@ async function onChanged() {
       await redraw();
     } catch {
       isStale = true;
-      await new Promise((resolve) => setTimeout(resolve, 2000));
+      await new Promise((resolve) => setTimeout(resolve, RETRY_MS));
     }
   }
   isLoading = false;
 }
 
-new EventSource("/events").addEventListener("changed", onChanged);
+// Each stream begins with an event, so nothing is missed between two of them.
+function listen() {
+  const events = new EventSource("/events");
+  events.addEventListener("changed", onChanged);
+  events.addEventListener("error", () => {
+    // The browser opens a stream again if it was lost, but not if it was refused.
+    if (events.readyState !== EventSource.CLOSED) return;
+    onChanged(); // The session may have ended.
+    setTimeout(listen, RETRY_MS);
+  });
+}
+
+listen();
