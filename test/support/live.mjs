@@ -31,13 +31,14 @@ async function until(what, isTrue) {
 
 // As much of a document as the script uses: the live part, the menus in it, and the fields.
 function parse(html) {
-  const document = {
+  const document = Object.assign(new EventTarget(), {
+    hidden: false,
     live: null,
     fields: [...html.matchAll(/<(?:input|textarea) /g)].map(() => ({ value: "" })),
     querySelectorAll: (selector) => (selector === "input, textarea" ? document.fields : []),
     getElementById: (id) =>
       [document.live, ...(document.live?.selects ?? [])].find((node) => node?.id === id) ?? null,
-  };
+  });
 
   const part = html.match(/<div id="live">(.*)<\/div>\s*<script/s)?.[1];
   if (part === undefined) return document;
@@ -69,6 +70,10 @@ async function openTab(path) {
   const html = await (await call("GET", path)).text();
   const tab = { document: parse(html), network: (response) => response };
   Object.assign(tab, { events: 0, loading: 0, reloads: 0, pauses: [], streams: new Set() });
+  tab.setHidden = (hidden) => {
+    tab.document.hidden = hidden;
+    tab.document.dispatchEvent(new Event("visibilitychange"));
+  };
   tab.streamNetwork = (send) => send();
   tab.loseStream = () => tab.streams.forEach((connection) => connection.abort());
   tab.shows = (text) => until(`${path} shows ${text}`, () => tab.document.live.html.includes(text));
@@ -228,6 +233,17 @@ try {
   }
   assert.equal(home.reloads, 0);
   assert(home.pauses.every((ms) => ms >= 1000));
+
+  // A browser has only six HTTP/1.1 connections to a server, for all of its tabs.
+  const tabs = [home];
+  const streamCount = () => tabs.reduce((sum, tab) => sum + tab.streams.size, 0);
+  for (let i = 0; i < 6; i += 1) {
+    tabs.at(-1).setHidden(true);
+    await until(`a connection is free for tab ${i + 2}`, () => streamCount() < 6);
+    tabs.push(await openTab(`/app/sets/${ids[1]}`));
+  }
+  tabs.at(-1).setHidden(true);
+  home.setHidden(false);
 
   // A deleted set's page is loaded again as a whole.
   const page = await openTab(`/app/sets/${ids[0]}`);
