@@ -32,7 +32,6 @@ async function until(what, isTrue) {
 // As much of a document as the script uses: the live part, the menus in it, and the fields.
 function parse(html) {
   const document = Object.assign(new EventTarget(), {
-    hidden: false,
     live: null,
     fields: [...html.matchAll(/<(?:input|textarea) /g)].map(() => ({ value: "" })),
     querySelectorAll: (selector) => (selector === "input, textarea" ? document.fields : []),
@@ -66,9 +65,9 @@ function parse(html) {
 
 // `tab.network` is given each response on its way to the script, and may hold it up or replace it.
 // `tab.streamNetwork` is given each request for the event stream, and may answer it instead.
-async function openTab(path) {
+async function openTab(path, { hidden = false } = {}) {
   const html = await (await call("GET", path)).text();
-  const tab = { document: parse(html), network: (response) => response };
+  const tab = { document: Object.assign(parse(html), { hidden }), network: (response) => response };
   Object.assign(tab, { events: 0, loading: 0, reloads: 0, pauses: [], streams: new Set() });
   tab.setHidden = (hidden) => {
     tab.document.hidden = hidden;
@@ -85,6 +84,7 @@ async function openTab(path) {
 
     constructor(url) {
       super();
+      tab.refuseStream = () => this.#refuse();
       this.#follow(url);
     }
 
@@ -93,11 +93,17 @@ async function openTab(path) {
       this.connection.abort();
     }
 
+    #refuse() {
+      if (this.readyState === EventSource.CLOSED) return;
+      this.close();
+      this.dispatchEvent(new Event("error"));
+    }
+
     async #follow(url) {
       while (this.readyState !== EventSource.CLOSED) {
         const isRefused = await this.#read(url).catch(() => false);
         if (this.readyState === EventSource.CLOSED) return;
-        if (isRefused) this.close();
+        if (isRefused) return this.#refuse();
         this.dispatchEvent(new Event("error"));
         await sleep(10);
       }
@@ -149,7 +155,7 @@ async function openTab(path) {
     },
   });
 
-  await until("the first event comes", () => tab.events > 0);
+  await until("the first event comes", () => hidden || tab.events > 0);
   return tab;
 }
 
@@ -244,6 +250,32 @@ try {
   }
   tabs.at(-1).setHidden(true);
   home.setHidden(false);
+
+  // Whatever happens in whatever order, a tab has one stream while it's shown and none while it isn't.
+  const steps = {
+    hide: (tab) => tab.setHidden(true),
+    show: (tab) => tab.setHidden(false),
+    lose: (tab) => tab.loseStream(),
+    refuse: (tab) => tab.refuseStream?.(),
+  };
+  const names = Object.keys(steps);
+  for (const hidden of [false, true]) {
+    for (const order of names.flatMap((a) => names.flatMap((b) => names.map((c) => [a, b, c])))) {
+      const tab = await openTab("/", { hidden });
+      for (const name of order) steps[name](tab);
+      await sleep(30);
+      const wanted = tab.document.hidden ? 0 : 1;
+      await until(`it has ${wanted} streams after ${order}`, () => tab.streams.size === wanted);
+      tab.setHidden(true);
+    }
+  }
+
+  // A tab that's shown again catches up.
+  home.setHidden(true);
+  await post("while hidden");
+  count += 1;
+  home.setHidden(false);
+  await home.shows(`${count} of ${count} done`);
 
   // A deleted set's page is loaded again as a whole.
   const page = await openTab(`/app/sets/${ids[0]}`);
