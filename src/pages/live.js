@@ -2,6 +2,7 @@
 const RETRY_MS = 2000;
 let isLoading = false;
 let isStale = false;
+let events = null;
 
 async function redraw() {
   const response = await fetch(location.href);
@@ -44,7 +45,12 @@ async function onChanged() {
 
 // Each stream begins with an event, so nothing is missed between two of them.
 function listen() {
-  const events = new EventSource("/events");
+  events?.close();
+
+  // Over HTTP/1.1, all of a browser's tabs share six connections to the server.
+  if (document.hidden) return;
+
+  events = new EventSource("/events");
   events.addEventListener("changed", onChanged);
   events.addEventListener("error", () => {
     // The browser opens a stream again if it was lost, but not if it was refused.
@@ -54,4 +60,5 @@ function listen() {
   });
 }
 
+document.addEventListener("visibilitychange", listen);
 listen();
