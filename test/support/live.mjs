@@ -29,37 +29,45 @@ async function until(what, isTrue) {
   }
 }
 
-// As much of a document as the script uses: the live part, the menus in it, and the fields.
+// As much of a document as the script uses: the live part, the controls in it, and the fields.
 function parse(html) {
   const document = Object.assign(new EventTarget(), {
+    activeElement: null,
     live: null,
     fields: [...html.matchAll(/<(?:input|textarea) /g)].map(() => ({ value: "" })),
     querySelectorAll: (selector) => (selector === "input, textarea" ? document.fields : []),
     getElementById: (id) =>
-      [document.live, ...(document.live?.selects ?? [])].find((node) => node?.id === id) ?? null,
+      [document.live, ...(document.live?.controls ?? [])].find((node) => id && node?.id === id) ?? null,
   });
 
   const part = html.match(/<div id="live">(.*)<\/div>\s*<script/s)?.[1];
   if (part === undefined) return document;
 
-  const menus = [...part.matchAll(/<select[^>]* id="([^"]+)".*?<option value="([^"]*)"/gs)];
-  const selects = menus.map(([, id, value]) => ({ id, value }));
-  document.live = {
+  const live = (document.live = {
     id: "live",
     html: part,
-    set textContent(text) {
-      Object.assign(this, { html: text, selects: [] });
-    },
-    selects,
-    querySelectorAll(selector) {
-      return selector === "select" ? this.selects : [];
-    },
-    replaceWith(fresh) {
-      assert.equal(this.owner.live, this);
-      this.owner.live = Object.assign(fresh, { owner: this.owner });
-    },
     owner: document,
-  };
+    controls: [...part.matchAll(/<(a|button|select)\b[^>]*>(?:<option value="([^"]*)")?/g)].map(
+      ([markup, tag, value]) => ({
+        markup: markup.split(">")[0],
+        tag,
+        value,
+        id: markup.match(/ id="([^"]+)"/)?.[1] ?? "",
+        focus() {
+          live.owner.activeElement = this;
+        },
+      }),
+    ),
+    set textContent(text) {
+      Object.assign(live, { html: text, controls: [] });
+    },
+    querySelectorAll: (selector) => live.controls.filter((control) => control.tag === selector),
+    replaceWith(fresh) {
+      assert.equal(live.owner.live, live);
+      if (live.controls.includes(live.owner.activeElement)) live.owner.activeElement = null;
+      live.owner.live = Object.assign(fresh, { owner: live.owner });
+    },
+  });
   return document;
 }
 
@@ -169,13 +177,16 @@ try {
   const ids = [await post("first"), await post("second")];
   await home.shows("2 of 2 done");
 
-  // The groups that were picked for a comparison stay picked.
-  const picked = () => home.document.live.selects.map((select) => select.value);
+  // The groups that were picked for a comparison stay picked, and the menu keeps the focus.
+  const menus = () => home.document.live.querySelectorAll("select");
+  const picked = () => menus().map((select) => select.value);
   assert.equal(picked().length, 2);
-  home.document.live.selects.forEach((select, at) => (select.value = ids[at]));
+  menus().forEach((select, at) => (select.value = ids[at]));
+  menus()[1].focus();
   await post("third");
   await home.shows("3 of 3 done");
   assert.deepEqual(picked(), ids);
+  assert(home.document.activeElement === menus()[1], "the menu lost the keyboard's focus");
 
   // While an answer is late, no other request is made, and what changes meanwhile isn't missed.
   const held = [];
