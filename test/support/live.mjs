@@ -188,6 +188,19 @@ try {
   assert.deepEqual(picked(), ids);
   assert(home.document.activeElement === menus()[1], "the menu lost the keyboard's focus");
 
+  // So does every other control, on each page that's redrawn.
+  for (const path of ["/", `/app/sets/${ids[0]}`]) {
+    const tab = await openTab(path);
+    for (const { markup } of tab.document.live.controls) {
+      const shown = tab.document.live;
+      shown.controls.find((control) => control.markup === markup).focus();
+      tab.loseStream();
+      await until("it's redrawn", () => tab.document.live !== shown && tab.streams.size === 1);
+      assert.equal(tab.document.activeElement?.markup, markup, `${markup}> lost the keyboard's focus`);
+    }
+    tab.setHidden(true);
+  }
+
   // While an answer is late, no other request is made, and what changes meanwhile isn't missed.
   const held = [];
   home.network = (response) => new Promise((resolve) => held.push(() => resolve(response)));
