@@ -23,7 +23,7 @@ pub fn form(own: [SetSummary]) -> Html {
     <form action="/app/compare">
       <label>First <select id="left" name="left" required>{options}</select></label>
       <label>Second <select id="right" name="right" required>{options}</select></label>
-      <button>Compare</button>
+      <button id="compare">Compare</button>
     </form>
     """
 }

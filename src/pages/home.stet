@@ -47,7 +47,7 @@ fn row(set: SetSummary) -> Html {
   order: Text = if set.order is some(n) { "{n}" } else { "" }
   """
     <tr>
-      <td><a href="/app/sets/{set.id}">{set.name}</a></td>
+      <td><a id="set-{set.id}" href="/app/sets/{set.id}">{set.name}</a></td>
       <td class="{set.status}">{set.status}</td>
       <td>{set.point_group else ""}</td>
       <td>{order}</td>

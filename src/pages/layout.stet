@@ -21,6 +21,7 @@ pub fn for_member(title: Str, content: Html) -> Response {
 }
 
 // A part that the browser draws again when one of the member's sets changes. A page has only one.
+// Give each link, menu and button in it an id, by which it keeps the keyboard's focus.
 pub fn live(content: Html) -> Html {
   """
     <div id="live">{content}</div>

@@ -19,7 +19,9 @@ async function redraw() {
   if (!fresh) throw new Error(`the server answered ${response.status}`);
 
   const choices = [...shown.querySelectorAll("select")].map((select) => [select.id, select.value]);
+  const focused = document.activeElement;
   shown.replaceWith(fresh);
+  if (focused !== document.activeElement) document.getElementById(focused.id)?.focus({ preventScroll: true });
   for (const [id, value] of choices) {
     const select = document.getElementById(id);
     if (select) select.value = value;

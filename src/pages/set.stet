@@ -54,7 +54,7 @@ fn describe(id: Str, group: GroupReply) -> Html {
       <tr><th>Multiplicity</th><th>Site symmetry</th><th>Representative</th><th>Coordinates</th></tr>
       {group.orbits.map(row)}
     </table>
-    <p><a href="/sets/{id}/orbits.csv">Download the orbit table</a></p>
+    <p><a id="download" href="/sets/{id}/orbits.csv">Download the orbit table</a></p>
     <h2>Operations</h2>
     <p>{numbered("", group.operations.map(op => op.triplet))}</p>
     """
