@@ -93,3 +93,11 @@ test "a set is posted as triplets" {
     expect ann.get("/").contains("1 of 1 done")
   })
 }
+
+test "a form with a mistake in it comes back with what was typed" {
+  with_server(() => {
+    page = sign_up("ann").post("/app/sets", set_form("-x,-y,-z\nx,y,z+1/8", ""), :form)
+    expect page.status() == 400 and page.contains("Generator 2 isn't")
+    expect page.body.contains(">-x,-y,-z\nx,y,z+1/8</textarea>")
+  })
+}
