@@ -101,3 +101,28 @@ test "a form with a mistake in it comes back with what was typed" {
     expect page.body.contains(">-x,-y,-z\nx,y,z+1/8</textarea>")
   })
 }
+
+test "whatever a member's form is refused for, each field comes back, escaped" {
+  with_server(() => {
+    ann = sign_up("ann")
+    var name: Text = `"><b>`, generators: Text = "-x,-y,-z", centering: Text = "1/2,1/2,0"
+    var status = 400
+    match each(0..6) {
+      0 => name = name.repeat(41)
+      1 => generators += "\n</textarea><b>"
+      2 => centering += "\n</textarea><b>"
+      3 => generators += "\nx,y,z".repeat(256)
+      4 => centering += "\n0,0,0".repeat(256)
+      else => {
+        set_disk_fault(:full)
+        status = 507
+      }
+    }
+
+    fields = [("name", name), ("generators", generators), ("centering", centering)]
+    body = fields.map(((field, text)) => "{field}={text.percent_encode()}").join("&")
+    page = ann.post("/app/sets", body, :form)
+    expect page.status() == status and page.contains(`action="/app/sets"`)
+    expect fields.all(((_, text)) => page.contains(text)) and not page.body.contains("<b>")
+  })
+}
