@@ -21,7 +21,7 @@ fn show(caller: SignedIn<Text>, request: Request) -> Response {
       "Your sets",
       """
         {layout.live(progress(own))}
-        {new_set.form}
+        {new_set.blank_form()}
         <h2>Your lab</h2>
         <p>Labs take turns on the workers. Others join yours with the code <code>{lab_code}</code></p>
         """,

@@ -7,29 +7,50 @@ import /src/operation { GeneratorSet }
 import /src/sets
 import /src/state { database, Name }
 import /src/triplet
+import ./layout
 
 pub fn add_routes(edit router: http.Router<Text>) { router.write("POST /app/sets", create) }
 
-pub const form: Html = """
-  <h2>Post a set</h2>
-  <form method="post" action="/app/sets">
-    <label>Name <input name="name" maxlength="200" required></label>
-    <label>Generators, one on each line
-      <textarea name="generators" rows="5" placeholder="-x,y,-z+1/2&#10;-x,-y,-z"></textarea>
-    </label>
-    <label>Centering vectors, one on each line
-      <textarea name="centering" rows="3" placeholder="1/2,1/2,0"></textarea>
-    </label>
-    <button>Close this set</button>
-  </form>
-  """
+// The fields take any text, so that a form that's refused can be shown again as it was typed.
+data SetForm is http.Form { name: Text, generators: Text = "", centering: Text = "" }
 
-data SetForm is http.Form { name: Name, generators: Text = "", centering: Text = "" }
+pub fn blank_form() -> Html { form(SetForm { name: "" }) }
+
+fn form(typed: SetForm) -> Html {
+  """
+    <h2>Post a set</h2>
+    <form method="post" action="/app/sets">
+      <label>Name <input name="name" value="{typed.name}" maxlength="200" required></label>
+      <label>Generators, one on each line
+        <textarea name="generators" rows="5" placeholder="-x,y,-z+1/2&#10;-x,-y,-z">{typed.generators}</textarea>
+      </label>
+      <label>Centering vectors, one on each line
+        <textarea name="centering" rows="3" placeholder="1/2,1/2,0">{typed.centering}</textarea>
+      </label>
+      <button>Close this set</button>
+    </form>
+    """
+}
 
 fn create(caller: SignedIn<Text>, request: Request, posted: SetForm) -> Response {
+  save(caller, request, posted) catch failure {
+    if failure.status >= 500 { Log.line("a form's set wasn't saved: {failure}") }
+    layout.for_anyone(
+      failure.status,
+      "That didn't work",
+      """
+        <p class="rejected">{failure.public_message()}</p>
+        {form(posted)}
+        """,
+    )
+  }
+}
+
+fn save(caller: SignedIn<Text>, request: Request, posted: SetForm) -> Response {
+  name = Name.of(posted.name) else fail error.bad_request("A name has 1 to 200 characters.")
   set = read_set(posted)
   database.write(request, caller, (state, tx) => {
-    (id, _) = sets.add(edit state, edit tx, posted.name, set)
+    (id, _) = sets.add(edit state, edit tx, name, set)
     http.redirect("/app/sets/{id}")
   })
 }
