@@ -94,6 +94,8 @@ fn delete(caller: SignedIn<Text>, request: Request, id: Str) -> Response {
 }
 
 pub fn remove(edit state: State, tx: Tx, id: Str) {
+  require tx.caller_id != ""  // A job mustn't delete a set.
+
   writer = access.writer_for(tx)
   _ = access.submission(state, writer, id)  // This fails unless the member has such a set.
   state.sets.remove(writer.key(id))

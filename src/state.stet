@@ -105,7 +105,13 @@ pub State is saved_state.Stored {
     kept_true_owner = tx.keeps_rule("a set belongs to the member who posted it", true_owner)
     proved require kept_true_owner
 
-    // The two rules above refuse any row that the writer can't open.
+    // A job acts for a member too, but has no caller.
+    may_delete = tx.caller_id != "" or after.labs.lab_of(tx.user_id) is none
+    is_kept = may_delete or sets.all_changes(before.sets, (_, _, new_row) => new_row is not none)
+    kept_is_kept = tx.keeps_rule("no job deletes a set, unless its member has left", is_kept)
+    proved require kept_is_kept
+
+    // The first two rules refuse any row that the writer can't open.
     writer = access.writer_for(tx)
     is_final = sets.all_changes(before.sets, (_, old_row, new_row) => {
       (some(was), some(now)) = (old_row, new_row) else return true

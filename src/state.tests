@@ -34,6 +34,20 @@ test "a set belongs to the member who posted it" {
   expect not is_allowed("bo", state => state.sets.insert(("bo", "1"), Private("ann", submission())))
 }
 
+// A fake change can't act for someone, so the member here has the empty id of a job's caller.
+test "no job deletes a set, unless its member has left" {
+  var before = State {}, tx = saved_state.fake_tx("", Moment.epoch())
+  before.labs.join(edit tx, none)
+  add_set(edit before, "", 0)
+
+  var after = copy before
+  after.sets.remove(("", "0"))
+  has_left = each(false, true)
+  if has_left { after.labs.leave(tx) }
+  saved_state.run_rules(before, after, edit tx)
+  expect (tx.broken_rule is none) == has_left
+}
+
 fn with_outcome(outcome: Outcome, set: GeneratorSet = no_generators) -> Private<Submission> {
   Private("ann", Submission { ..submission(), set, outcome })
 }
