@@ -67,6 +67,12 @@ test "a product's entries may be larger than a posted one's, up to their own lim
 
 data Saved is Bytes { group: Group }
 
+// No claim covers the order of the operations, which a saved orbit refers to.
+test "each of the 230 space groups reads back the same" {
+  saved = Saved { group: close(samples.known_group(each(1..231)).set) }
+  expect bytes.try_decode<Saved>(bytes.encode(saved)) == saved
+}
+
 test "a saved group reads back the same" {
   saved = Saved { group: close(set_of("-y,x,z z,x,y -x,-y,-z", face_centered)) }
   expect bytes.try_decode<Saved>(bytes.encode(saved)) == saved

@@ -1,5 +1,5 @@
 // Generator sets for tests.
-import ./matrix { Matrix }
+import ./matrix { Matrix, Vector }
 import ./operation { GeneratorSet, Operation, PostedRotation, Translation }
 import ./triplet
 
@@ -68,6 +68,32 @@ pub fn in_setting(set: GeneratorSet, changes: [Change]) -> GeneratorSet? {
   }
 
   changed
+}
+
+// Returns the set in a cell whose edges are `sizes` times as long, so that the old edges are
+// centering vectors. Returns none unless its rotations are still integers, and the rest twelfths.
+pub fn in_larger_cell(set: GeneratorSet, sizes: Vector) -> GeneratorSet? {
+  var larger = GeneratorSet { generators: [], centering: [] }
+  for edge in matrix.identity {
+    larger.centering.push(operation.reduce(try divided(matrix.scale(edge, 12), sizes)))
+  }
+
+  for vector in set.centering { larger.centering.push(try divided(vector, sizes)) }
+  for op in set.generators {
+    var rotation = matrix.identity
+    for at, [a, b, c] in op.rotation {
+      rotation[at] = try divided([a * sizes[0], b * sizes[1], c * sizes[2]], [sizes[at]; 3])
+    }
+
+    larger.generators.push(Operation { rotation, translation: try divided(op.translation, sizes) })
+  }
+
+  larger
+}
+
+fn divided(v: Vector, by: Vector) -> Vector? {
+  if [0, 1, 2].any(at => v[at] % by[at] != 0) { return none }
+  [v[0] / by[0], v[1] / by[1], v[2] / by[2]]
 }
 
 fn shear(from: Axis, to: Axis, size: Int) -> Matrix {

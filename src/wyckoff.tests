@@ -167,9 +167,11 @@ test "that count notices a missing orbit, and one that's repeated from another o
     and not covers_special_points(found.group, more)
 }
 
-fn pattern(found: SpaceGroup) -> List<Text> {
+fn pattern(found: SpaceGroup, cells: Int = 1) -> List<Text> {
   found.orbits
-    .map(orbit => "{orbit.multiplicity} {orbit.site.symbol} {orbit.representative().dimension()}")
+    .map(orbit => {
+      "{cells * orbit.multiplicity} {orbit.site.symbol} {orbit.representative().dimension()}"
+    })
     .sorted()
 }
 
@@ -186,6 +188,21 @@ test "another origin or other axes give the same positions" (
   found = solve(changed)
   expect pattern(found) == pattern(solve(set))
   check_by_brute_force(found)
+}
+
+test "a larger cell has the same positions, with more points in each" {
+  set_time_limit(120s)
+  sizes: Vector = each([2, 2, 2], [3, 3, 3], [2, 2, 1], [3, 3, 1], [1, 1, 2], [2, 3, 1])
+  var tried = 0
+  for number in 1..231 {
+    set = known_group(number).set
+    found = solve(samples.in_larger_cell(set, sizes) else continue)
+    expect pattern(found) == pattern(solve(set), cells: sizes[0] * sizes[1] * sizes[2])
+    check_by_brute_force(found)
+    tried += 1
+  }
+
+  expect tried >= 60
 }
 
 test "the finest centering there can be" {
