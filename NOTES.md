@@ -5,10 +5,14 @@
   stored as 48 operations and 4 centering vectors. Its order is taken to be their product, 192, and
   multiplicities count the whole cell, so that both agree with the International Tables.
 - **Is a sum of centering vectors a centering vector?** It's taken to be one, so two of F's three
-  vectors give the same group as all three.
+  vectors give the same group as all three. But a mistyped vector, such as (6,6,1), can then give a
+  finer lattice and no rejection. The alternative is to reject a list that lacks one of its sums.
 - **Who may start a lab, and what does a lab share?** Anyone may, and it shares only a turn on the
   workers. So a class whose students don't use its code gets a turn for each of them, and a teacher
   can't see a student's sets.
+- **Should strangers be able to join?** They can, and only each account's sets are limited. Those are
+  kept in memory, at 20 MB for 1,000 cubic groups, so someone who makes many accounts can fill it.
+  Nobody can post then, and queued sets wait. The alternatives are invitations, or a cap on accounts.
 - **Should a comparison see through a change of origin or axes?** It doesn't. The two origin choices
   of Fd-3m compare as different groups, though their point groups and multiplicities match.
 
@@ -35,9 +39,12 @@
 - A rotation that takes a centering vector to a vector that isn't one is rejected as the stray translation `g1 c1 g1^-1`.
 - A set is also rejected if its rotations never close (`infinite_order`, `too_many_rotations`), or a product has an entry beyond ±1,000,000 (`entry_too_large`).
 - If a bug stops a job, or it takes 30 seconds of processor time, its set's status is `failed`, and it isn't tried again.
+- While the store can't save, sets stay `queued`, and each worker tries one every 5 seconds at most.
 - Of an operation's translations that differ by centering, a group lists the least, by x, then y, then z.
 - Orbits are listed by falling multiplicity. They have no Wyckoff letters, which are a convention of the Tables, and a representative may be another point of the orbit than the one that the Tables print.
 - A site symmetry's symbol isn't oriented, so it's `mm2` where the Tables have `m.2m`. Its `site_operations` number the group's operations from 1, and fix the representative up to a lattice vector.
 - The CSV has symbols such as `-3m` as they are, so a spreadsheet should import its columns as text.
 - Comparing or downloading a set that isn't closed gets 409.
+- A page catches up by itself after an outage, or when its tab is shown again, and keeps the keyboard's focus.
+- A set's form that's refused comes back as it was typed, unless the session has ended. An open page says when it has.
 - A member's lab is fixed when they join. Its code works for as long as the lab has a member.

@@ -32,7 +32,7 @@ twelfths.
 | `GET /lab` | The code that others join your lab with |
 | `POST /sets` | Stores a set, and answers 202 with its `id`. It honors `idempotency-key` |
 | `GET /sets?limit=&from=` | Your sets, newest first. Pass a page's `next` as `from` |
-| `GET /sets/:id` | Its `status`: `queued`, `closed` with a `group`, or `rejected` with a `rejection` |
+| `GET /sets/:id` | Its `status`: `queued`, `closed` with a `group`, `rejected` with a `rejection`, or `failed` |
 | `GET /sets/:id/orbits.csv` | The orbit table |
 | `DELETE /sets/:id` | Deletes it |
 | `GET /compare?left=ID&right=ID` | Whether left is the `same` group as right, a `subgroup`, a `supergroup` or `neither`, and what each has that the other lacks |
@@ -56,13 +56,16 @@ twelfths.
 - Each orbit lists each image of its representative once, and just the operations that fix it. Its
   multiplicity times the order of its site symmetry is the order of the group. Both sides count the
   lattice points in a cell by one formula, which is only tested.
-- No route or job changes another member's sets, a set's generators, or an answer once it's given.
+- A change that's made for one member touches nobody else's sets, and nothing edits a stored set's
+  generators or an answer once it's given. A job acts for a set's owner, but deletes none of their
+  sets while they're in a lab. That last part rests on a check at each delete.
 - Looking up a set by its id gives the same set or refusal, whatever sets other members have. That
   trusts each route to pass the real caller, and doesn't cover timing. Lists and events are only
   tested.
 
 The last two trust Stet's store. The proofs stop at the stored values: reading a request, and
-writing JSON, CSV, triplets and a rejection's words, are only tested.
+writing JSON, CSV, triplets and a rejection's words and list of generators, are only tested. So are
+the symbols of point groups and site symmetries, and that a saved group reads back in its order.
 
 **Checked at run time**
 - Every stored translation is from 0 to 11.
@@ -78,11 +81,14 @@ writing JSON, CSV, triplets and a rejection's words, are only tested.
 - All 230 space groups have the point group and the number of Wyckoff positions that the
   International Tables give, 1,731 in all. In each, every special point on a grid of 24ths is in
   exactly one orbit, and multiplicities and site symmetries agree with a brute-force count. Samples
-  of them are also tried in other origins and in skewed cells.
+  of them are also tried in other origins, and in skewed and larger cells.
 - All 3,612 centerings list and count the right lattice points.
 - Closure agrees with a plain model on which sets are rejected.
 - Turns between labs, even with more sets than the queue holds, and a job that ends as `failed`.
+- While nothing can be saved, the workers are nearly idle. slow/full_store.py measures that on the
+  built server, and the gate doesn't run it.
 - Comparison, recovery from crashes and full disks, live events, the pages, and keeping members
   apart.
-- The script that redraws a page runs against the built server, with a stand-in for the browser. That
-  test needs `nodejs`, and is skipped without it.
+- The script that redraws a page runs against the built server, with a stand-in for the browser,
+  through outages, background tabs and the end of a session. No real browser has run it. That test
+  needs `nodejs`, and is skipped without it.
