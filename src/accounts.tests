@@ -1,4 +1,5 @@
-import server/scenarios { TestClient, wait }
+import json
+import server/scenarios { Reply, TestClient, anonymous, start, wait }
 import ./scenes { sign_up, with_server }
 
 with scenarios
@@ -32,5 +33,77 @@ test "a lab lasts until its last member leaves" {
     for member in [bo, cy] { expect member.delete("/me").status() == 204 }
     wait(5s)
     expect scenes.join("di", code).status() == 400
+  })
+}
+
+const secret = "quartz-1912"
+
+// Posts the fields that aren't none, as a form or as JSON.
+fn post(path: Str, fields: [(Str, Str?)], as_form: Bool) -> Reply {
+  var pairs = List<Text>(), object = json.object()
+  for (field, value) in fields {
+    text = value else continue
+    pairs.push("{field}={text.percent_encode()}")
+    object = object.put(field, text)
+  }
+
+  if as_form { return anonymous().post(path, pairs.join("&"), :form) }
+  anonymous().post(path, object.finish())
+}
+
+fn join_at(path: Str, name: Str, invite: Str?, code: Str? = none) -> Reply {
+  password = "{name} password"
+  post(
+    path,
+    [("name", name), ("password", password), ("invite", invite), ("lab_code", code)],
+    as_form: path.starts_with("/app/"),
+  )
+}
+
+fn log_in_status(name: Str) -> Int {
+  anonymous().post("/login", "name={name}&password={name}+password", :form).status()
+}
+
+test "while INVITE is set, starting a lab needs it" {
+  with_server(() => {
+    start(["INVITE={secret}"])
+    for invite in [none, some("quartz-191")] {
+      refused = join_at("/join", "ann", invite)
+      expect refused.status() == 403 and refused.text_at("error") == "invite_needed"
+      expect join_at("/app/join", "ann", invite).status() == 403
+    }
+
+    expect log_in_status("ann") == 401
+    expect join_at("/join", "ann", secret).status() == 201
+  })
+}
+
+test "a lab's code needs no invite, and members outlast a change of INVITE" {
+  with_server(() => {
+    start(["INVITE={secret}"])
+    code = lab_code(anonymous().with_login(join_at("/join", "ann", secret)))
+    joined = join_at("/join", "bo", "wrong", code)
+    expect joined.status() == 201 and lab_code(anonymous().with_login(joined)) == code
+    refused = join_at("/join", "cy", secret, "zz")
+    expect refused.status() == 400 and refused.text_at("error") == "unknown_lab"
+
+    start(["INVITE=other"])
+    expect log_in_status("ann") == 200 and log_in_status("bo") == 200
+    expect lab_code(anonymous().with_login(joined)) == code
+    expect join_at("/join", "cy", secret).status() == 403
+
+    start(["INVITE="])
+    expect join_at("/join", "cy", none).status() == 201
+  })
+}
+
+test "the Join form has a field for the invite only while there is one" {
+  with_server(() => {
+    expect not anonymous().get("/").contains("invite")
+    start(["INVITE={secret}"])
+    expect anonymous().get("/").contains(`<input name="invite"`)
+    expect join_at("/app/join", "ann", " \t{secret}\u{a0} ").status() == 303
+    start(["INVITE="])
+    expect not anonymous().get("/").contains("invite")
   })
 }
