@@ -1,5 +1,8 @@
 import json
-import server/scenarios { Reply, TestClient, anonymous, start, wait }
+import server/scenarios {
+  Reply, TestClient, anonymous, checkpoint, count_writes_containing, served_routes, start,
+  stored_rows, wait,
+}
 import ./scenes { sign_up, with_server }
 
 with scenarios
@@ -105,5 +108,62 @@ test "the Join form has a field for the invite only while there is one" {
     expect join_at("/app/join", "ann", " \t{secret}\u{a0} ").status() == 303
     start(["INVITE="])
     expect not anonymous().get("/").contains("invite")
+  })
+}
+
+// This finds each route by itself, so it covers a way to join that's added later.
+test "no route gives a stranger an account or the secret" {
+  with_server(() => {
+    since = checkpoint()
+    start(["INVITE={secret}"])
+    invite: Str? = each(none, "", " ", "quartz", "quartz-1913", "QUARTZ-1912", "{secret}0")
+    code: Str? = each(none, "", " ", "zz")
+    fields: [(Str, Str?)] = [
+      ("name", "eve"),
+      ("password", "eve password"),
+      ("invite", invite),
+      ("lab_code", code),
+    ]
+
+    for (method, path) in served_routes() {
+      for as_form in [false, true] {
+        reply = if method == "GET" { anonymous().get(path) } else { post(path, fields, as_form) }
+        expect not reply.contains(secret)
+      }
+    }
+
+    expect log_in_status("eve") == 401 and stored_rows("labs.by_member").is_empty()
+    expect since.places_reached(secret).is_empty()
+  })
+}
+
+test "a join is let in by a lab's code, or without one by the invite, if there is one" {
+  with_server(() => {
+    ann_code = lab_code(sign_up("ann"))
+    is_set = each(true, false)
+    if is_set { start(["INVITE={secret}"]) }
+
+    since = checkpoint()
+    (path, joined) = each(("/join", 201), ("/app/join", 303))
+    invite: Str? = each(none, "", "wrong", secret)
+    code: Str? = each(none, "zz", ann_code)
+    name = each("bo", "ann")
+    reply = join_at(path, name, invite, code)
+
+    is_stranger = is_set and code is none and invite != secret
+    expected = if is_stranger {
+      403
+    } else if name == "ann" {
+      409
+    } else if code == "zz" {
+      400
+    } else {
+      joined
+    }
+
+    expect reply.status() == expected
+    expect stored_rows("labs.by_member").size == if expected == joined { 2 } else { 1 }
+    expect not reply.contains(secret) and since.places_reached(secret).is_empty()
+    expect count_writes_containing(secret) == 0
   })
 }
