@@ -7,12 +7,10 @@
 - **Is a sum of centering vectors a centering vector?** It's taken to be one, so two of F's three
   vectors give the same group as all three. But a mistyped vector, such as (6,6,1), can then give a
   finer lattice and no rejection. The alternative is to reject a list that lacks one of its sums.
-- **Who may start a lab, and what does a lab share?** Anyone may, and it shares only a turn on the
-  workers. So a class whose students don't use its code gets a turn for each of them, and a teacher
-  can't see a student's sets.
-- **Should strangers be able to join?** They can, and only each account's sets are limited. Those are
-  kept in memory, at 20 MB for 1,000 cubic groups, so someone who makes many accounts can fill it.
-  Nobody can post then, and queued sets wait. The alternatives are invitations, or a cap on accounts.
+- **What does a lab share?** Only a turn on the workers. So a class whose students don't use its
+  code gets a turn for each of them, and a teacher can't see a student's sets.
+- **Should wrong invites be limited?** They aren't, since each has to get 403. So a short INVITE can
+  be guessed. The alternative is 429 for an address that has sent many.
 - **Should a comparison see through a change of origin or axes?** It doesn't. The two origin choices
   of Fd-3m compare as different groups, though their point groups and multiplicities match.
 
@@ -28,6 +26,8 @@
 5. A set that was accepted gets its answer, even after a crash, and the answer never changes.
 6. Another lab's backlog doesn't stall my set.
 7. Nobody else can see, change or delete my sets.
+8. While INVITE is set, nobody gets an account without it or a lab's code, by any route. No reply,
+   page or log shows the secret.
 
 ## Other rules
 - A posted translation may be any integer, and is reduced as it's stored. One that's left out is zero.
@@ -47,4 +47,6 @@
 - Comparing or downloading a set that isn't closed gets 409.
 - A page catches up by itself after an outage, or when its tab is shown again, and keeps the keyboard's focus.
 - A set's form that's refused comes back as it was typed, unless the session has ended. An open page says when it has.
+- A join that lacks the invite gets its 403 even if its name is taken or its password is too weak.
+- The Join form has a field for the invite only while INVITE is set. It ignores white space around the invite and around the setting, but the JSON route compares them exactly.
 - A member's lab is fixed when they join. Its code works for as long as the lab has a member.

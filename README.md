@@ -13,6 +13,12 @@ jobs, at which labs take turns.
 It serves http://127.0.0.1:8080 and keeps its data in data/. HOST, PORT and DATA change those, and
 HOSTS lists the names that it answers to. Sessions use a cookie, so put it behind TLS to deploy it.
 
+**Set INVITE on any server that strangers can reach,** or they can make accounts and fill it with
+sets. It holds a secret that's then needed to start a lab. Make it long and random, since wrong
+guesses aren't limited. A lab's code lets people in without it, so someone who has a code can still
+make many accounts. Setting or changing INVITE does nothing to those who are members already. If
+it's unset or empty, anyone may join.
+
 In a browser, join and paste in generators such as `-x,y,-z+1/2`. The page updates as each set
 finishes, and lets you compare two groups or download an orbit table. Or use the JSON routes:
 
@@ -27,7 +33,7 @@ twelfths.
 
 | Route | What it does |
 |-|-|
-| `POST /join` | Takes `name`, `password` and an optional `lab_code`. Without a code, it starts a lab |
+| `POST /join` | Takes `name`, `password`, and optionally `lab_code` and `invite`. Without a code, it starts a lab, or gets 403 `invite_needed` if INVITE is set and `invite` isn't it |
 | `POST /login`, `POST /logout`, `DELETE /me` | Sign in, sign out, and delete your account and sets |
 | `GET /lab` | The code that others join your lab with |
 | `POST /sets` | Stores a set, and answers 202 with its `id`. It honors `idempotency-key` |
@@ -84,6 +90,8 @@ the symbols of point groups and site symmetries, and that a saved group reads ba
   of them are also tried in other origins, and in skewed and larger cells.
 - All 3,612 centerings list and count the right lattice points.
 - Closure agrees with a plain model on which sets are rejected.
+- While INVITE is set, no route gives an account to someone who has neither it nor a lab's code, and
+  no reply or log has the secret.
 - Turns between labs, even with more sets than the queue holds, and a job that ends as `failed`.
 - While nothing can be saved, the workers are nearly idle. slow/full_store.py measures that on the
   built server, and the gate doesn't run it.

@@ -6,6 +6,7 @@ import server/http { Anyone, NoLimit, Request, Response, SignedIn }
 import server/members
 import server/saved_state
 import server/verbs { Verbs }
+import ./invitation
 import ./state { database, State }
 
 pub fn add_routes(edit router: http.Router<Text>) {
@@ -23,17 +24,18 @@ pub fn add_routes(edit router: http.Router<Text>) {
 }
 
 // Without a code, the member starts a lab of their own.
-data Join is Json { name: Text, password: account.Password, lab_code: Text? }
+data Join is Json { name: Text, password: account.Password, lab_code: Text?, invite: Text? }
 
 // server/members limits these two itself.
 fn join(_: Anyone<NoLimit>, request: Request, new: Join) -> Response {
+  admission = invitation.admit(new.lab_code, new.invite)
   login = members.Login(new.name, new.password)
   members.sign_up_and_log_in(
     request,
     login,
     database,
     (saved_state.Draft { state, tx }, member) => {
-      state.labs.join(edit tx, new.lab_code)
+      state.labs.join(edit tx, admission)
       member.to_member().to_response(201)
     },
   )

@@ -105,9 +105,19 @@ test "the Join form has a field for the invite only while there is one" {
     expect not anonymous().get("/").contains("invite")
     start(["INVITE={secret}"])
     expect anonymous().get("/").contains(`<input name="invite"`)
-    expect join_at("/app/join", "ann", " \t{secret}\u{a0} ").status() == 303
     start(["INVITE="])
     expect not anonymous().get("/").contains("invite")
+  })
+}
+
+test "the form ignores blanks around the invite, and the JSON route doesn't" {
+  with_server(() => {
+    padded = " \t{secret}\u{a0} "
+    (setting, sent) = each((secret, padded[..]), (padded[..], secret))
+    start(["INVITE={setting}"])
+    expect join_at("/join", "ann", sent).status() == 403
+    expect join_at("/app/join", "ann", sent).status() == 303
+    expect join_at("/join", "bo", setting).status() == 201
   })
 }
 

@@ -5,6 +5,7 @@ import error
 import server/http
 import server/saved_state { Tx }
 import server/store
+import ./invitation { Admission }
 
 // The server logs a busy lab's id, so the code that lets someone join is a different text.
 data Lab { id: Text, code: Text }
@@ -20,9 +21,9 @@ pub Labs is store.Tables
 
 pub fn Labs.new() -> Labs { Labs {} }
 
-// Puts the change's member in the lab that has this code, or without one, in a new lab.
-pub fn Labs.join(edit self, edit tx: Tx, code: Str?) {
-  lab = if code is some(given) {
+// Puts the change's member in the lab that has their code, or without one, in a new lab.
+pub fn Labs.join(edit self, edit tx: Tx, admission: Admission) {
+  lab = if admission.lab_code is some(given) {
     @by_member.all_with_key(it => it.code, given).limit(1).values().first()
       else fail error.bad_request("No lab has that code.", code: "unknown_lab")
   } else {

@@ -22,14 +22,17 @@ fn main() {
 
 fn setting(name: Literal) -> Int { Env.get(name)?.to_int() else panic("with_limits sets it") }
 
-pub fn join(name: Str, lab_code: Str? = none) -> Reply {
-  body =
-    json.object().put("name", name).put("password", "{name} password").put("lab_code", lab_code)
+pub fn join(name: Str, lab_code: Str? = none, invite: Str? = none) -> Reply {
+  body = json.object()
+    .put("name", name)
+    .put("password", "{name} password")
+    .put("lab_code", lab_code)
+    .put("invite", invite)
   anonymous().post("/join", body.finish())
 }
 
-pub fn sign_up(name: Str, lab_code: Str? = none) -> TestClient {
-  as_user(name).with_login(join(name, lab_code))
+pub fn sign_up(name: Str, lab_code: Str? = none, invite: Str? = none) -> TestClient {
+  as_user(name).with_login(join(name, lab_code, invite))
 }
 
 pub fn log_in(name: Str) -> TestClient {

@@ -6,6 +6,7 @@ import server/http { Anyone, NoLimit, Request, Response, SignedIn }
 import server/members
 import server/saved_state
 import server/verbs { Verbs }
+import /src/invitation
 import /src/state { database }
 import ./layout
 
@@ -17,12 +18,19 @@ pub fn add_routes(edit router: http.Router<Text>) {
   })
 }
 
-data JoinForm is http.Form { name: Text, password: account.Password, lab_code: Text? }
+data JoinForm is http.Form {
+  name: Text,
+  password: account.Password,
+  lab_code: Text?,
+  invite: Text?,
+}
 
 fn join(_: Anyone<NoLimit>, request: Request, form: JoinForm) -> Response {
+  lab_code = form.lab_code.map(code => code.trim())
+  admission = invitation.admit(lab_code, form.invite, ignores_blanks: true)
   login = members.Login(form.name, form.password)
   members.sign_up_and_log_in(request, login, database, (saved_state.Draft { state, tx }, _) => {
-    state.labs.join(edit tx, form.lab_code.map(code => code.trim()))
+    state.labs.join(edit tx, admission)
     http.redirect("/")
   })
 }
@@ -44,7 +52,7 @@ pub fn error_page(failure: error.Error) -> Response {
       ""
     }
 
-    return layout.for_anyone(401, "Space groups from their generators", "{note}{forms}")
+    return layout.for_anyone(401, "Space groups from their generators", "{note}{forms()}")
   }
 
   layout.for_anyone(
@@ -57,20 +65,29 @@ pub fn error_page(failure: error.Error) -> Response {
   )
 }
 
-const forms: Html = """
-  <div class="columns">
-    <form method="post" action="/app/login">
-      <h2>Sign in</h2>
-      <label>Name <input name="name" autocomplete="username" required></label>
-      <label>Password <input name="password" type="password" autocomplete="current-password" required></label>
-      <button>Sign in</button>
-    </form>
-    <form method="post" action="/app/join">
-      <h2>Join</h2>
-      <label>Name <input name="name" autocomplete="username" required></label>
-      <label>Password <input name="password" type="password" autocomplete="new-password" minlength="8" required></label>
-      <label>Your lab's code, or blank to start a lab <input name="lab_code"></label>
-      <button>Join</button>
-    </form>
-  </div>
+fn forms() -> Html {
+  invite_field: Html = if invitation.is_needed() {
+    `<label>The invite, if you're starting a lab <input name="invite" autocomplete="off"></label>`
+  } else {
+    ""
+  }
+
   """
+    <div class="columns">
+      <form method="post" action="/app/login">
+        <h2>Sign in</h2>
+        <label>Name <input name="name" autocomplete="username" required></label>
+        <label>Password <input name="password" type="password" autocomplete="current-password" required></label>
+        <button>Sign in</button>
+      </form>
+      <form method="post" action="/app/join">
+        <h2>Join</h2>
+        <label>Name <input name="name" autocomplete="username" required></label>
+        <label>Password <input name="password" type="password" autocomplete="new-password" minlength="8" required></label>
+        <label>Your lab's code, or blank to start a lab <input name="lab_code"></label>
+        {invite_field}
+        <button>Join</button>
+      </form>
+    </div>
+    """
+}
