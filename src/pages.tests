@@ -1,4 +1,4 @@
-import server/scenarios { BrowserClient, anonymous, set_disk_fault, wait }
+import server/scenarios { BrowserClient, Reply, TestClient, anonymous, set_disk_fault, wait }
 import ./scenes { c2_over_c, post_and_wait, sign_up, stray_glide, with_server }
 
 with scenarios
@@ -91,6 +91,79 @@ test "a set is posted as triplets" {
     expect ann.post("/app/sets", set_form("", "x,y,z")).contains("Centering vector 1 isn't")
     expect ann.post("/app/sets", set_form("x,y,z\n".repeat(257), "")).contains("at most 256")
     expect ann.get("/").contains("1 of 1 done")
+  })
+}
+
+// Posts the form, and returns the set's JSON once it has its answer.
+fn pasted(member: TestClient, generators: [Str], centering: Str = "") -> Reply {
+  reply = member.post("/app/sets", set_form(generators.join("\r\n"), centering), :form)
+  expect reply.status() == 303
+  wait(1s)
+  member.get(reply.header("location").trim_prefix("/app"))
+}
+
+test "a structure file's lines are pasted with their row numbers, quotes and decimals" {
+  with_server(() => {
+    lines: [Str] = ["1 x,y,z", "2 '-x, y+1/2, -z+1/2'", `3 "-x,-y,-z"`, "4 x,0.5-y,.5+z"]
+    set = pasted(sign_up("ann"), lines)
+    expect [0, 1, 2, 3].map(at => set.json_at("generators.{at}.translation"))
+      == ["[0,0,0]", "[0,6,6]", "[0,0,0]", "[0,6,6]"]
+    expect set.int_at("group.order") == 4 and set.text_at("group.point_group") == "2/m"
+    expect set.int_at("group.orbits.size") == 5
+  })
+}
+
+test "a centering vector may have quotes and decimals, but no row number" {
+  with_server(() => {
+    ann = sign_up("ann")
+    set = pasted(ann, ["-x,y,1/2-z", "-x,-y,-z"], `"0.5, 0.5, 0"`)
+    expect set.int_at("group.order") == 8 and set.int_at("group.orbits.size") == 6
+    expect pasted(ann, [], "0 , 1/2 , 1/2").json_at("centering") == "[[0,6,6]]"
+    expect ann.post("/app/sets", set_form("", "1 1/2,1/2,0"), :form).status() == 400
+  })
+}
+
+test "a decimal that's within 0.001 of a twelfth is stored as that" {
+  with_server(() => {
+    ann = sign_up("ann")
+    for (line, stored) in [
+      ("-y,x-y,z+0.333", "[0,0,4]"),
+      ("-x,-y,-z-0.25", "[0,0,9]"),
+      ("-x,-y,z+0.501", "[0,0,6]"),
+      ("-x,-y,z+0.499", "[0,0,6]"),
+      ("-x,-y,z+0.9999", "[0,0,0]"),
+      ("-X, 0.5+Y, -Z", "[0,6,0]"),
+    ] {
+      expect pasted(ann, [line]).json_at("generators.0.translation") == stored
+    }
+  })
+}
+
+test "any other decimal, or a line that begins with a word, comes back as it was typed" {
+  with_server(() => {
+    ann = sign_up("ann")
+    for line in [
+      "-y,x-y,z+0.33", "-x,-y,z+0.5011", "-x,-y,-z+0.125", "-1.0x,y,z", "-x,-y,z+0.5/2",
+      "SYMM -x,y,z",
+    ] {
+      page = ann.post("/app/sets", set_form(line, ""), :form)
+      expect page.status() == 400 and page.body.contains(">{line}</textarea>")
+    }
+  })
+}
+
+test "a row number isn't a factor, and doesn't number a generator" {
+  with_server(() => {
+    ann = sign_up("ann")
+    stray = pasted(ann, ["7 x,y,z", "9 x+0.5,y+0.5,z"])
+    expect stray.json_at("rejection.translation") == "[6,6,0]"
+    expect stray.text_at("rejection.product") == "g2"
+    expect ann.post("/app/sets", set_form("7 x,y,z\n9 x,y", ""), :form)
+      .contains("Generator 2 isn't")
+
+    mirror = pasted(ann, ["2 x,-y,z"])
+    expect mirror.json_at("generators.0.rotation") == "[[1,0,0],[0,-1,0],[0,0,1]]"
+    expect pasted(ann, ["2x+3y,-x-2y,z"]).json_at("generators.0.rotation.0") == "[2,3,0]"
   })
 }
 
