@@ -28,9 +28,14 @@
 7. Nobody else can see, change or delete my sets.
 8. While INVITE is set, nobody gets an account without it or a lab's code, by any route. No reply,
    page or log shows the secret.
+9. A line that the form once accepted keeps its meaning, and a decimal is never moved by more than
+   0.001, apart from whole cells.
 
 ## Other rules
 - A posted translation may be any integer, and is reduced as it's stored. One that's left out is zero.
+- In the form, a generator's line may begin with a row number: digits, then spaces or tabs. It's ignored, so generators are still counted from 1. A centering vector has none, and a line that begins with a word such as `SYMM` is refused.
+- In both boxes, single quotes or a pair of double quotes may enclose the triplet or vector.
+- In both boxes, a constant may be a decimal, with digits on either side of its point or both, as in `.25` and `1.`. Each one in a sum has to be near a twelfth by itself. A factor of x, y or z, or a part of a fraction, can't be a decimal.
 - A set may have no generators, and then gives just the lattice.
 - A matrix of which no power is the identity, or with an entry beyond ±100, is refused with 400.
 - A set has a name of up to 200 characters, and at most 256 generators and 256 centering vectors.

@@ -19,8 +19,10 @@ guesses aren't limited. A lab's code lets people in without it, so someone who h
 make many accounts. Setting or changing INVITE does nothing to those who are members already. If
 it's unset or empty, anyone may join.
 
-In a browser, join and paste in generators such as `-x,y,-z+1/2`. The page updates as each set
-finishes, and lets you compare two groups or download an orbit table. Or use the JSON routes:
+In a browser, join and paste in generators such as `-x,y,-z+1/2`, or a structure file's lines such
+as `2 '-X, 0.5+Y, -Z'`. A decimal is read as the nearest twelfth if it's at most 0.001 from that, so
+0.333 is 1/3, and a line with 0.33 is refused. The page updates as each set finishes, and lets you
+compare two groups or download an orbit table. Or use the JSON routes:
 
     curl -c jar 127.0.0.1:8080/join --json '{"name": "ann", "password": "a long password"}'
     curl -b jar 127.0.0.1:8080/sets --json '{"name": "C2/c", "centering": [[6,6,0]], "generators": [
@@ -29,7 +31,7 @@ finishes, and lets you compare two groups or download an orbit table. Or use the
     curl -b jar 127.0.0.1:8080/sets
 
 A rotation is three rows that act on a column (x, y, z). Translations and centering vectors are in
-twelfths.
+whole twelfths.
 
 | Route | What it does |
 |-|-|

@@ -3,6 +3,7 @@ import ./matrix { Matrix, Vector }
 import ./operation { Operation, PostedRotation, Translation }
 
 const letters = ["x", "y", "z"]
+const numerals = ascii_set("0123456789")
 
 // Writes `factors · (x, y, z) + offset / denominator`.
 pub fn format(factors: Matrix, offset: Vector, denominator: Int) -> Text {
@@ -34,10 +35,10 @@ fn format_fraction(numerator: Int, denominator: Int) -> Text {
   "{numerator / common}/{denominator / common}"
 }
 
-// Reads an operation, and reduces its translation. Returns none unless it has a rotation of finite
-// order and a translation in twelfths.
+// Reads an operation, which may follow a row number, and reduces its translation. Returns none
+// unless it has a rotation of finite order and a translation in twelfths.
 pub fn parse_operation(text: Str) -> Operation? {
-  (factors, twelfths) = try parse(text)
+  (factors, twelfths) = try parse(without_row_number(text.trim()))
   rotation = try PostedRotation.of(factors)
   Operation { rotation, translation: operation.reduce(twelfths) }
 }
@@ -48,9 +49,19 @@ pub fn parse_translation(text: Str) -> Translation? {
   if factors == [matrix.zero; 3] { operation.reduce(twelfths) } else { none }
 }
 
+// The 1 of `1 - x,y,z` is dropped too, but that only moves the operation by a whole cell.
+fn without_row_number(line: Str) -> Str {
+  rest = line[line.bytes.skip(0, numerals)..]
+  if rest.starts_with(" ") or rest.starts_with("\t") { rest } else { line }
+}
+
+fn unquoted(text: Str) -> Str {
+  text.strip_prefix(`"`)?.strip_suffix(`"`) else text.trim_chars("'")
+}
+
 // Structure files may put quotes around a triplet, and spaces in it.
 fn parse(text: Str) -> (Matrix, Vector)? {
-  bare = text.trim().trim_chars("'").lower_ascii()
+  bare = unquoted(text.trim()).lower_ascii()
   [x, y, z] = bare.split(',').list() else return none
   (first, second, third) =
     (try parse_coordinate(x), try parse_coordinate(y), try parse_coordinate(z))
@@ -75,7 +86,33 @@ fn parse_coordinate(text: Str) -> (Vector, Int)? {
   (factors, twelfths)
 }
 
-fn parse_twelfths(fraction: Str) -> Int? {
+fn parse_twelfths(constant: Str) -> Int? {
+  if constant.has('.') { parse_decimal(constant) } else { parse_fraction(constant) }
+}
+
+fn parse_decimal(decimal: Str) -> Int? {
+  (whole, some(places)) = decimal.cut('.') else return none
+  if decimal == "." { return none }
+  cells = if whole.is_empty() { 0 } else { try parse_number(whole) }
+  12 * cells + try nearest_twelfth(places.bytes)
+}
+
+// Reads the digits after a decimal point. Returns none unless they're within 0.001 of a twelfth.
+fn nearest_twelfth(places: [u8]) -> Int? {
+  // In 12,000ths, a twelfth is 1,000 and 0.001 is 12. These are the decimal in that unit, rounded
+  // down and up, which long multiplication gives exactly however many digits there are.
+  var low = 0, high = 0
+  for place in reverse places {
+    scaled = 12_000 * try place.to_digit(10)
+    low = (scaled + low) / 10
+    high = (scaled + high).ceil_div(10)
+  }
+
+  twelfths = (low + 500) / 1_000
+  if 1_000 * twelfths - 12 <= low and high <= 1_000 * twelfths + 12 { twelfths } else { none }
+}
+
+fn parse_fraction(fraction: Str) -> Int? {
   (above, below) = fraction.cut('/')
   (numerator, denominator) = (try parse_number(above), try parse_number(below else "1"))
   if denominator == 0 or 12 * numerator % denominator != 0 { return none }

@@ -17,7 +17,7 @@ test "what isn't an operation in twelfths isn't read" {
       "x,y,w",
       "x,y,z+1/8",
       "x,y,z+1/0",
-      "x,y,z+0.5",
+      "x,y,z+0.55",
       "x,y,z+1 2",
       "x+y,y,z",
       "x,y,0",
@@ -28,6 +28,7 @@ test "what isn't an operation in twelfths isn't read" {
 }
 
 expect parse_translation("2/3, 1/3, -2/3") == [8, 4, 4]
+expect parse_translation("1., -2.5, 0.333+0.333") == [0, 6, 8]
 expect parse_translation("x,y,z") is none
 expect format([[1, 0, 0], [-2, 0, 0], [0, 0, 0]], [0, 144, 72], 576) == "x,-2x+1/4,1/8"
 expect format_translation([6, 0, 10]) == "1/2,0,5/6"
