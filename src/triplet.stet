@@ -97,12 +97,44 @@ fn parse_decimal(decimal: Str) -> Int? {
   12 * cells + try nearest_twelfth(places.bytes)
 }
 
+// The digits after a decimal point stand for digits_value(places) / digits_scale(places).
+spec fn digits_value(places: [u8]) -> Int {
+  first = places.first() else return 0
+  digit_of(first) * digits_scale(places[1..]) + digits_value(places[1..])
+}
+
+spec fn digits_scale(places: [u8]) -> Int {
+  claim result > 0
+
+  if places.is_empty() { 1 } else { 10 * digits_scale(places[1..]) }
+}
+
+// Whether the decimal is at most 0.001 from this many twelfths.
+spec fn is_near(places: [u8], twelfths: Int) -> Bool {
+  gap = 12 * digits_value(places) - twelfths * digits_scale(places)
+  -12 * digits_scale(places) <= 1_000 * gap <= 12 * digits_scale(places)
+}
+
 // Reads the digits after a decimal point. Returns none unless they're within 0.001 of a twelfth.
 fn nearest_twelfth(places: [u8]) -> Int? {
+  claim if result is some(twelfths) { is_near(places, twelfths) }
+  claim if places.all(place => place.is_digit()) {
+    every twelfths in 0..=12 {
+      if is_near(places, twelfths) { result == twelfths }
+    }
+  }
+
   // In 12,000ths, a twelfth is 1,000 and 0.001 is 12. These are the decimal in that unit, rounded
   // down and up, which long multiplication gives exactly however many digits there are.
   var low = 0, high = 0
-  for place in reverse places {
+  for at, place in reverse places {
+    invariant low * digits_scale(places[at..])
+      <= 12_000 * digits_value(places[at..])
+      < (low + 1) * digits_scale(places[at..])
+    invariant (high - 1) * digits_scale(places[at..])
+      < 12_000 * digits_value(places[at..])
+      <= high * digits_scale(places[at..])
+
     scaled = 12_000 * try place.to_digit(10)
     low = (scaled + low) / 10
     high = (scaled + high).ceil_div(10)
