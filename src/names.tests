@@ -4,7 +4,7 @@ import server/http
 import server/members
 import server/private_rows { Private }
 import server/saved_state
-import server/scenarios { TestClient, start, stored_rows, wait }
+import server/scenarios { TestClient, fill_in_path, served_routes, start, wait }
 import server/verbs { Verbs }
 import ./accounts
 import ./closing
@@ -25,8 +25,8 @@ fn post_both(member: TestClient, name: Str) -> (Int, Int) {
   )
 }
 
-fn stored_names(member: TestClient) -> List<Text> {
-  list = member.get("/sets")
+fn last_two_names(member: TestClient) -> List<Text> {
+  list = member.get("/sets?limit=2")
   List.filled_by(list.int_at("sets.size"), at => list.text_at("sets.{at}.name"))
 }
 
@@ -35,7 +35,40 @@ test "a name that's only white space, or has a control character, is refused" {
     ann = sign_up("ann")
     for name in ["   ", "\u{a0}", "a\tb"] { expect post_both(ann, name) == (400, 400) }
     expect post_both(ann, " a ") == (202, 303)
-    expect stored_names(ann) == [" a ", " a "]
+    expect last_two_names(ann) == [" a ", " a "]
+  })
+}
+
+// These are Unicode's White_Space, and the control characters.
+fn is_white(code: Int) -> Bool {
+  code is 0x9..=0xd | 0x20 | 0x85 | 0xa0 | 0x1680 | 0x2000..=0x200a | 0x2028 | 0x2029 | 0x202f
+    | 0x205f | 0x3000
+}
+
+fn is_control(code: Int) -> Bool { code is 0..=0x1f | 0x7f..=0x9f }
+
+test "any character is refused, or stored as typed, by what it is and what's beside it" {
+  (from, to) = each(
+    (0, 0x60),
+    (0x60, 0xb0),
+    (0x167f, 0x1682),
+    (0x1fff, 0x2061),
+    (0x2fff, 0x3002),
+    (0xfeff, 0xff00),
+  )
+  with_server(() => {
+    ann = sign_up("ann")
+    for code in from..to {
+      char = Char.of(u32(code)) else panic("none of these is a surrogate")
+      for (name, has_letter) in [("{char}", false), (" {char}\u{a0}", false), ("a{char}", true)] {
+        if is_control(code) or (is_white(code) and not has_letter) {
+          expect post_both(ann, name) == (400, 400)
+        } else {
+          expect post_both(ann, name) == (202, 303)
+          expect last_two_names(ann) == [name, name]
+        }
+      }
+    }
   })
 }
 
@@ -79,28 +112,67 @@ fn main() {
   }
 }
 
-// Starts this release on an older one's data, in which a member has two sets of this name: P-1,
-// which is closed, and P1, which is queued. Passes on the member and the two ids.
-fn with_old_sets(name: Name, scene: fn(TestClient, Str, Str)) {
+// A member who has two sets of one name: P-1, which was closed, and P1, which was left queued.
+data OldMember { client: TestClient, ids: List<Text> }
+
+// Starts this release on an older one's data, which has a member for each of these names.
+fn with_old_sets(names: [Name], scene: fn([OldMember])) {
   scenarios.run(main, () => {
-    ann = sign_up("ann")
-    ids = [true, false].map(
-      is_closed => ann.post("/sets", json.encode(OldSet { name, is_closed })).body
-    )
+    var owners = List<OldMember>()
+    for at, name in names {
+      client = sign_up("member{at}")
+      bodies = [true, false].map(is_closed => json.encode(OldSet { name, is_closed }))
+      owners.push(OldMember { client, ids: bodies.map(body => client.post("/sets", body).body) })
+    }
+
     start(["NEW=1"])
     wait(1s)
-    scene(ann, ids[0], ids[1])
+    scene(owners)
   })
 }
 
 test "a set that was stored with a blank name opens, and gets its answer" {
-  with_old_sets("   ", (ann, closed, queued) => {
-    for (id, order) in [(closed, 2), (queued, 1)] {
+  with_old_sets(["   "], owners => {
+    ann = owners[0].client
+    for at, id in owners[0].ids {
       set = ann.get("/sets/{id}")
-      expect set.text_at("name") == "   " and set.int_at("group.order") == order
+      expect set.text_at("name") == "   " and set.int_at("group.order") == [2, 1][at]
       expect ann.get("/").contains("href=\"/app/sets/{id}\">(no name)</a>")
       expect ann.get("/").contains("<option value=\"{id}\">(no name)</option>")
       expect ann.get("/app/sets/{id}").contains("<h1>(no name)</h1>")
     }
+  })
+}
+
+// Finds each page by itself, and counts the text in it, for every choice of the member's sets.
+fn OldMember.counts_in_pages(self, text: Str) -> List<Int> {
+  var counts = List<Int>()
+  for (method, pattern) in served_routes() {
+    if method != "GET" or not (pattern == "/" or pattern.starts_with("/app/")) { continue }
+    for path in fill_in_path("{pattern}?left=:left&right=:right", @ids) {
+      page = @client.get(path)
+      expect page.status() == 200
+      counts.push(page.body.count(text))
+    }
+  }
+
+  counts
+}
+
+test "wherever a page names a set, it has (no name) for one that can't be seen, and for no other" {
+  (name, is_blank): (Name, Bool) = each(
+    (" ", true),
+    ("\u{a0}\u{3000}", true),
+    ("\u{0}\u{7f}", true),
+    ("\t \u{9f}\n", true),
+    ("a\tb", false),
+    (" . ", false),
+  )
+
+  with_old_sets(["marker", name], owners => {
+    places = owners[0].counts_in_pages("marker")
+    expect places.sum() > 0
+    expect owners[1].counts_in_pages(if is_blank { "(no name)" } else { name }) == places
+    expect last_two_names(owners[1].client) == [name, name]
   })
 }
