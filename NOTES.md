@@ -30,6 +30,7 @@
    page or log shows the secret.
 9. A line that the form once accepted keeps its meaning, and a decimal is never moved by more than
    0.001, apart from whole cells.
+10. Everything that an earlier release stored still opens, with the same answers.
 
 ## Other rules
 - A posted translation may be any integer, and is reduced as it's stored. One that's left out is zero.
@@ -39,6 +40,8 @@
 - A set may have no generators, and then gives just the lattice.
 - A matrix of which no power is the identity, or with an entry beyond ±100, is refused with 400.
 - A set has a name of up to 200 characters, and at most 256 generators and 256 centering vectors.
+- A name that's only white space (Unicode's), or has a control character (U+0000 to U+001F, U+007F to U+009F), is refused with 400. Any other is stored as typed.
+- A set that's already stored with such a name keeps it in JSON. Pages show `(no name)` if it's only white space and control characters.
 - A member has at most 1,000 sets, and one more gets 409.
 - A rejection's product numbers generators (g1) and centering vectors (c1) from 1, as posted. Its rightmost factor acts first, and a power may be negative.
 - A rotation that takes a centering vector to a vector that isn't one is rejected as the stray translation `g1 c1 g1^-1`.

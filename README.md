@@ -98,6 +98,7 @@ its order.
 - Closure agrees with a plain model on which sets are rejected.
 - While INVITE is set, no route gives an account to someone who has neither it nor a lab's code, and
   no reply or log has the secret.
+- Which names are refused, and that a set that was stored with a blank one opens as `(no name)`.
 - Turns between labs, even with more sets than the queue holds, and a job that ends as `failed`.
 - While nothing can be saved, the workers are nearly idle. slow/full_store.py measures that on the
   built server, and the gate doesn't run it.

@@ -40,12 +40,12 @@ test "a name that's only white space, or has a control character, is refused" {
 }
 
 // These are Unicode's White_Space, and the control characters.
-fn is_white(code: Int) -> Bool {
+fn is_white_code(code: Int) -> Bool {
   code is 0x9..=0xd | 0x20 | 0x85 | 0xa0 | 0x1680 | 0x2000..=0x200a | 0x2028 | 0x2029 | 0x202f
     | 0x205f | 0x3000
 }
 
-fn is_control(code: Int) -> Bool { code is 0..=0x1f | 0x7f..=0x9f }
+fn is_control_code(code: Int) -> Bool { code is 0..=0x1f | 0x7f..=0x9f }
 
 test "any character is refused, or stored as typed, by what it is and what's beside it" {
   (from, to) = each(
@@ -61,7 +61,7 @@ test "any character is refused, or stored as typed, by what it is and what's bes
     for code in from..to {
       char = Char.of(u32(code)) else panic("none of these is a surrogate")
       for (name, has_letter) in [("{char}", false), (" {char}\u{a0}", false), ("a{char}", true)] {
-        if is_control(code) or (is_white(code) and not has_letter) {
+        if is_control_code(code) or (is_white_code(code) and not has_letter) {
           expect post_both(ann, name) == (400, 400)
         } else {
           expect post_both(ann, name) == (202, 303)

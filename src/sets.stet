@@ -10,10 +10,11 @@ import server/updates
 import server/verbs { Verbs }
 import ./access { Viewer }
 import ./matrix { Vector }
+import ./names { PostedName }
 import ./operation { GeneratorSet, Operation, PostedRotation }
 import ./replies { ComparisonReply, SetReply, SetSummary }
 import ./triplet
-import ./state { database, Name, State, Submission }
+import ./state { database, State, Submission }
 
 pub fn add_routes(edit router: http.Router<Text>) {
   router.write("POST /sets", create)
@@ -32,7 +33,7 @@ data NewGenerator { rotation: PostedRotation, translation: Vector = [0, 0, 0] }
 type NewGenerators = List<NewGenerator> where it.size <= max_list_size
 type NewCentering = List<Vector> where it.size <= max_list_size
 
-data NewSet is Json { name: Name, generators: NewGenerators, centering: NewCentering = [] }
+data NewSet is Json { name: PostedName, generators: NewGenerators, centering: NewCentering = [] }
 
 fn NewSet.reduced(self) -> GeneratorSet {
   GeneratorSet {
@@ -54,7 +55,7 @@ fn create(caller: SignedIn<Text>, request: Request, new: NewSet) -> Response {
 pub fn add(
   edit state: State,
   edit tx: Tx,
-  name: Name,
+  name: PostedName,
   take set: GeneratorSet,
 ) -> (Text, Submission) {
   (id, submission) = (tx.new_id(), Submission { name, posted_at: tx.now, set })

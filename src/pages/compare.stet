@@ -2,6 +2,7 @@
 import markup
 import server/http { Request, Response, SignedIn }
 import server/verbs { Verbs }
+import /src/names
 import /src/replies { ComparisonReply, SetSummary, SideReply }
 import /src/sets { Pair }
 import ./layout
@@ -12,7 +13,7 @@ pub fn form(own: [SetSummary]) -> Html {
   var options = List<Html>()
   for set in own {
     if set.status == "closed" {
-      options.push("<option value=\"{set.id}\">{set.name}</option>")
+      options.push("<option value=\"{set.id}\">{names.shown(set.name)}</option>")
     }
   }
 
@@ -29,7 +30,9 @@ pub fn form(own: [SetSummary]) -> Html {
 }
 
 fn show(caller: SignedIn<Text>, request: Request, pair: Pair) -> Response {
-  found = sets.compare(caller, request, pair)
+  var found = sets.compare(caller, request, pair)
+  found.left.name = names.shown(found.left.name)
+  found.right.name = names.shown(found.right.name)
   layout.for_member(
     "{found.left.name} and {found.right.name}",
     """

@@ -4,6 +4,7 @@ import markup
 import server/http { Request, Response, SignedIn }
 import server/verbs { Verbs }
 import /src/access
+import /src/names
 import /src/replies { SetSummary }
 import /src/sets
 import /src/state { database, max_sets_per_member }
@@ -47,7 +48,7 @@ fn row(set: SetSummary) -> Html {
   order: Text = if set.order is some(n) { "{n}" } else { "" }
   """
     <tr>
-      <td><a id="set-{set.id}" href="/app/sets/{set.id}">{set.name}</a></td>
+      <td><a id="set-{set.id}" href="/app/sets/{set.id}">{names.shown(set.name)}</a></td>
       <td class="{set.status}">{set.status}</td>
       <td>{set.point_group else ""}</td>
       <td>{order}</td>

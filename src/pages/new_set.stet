@@ -3,9 +3,10 @@ import error
 import markup
 import server/http { Request, Response, SignedIn }
 import server/verbs { Verbs }
+import /src/names { PostedName }
 import /src/operation { GeneratorSet }
 import /src/sets
-import /src/state { database, Name }
+import /src/state { database }
 import /src/triplet
 import ./layout
 
@@ -47,7 +48,9 @@ fn create(caller: SignedIn<Text>, request: Request, posted: SetForm) -> Response
 }
 
 fn save(caller: SignedIn<Text>, request: Request, posted: SetForm) -> Response {
-  name = Name.of(posted.name) else fail error.bad_request("A name has 1 to 200 characters.")
+  name = PostedName.of(posted.name) else fail error.bad_request(
+    "A name has 1 to 200 characters, and can't be only white space or have a control character."
+  )
   set = read_set(posted)
   database.write(request, caller, (state, tx) => {
     (id, _) = sets.add(edit state, edit tx, name, set)

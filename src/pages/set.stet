@@ -3,6 +3,7 @@ import markup
 import server/http { Request, Response, SignedIn }
 import server/verbs { Verbs }
 import /src/access
+import /src/names
 import /src/replies { GroupReply, OrbitReply, SetReply }
 import /src/sets
 import /src/state { database }
@@ -19,7 +20,7 @@ fn show(caller: SignedIn<Text>, request: Request, id: Str) -> Response {
     set = replies.of_set(id, access.submission(state, access.viewer_for(caller), id))
     generators = set.generators.map(triplet.format_operation)
     centering = set.centering.map(triplet.format_translation)
-    layout.for_member(set.name, """
+    layout.for_member(names.shown(set.name), """
       {layout.live(answer(set))}
       <h2>As posted</h2>
       <p>{numbered("g", generators)}</p>

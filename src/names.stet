@@ -1,0 +1,18 @@
+// What a new set may be named, and what pages call a set whose name can't be seen.
+import ./state { Name }
+
+// A stored Name may break this rule, since earlier releases didn't have it.
+pub type PostedName = Name
+  where is_visible(it) and not it.char_list().any(is_control),
+    "can't be only white space, or have a control character such as a tab"
+
+pub fn shown(name: Str) -> Str {
+  if is_visible(name) { name } else { "(no name)" }
+}
+
+// `Str.is_blank` won't do, as it also counts zero-width characters, which aren't white space.
+fn is_visible(name: Str) -> Bool {
+  name.char_list().any(c => not c.is_space() and not is_control(c))
+}
+
+fn is_control(c: Char) -> Bool { c is '\u{0}'..='\u{1f}' | '\u{7f}'..='\u{9f}' }
