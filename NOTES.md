@@ -1,18 +1,8 @@
 # Notes
 
 ## Open questions
-- **What is the order of a centered group?** Operations are reduced modulo centering, so Fm-3m is
-  stored as 48 operations and 4 centering vectors. Its order is taken to be their product, 192, and
-  multiplicities count the whole cell, so that both agree with the International Tables.
-- **Is a sum of centering vectors a centering vector?** It's taken to be one, so two of F's three
-  vectors give the same group as all three. But a mistyped vector, such as (6,6,1), can then give a
-  finer lattice and no rejection. The alternative is to reject a list that lacks one of its sums.
-- **What does a lab share?** Only a turn on the workers. So a class whose students don't use its
-  code gets a turn for each of them, and a teacher can't see a student's sets.
 - **Should wrong invites be limited?** They aren't, since each has to get 403. So a short INVITE can
   be guessed. The alternative is 429 for an address that has sent many.
-- **Should a comparison see through a change of origin or axes?** It doesn't. The two origin choices
-  of Fd-3m compare as different groups, though their point groups and multiplicities match.
 
 ## Rules that must always hold
 1. Every translation that I get back is reduced, between 0 and 11 twelfths, and reducing it again
@@ -43,6 +33,8 @@
 - A name that's only white space (Unicode's), or has a control character (U+0000 to U+001F, U+007F to U+009F), is refused with 400. Any other is stored as typed.
 - A set that's already stored with such a name keeps it in JSON. Pages show `(no name)` if it's only white space and control characters.
 - A member has at most 1,000 sets, and one more gets 409.
+- A group's order counts centering, and multiplicities count the whole cell, as in the International Tables. So Fm-3m is stored as 48 operations and 4 centering vectors, and its order is 192.
+- A sum of centering vectors is one, so two of F's three vectors give the same group as all three. A mistyped vector, such as (6,6,1), can thus give a finer lattice and no rejection.
 - A rejection's product numbers generators (g1) and centering vectors (c1) from 1, as posted. Its rightmost factor acts first, and a power may be negative.
 - A rotation that takes a centering vector to a vector that isn't one is rejected as the stray translation `g1 c1 g1^-1`.
 - A set is also rejected if its rotations never close (`infinite_order`, `too_many_rotations`), or a product has an entry beyond ±1,000,000 (`entry_too_large`).
@@ -52,9 +44,11 @@
 - Orbits are listed by falling multiplicity. They have no Wyckoff letters, which are a convention of the Tables, and a representative may be another point of the orbit than the one that the Tables print.
 - A site symmetry's symbol isn't oriented, so it's `mm2` where the Tables have `m.2m`. Its `site_operations` number the group's operations from 1, and fix the representative up to a lattice vector.
 - The CSV has symbols such as `-3m` as they are, so a spreadsheet should import its columns as text.
+- Groups are compared in the cell and origin as posted, so the two origin choices of Fd-3m are different groups.
 - Comparing or downloading a set that isn't closed gets 409.
 - A page catches up by itself after an outage, or when its tab is shown again, and keeps the keyboard's focus.
 - A set's form that's refused comes back as it was typed, unless the session has ended. An open page says when it has.
 - A join that lacks the invite gets its 403 even if its name is taken or its password is too weak.
 - The Join form has a field for the invite only while INVITE is set. It ignores white space around the invite and around the setting, but the JSON route compares them exactly.
+- A lab shares only its turn on the workers. So a class whose students don't use its code gets a turn for each of them, and a teacher can't see a student's sets.
 - A member's lab is fixed when they join. Its code works for as long as the lab has a member.
