@@ -37,6 +37,13 @@ try:
     except urllib.error.HTTPError as refusal:
         assert refusal.code == 409
 
+    # The form takes its longest list, and its longest decimal, in a body that's nearly 256 KB.
+    for count, places in [(256, 950), (1, 260_000)]:
+        lines = [f'{row} "-y, x-y, z+0.{"3" * places}"' for row in range(count)]
+        pasted = researcher.paste(name="é" * 200, generators="\r\n".join(lines))
+        generators = researcher.json(f"/sets/{pasted}")["generators"]
+        assert [op["translation"] for op in generators] == [[0, 0, 4]] * count
+
     server.terminate()
     assert server.wait(30) == 0, "the server didn't stop cleanly"
 finally:

@@ -5,6 +5,7 @@ import json
 import os
 import subprocess
 import time
+import urllib.parse
 import urllib.request
 from concurrent.futures import ThreadPoolExecutor
 
@@ -37,6 +38,11 @@ class Member:
 
     def json(self, path, body=None):
         return json.loads(self.text(path, body))
+
+    def paste(self, **fields):
+        """Posts the form for a set, and returns its id."""
+        page = self.opener.open(URL + "/app/sets", urllib.parse.urlencode(fields).encode(), timeout=60)
+        return page.url.rpartition("/")[2]
 
     def post(self, body, count=1):
         with ThreadPoolExecutor(16) as pool:
