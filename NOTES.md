@@ -1,8 +1,7 @@
 # Notes
 
 ## Open questions
-- **Should wrong invites be limited?** They aren't, since each has to get 403. So a short INVITE can
-  be guessed. The alternative is 429 for an address that has sent many.
+None.
 
 ## Rules that must always hold
 1. Every translation that I get back is reduced, between 0 and 11 twelfths, and reducing it again
@@ -21,6 +20,10 @@
 9. A line that the form once accepted keeps its meaning, and a decimal is never moved by more than
    0.001, apart from whole cells.
 10. Everything that an earlier release stored still opens, with the same answers.
+11. An atom's placed point is in the orbit that's named, with just that site symmetry. Its positions
+    are that point's images, each once, and number the orbit's multiplicity.
+12. A check changes nothing that's stored, and tells nobody else about my sets.
+13. Another lab's checks and downloads, however large, don't stall my set or my pages.
 
 ## Other rules
 - A posted translation may be any integer, and is reduced as it's stored. One that's left out is zero.
@@ -45,9 +48,18 @@
 - A site symmetry's symbol isn't oriented, so it's `mm2` where the Tables have `m.2m`. Its `site_operations` number the group's operations from 1, and fix the representative up to a lattice vector.
 - The CSV has symbols such as `-3m` as they are, so a spreadsheet should import its columns as text.
 - Groups are compared in the cell and origin as posted, so the two origin choices of Fd-3m are different groups.
-- Comparing or downloading a set that isn't closed gets 409.
+- Comparing, downloading or checking against a set that isn't closed gets 409.
+- A check's refusals come in this order: 404, `not_closed`, `bad_atoms`, `too_many_atoms`, `unclear_site`.
+- In a text of atoms, a comment line may be indented. A line's number counts blank lines and comments.
+- An atom's number may have a sign, and digits on either side of its point or both, but no exponent. Its range is tested once the places after the ninth are dropped.
+- Elements that differ in letter case are counted apart, and labels may repeat.
+- In a CIF loop, a quote closes only before white space, so `'O1''` is `O1'`, and it has to close on its own line. A word that begins with `#` starts a comment. A text field between semicolons is refused, and so is a second column with a name that's read.
+- An atom is placed once. If its placed point has more symmetry than the operations that placed it, it gets that point's orbit.
+- Two positions that differ only after the sixth place each have their row in the cell's CSV.
+- The box for atoms appears as soon as an open page's set closes. If the set is deleted, the page says so and keeps the text.
 - A page catches up by itself after an outage, or when its tab is shown again, and keeps the keyboard's focus.
 - A set's form that's refused comes back as it was typed, unless the session has ended. An open page says when it has.
+- Wrong invites aren't limited: each gets its 403.
 - A join that lacks the invite gets its 403 even if its name is taken or its password is too weak.
 - The Join form has a field for the invite only while INVITE is set. It ignores white space around the invite and around the setting, but the JSON route compares them exactly.
 - A lab shares only its turn on the workers. So a class whose students don't use its code gets a turn for each of them, and a teacher can't see a student's sets.
