@@ -1,0 +1,100 @@
+// Reads the atoms of a structure file.
+import error
+
+// A number that has lost its places after the ninth.
+pub type Number = Decimal(9)
+
+pub type Coordinate = Number where -100 <= it <= 100
+pub type Occupancy = Number where 0 <= it <= 1
+
+pub data Atom { label: Text, element: Text, coordinates: [Coordinate; 3], occupancy: Occupancy }
+
+const max_label_size = 20
+const numerals = ascii_set("0123456789")
+const letters = ascii_set_where(c => c is 'a'..='z' | 'A'..='Z')
+
+// A line or a value, with the number of its line, from 1.
+data Piece { text: Str, line: Int }
+
+// Fails with 400 `bad_atoms` unless the text has an atom on each line, and at least one.
+pub fn parse(text: Str) -> List<Atom> {
+  atoms = filled_lines(text).map(atom_on_line)
+  if atoms.is_empty() { fail refusal("There are no atoms in that text.") }
+  atoms
+}
+
+fn refusal(take why: error.Sentence) -> error.Error { error.bad_request(why, code: "bad_atoms") }
+
+fn filled_lines(text: Str) -> List<Piece> {
+  var lines = List<Piece>()
+  for at, line in text.lines() {
+    if line.is_blank() or line.trim_start().starts_with("#") { continue }
+    lines.push(Piece { text: line.trim(), line: at + 1 })
+  }
+
+  lines
+}
+
+fn atom_on_line(line: Piece) -> Atom {
+  values = line.text.words().map(text => Piece { text, line: line.line })
+  if values.size is not 4 | 5 {
+    fail refusal(
+      "The atom on line {line.line} needs a label, x, y and z, and perhaps an occupancy."
+    )
+  }
+
+  atom_of(values[0], [values[1], values[2], values[3]], values.get(4))
+}
+
+fn atom_of(label: Piece, coordinates: [Piece; 3], occupancy: Piece?) -> Atom {
+  element = leading_letters(label.text)
+  if element.is_empty() or label.text.char_count() > max_label_size {
+    fail refusal(
+      "The label on line {label.line} has to begin with an ASCII letter, and have at most {max_label_size} characters."
+    )
+  }
+
+  [x, y, z] = coordinates
+  Atom {
+    label: label.text,
+    element,
+    coordinates: [coordinate_of(x), coordinate_of(y), coordinate_of(z)],
+    occupancy: if occupancy is some(given) { occupancy_of(given) } else { 1 },
+  }
+}
+
+fn leading_letters(text: Str) -> Str { text[..text.bytes.skip(0, letters)] }
+
+fn coordinate_of(value: Piece) -> Coordinate {
+  if parse_number(value.text) is some(number) and Coordinate.of(number) is some(coordinate) {
+    return coordinate
+  }
+
+  fail refusal("A coordinate on line {value.line} isn't a decimal from -100 to 100.")
+}
+
+fn occupancy_of(value: Piece) -> Occupancy {
+  if value.text is "." | "?" { return 1 }
+  if parse_number(value.text) is some(number) and Occupancy.of(number) is some(occupancy) {
+    return occupancy
+  }
+
+  fail refusal("The occupancy on line {value.line} isn't a decimal from 0 to 1.")
+}
+
+// Reads a decimal such as `0.2624(1)`, and drops its uncertainty and its places after the ninth.
+fn parse_number(text: Str) -> Number? {
+  (decimal, rest) = text.cut('(')
+  if rest is some(bracketed) {
+    uncertainty = try bracketed.strip_suffix(")")
+    if uncertainty.is_empty() or not is_digits(uncertainty) { return none }
+  }
+
+  // `Number.read` would take an exponent too.
+  (whole, after_point) = (decimal.strip_prefix("-") else decimal.trim_prefix("+")).cut('.')
+  places = after_point else ""
+  if not is_digits(whole) or not is_digits(places) { return none }
+  Number.read(decimal.trim_suffix(places) + places.first_bytes(9))
+}
+
+fn is_digits(text: Str) -> Bool { text.bytes.skip(0, numerals) == text.size }
