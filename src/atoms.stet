@@ -1,6 +1,8 @@
 // Reads the atoms of a structure file.
 import error
 
+part cif_loop
+
 // A number that has lost its places after the ninth.
 pub type Number = Decimal(9)
 
@@ -16,9 +18,11 @@ const letters = ascii_set_where(c => c is 'a'..='z' | 'A'..='Z')
 // A line or a value, with the number of its line, from 1.
 data Piece { text: Str, line: Int }
 
-// Fails with 400 `bad_atoms` unless the text has an atom on each line, and at least one.
+// Reads an atom on each line, or one CIF atom loop. Fails with 400 `bad_atoms` for any other text,
+// or if it has no atoms.
 pub fn parse(text: Str) -> List<Atom> {
-  atoms = filled_lines(text).map(atom_on_line)
+  lines = filled_lines(text)
+  atoms = if is_loop(lines) { atoms_in_loop(lines) } else { lines.map(atom_on_line) }
   if atoms.is_empty() { fail refusal("There are no atoms in that text.") }
   atoms
 }

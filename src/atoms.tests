@@ -1,4 +1,5 @@
 import error
+import ./samples { mixed_site }
 
 // Writes each atom as its label, element, coordinates and occupancy.
 fn summary(text: Str) -> List<Text> {
@@ -78,9 +79,79 @@ test "a text without atoms is refused" {
   expect refusal_of(each("", " \n", "# nothing")) == "There are no atoms in that text."
 }
 
+test "a loop's columns come in any order and case, and its values may be quoted and may wrap" {
+  expect summary(mixed_site.replace("\n", each("\n", "\r\n", "\n\n# note\n")))
+    == ["M1 Na 0 0 0 0.65", "M2 K 0.5 0.5 0 0.35", "Cl1 Cl 0.5 0.5 0.5 1"]
+}
+
+const header = "LOOP_ _atom_site_label _atom_site_fract_x _atom_site_fract_y _atom_site_fract_z"
+
+test "a loop needs only labels and coordinates, and a line may have several atoms" {
+  expect summary("{header} A 0 0 0 B '0.5' 0 0 # C 0 0 0") == ["A A 0 0 0 1", "B B 0.5 0 0 1"]
+}
+
+test "a quote closes only before white space, and what's in quotes is a value" {
+  (typed, label) = each([
+    ("O1'", "O1'"),
+    ("'O1''", "O1'"),
+    (`"O1'"`, "O1'"),
+    (`'O" 1'`, `O" 1`),
+    ("'O'1 #'", "O'1 #"),
+    ("O#1", "O#1"),
+    ("'loop_'", "loop_"),
+  ])
+
+  other = each("'_name'", "''", "'#'", "';'")
+  expect parse("{header} _other _other\n{typed} 0 0 0\n{other}\t{other}").map(atom => atom.label)
+    == [label]
+}
+
+test "the element comes from the label if the type symbol begins with no letter" {
+  (symbol, element) = each([
+    ("fe3+", "fe"),
+    ("?", "OW"),
+    (".", "OW"),
+    ("''", "OW"),
+    ("2H", "OW"),
+    ("O1234567890123456789", "O"),
+  ])
+
+  expect parse("{header} _atom_site_type_symbol\nOW1 0 0 0 {symbol}")[0].element == element
+}
+
+test "a loop that's at fault is refused, with the line if there is one" {
+  (text, reason) = each([
+    (mixed_site.trim_suffix(" ?"), "atom on line 13 "),
+    (mixed_site.replace("_atom_site_fract_z", ""), "no column _atom_site_fract_z"),
+    (mixed_site.replace("_description", "_LABEL"), "again on line 9."),
+    (mixed_site + "\nloop_", "begins on line 14."),
+    (mixed_site + "\n_a K 1 0 0 0 ?", "begins on line 14."),
+    (mixed_site.replace("loop_", "loop_ loop_"), "begins on line 2."),
+    (mixed_site.replace(`rest"`, "rest"), "quote on line 12 "),
+    (mixed_site.replace(`  "the rest"`, ";the\nrest\n;"), "field on line 12 "),
+    (mixed_site.replace("0.35 0.", "0.35\n?"), "coordinate on line 12 "),
+    (mixed_site.replace("'M2'", "''"), "label on line 11 "),
+    (mixed_site.replace("K+", "K12345678901234567890"), "symbol on line 11 "),
+    ("data_salt\n" + mixed_site, "atom on line 1 "),
+    ("Na1 0 0 0\n" + mixed_site, "atom on line 3 "),
+    (Text("loop_"), "no column _atom_site_label"),
+    (Text(header), "no atoms"),
+  ])
+
+  expect refusal_of(text).contains(reason)
+}
+
+fn is_read_or_refused(text: Str) -> Bool {
+  not (parse(text) catch failure { return failure.client_code() == "bad_atoms" }).is_empty()
+}
+
 test "any text is read or refused" (text: Text) {
-  _ = parse(text) catch failure {
-    expect failure.client_code() == "bad_atoms"
-    return
+  expect is_read_or_refused(text) and is_read_or_refused("{header}\n{text}")
+}
+
+test "each kind of white space is read or refused in a loop" {
+  blank = Char(u8(each(0..=32)))
+  for text in ["{blank}A{blank}0 0 0{blank}", "'A'{blank}0 0 0 {blank} ", "A 0 0 0 '{blank}"] {
+    expect is_read_or_refused("{header}\n{text}")
   }
 }

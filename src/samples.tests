@@ -101,3 +101,20 @@ fn shear(from: Axis, to: Axis, size: Int) -> Matrix {
   if from != to { sheared[to][from] = size }
   sheared
 }
+
+// Sodium and potassium share a site of Fm-3m.
+pub const mixed_site = """
+  # A mixed site
+  loop_
+    _atom_site_type_symbol
+    _atom_site_label
+    _atom_site_Occupancy
+    _atom_site_fract_z
+    _atom_site_fract_y
+    _atom_site_fract_x
+    _atom_site_description
+  Na1+ M1 0.650(4) 0 0 0 'mostly sodium'
+  K+ 'M2' 0.35 0. 0.5 0.5
+    "the rest"
+  ? Cl1 . 0.5 0.5 0.5 ?
+  """
