@@ -1,0 +1,140 @@
+import arrays
+import random { Rng }
+import ./atoms
+import ./samples { GroupNumber, in_setting, known_group, set_of }
+
+fn placed(generators: Str, coordinates: Str, centering: Str = "") -> Text? {
+  atom = point_at(atoms.parse("A {coordinates}")[0].coordinates)
+  place(atom, group.close(set_of(generators, centering)))
+    .map(point => written(millionths(point)).join(","))
+}
+
+const hexagonal = "x-y,x,z+1/2 -y,-x,-z+1/2 -x,-y,-z"
+
+test "an atom that's near a special site is placed on it, and any other stays" {
+  (generators, coordinates, expected) = each([
+    (hexagonal, "0.333 0.667 0.25", "0.333333,0.666667,0.250000"),
+    (hexagonal, "0.33 0.67 0.25", "0.330000,0.670000,0.250000"),
+    (hexagonal, "-0.3333333333333333 1.3333333333333333 .75", "0.666667,0.333333,0.750000"),
+    ("-x,-y,-z", "0.0005 0 -0.0005", "0.000000,0.000000,0.000000"),
+    ("-x,-y,-z", "0.000500001 0 0", "0.000500,0.000000,0.000000"),
+    ("-x,-y,-z", "0 0 -0.000500001", "0.000000,0.000000,0.999500"),
+    ("-y,x,z", "0.001 0 0.3", "0.000000,0.000000,0.300000"),
+    ("-y,x,z", "0.0011 0 0.6", "0.001100,0.000000,0.600000"),
+  ])
+
+  expect placed(generators, coordinates) == Text(expected)
+}
+
+test "a coordinate is reduced into the cell and then rounded half up" {
+  expect placed("", "0.9999995 0.1234565 -0.1234565") == "0.000000,0.123457,0.876544"
+  expect placed("", "-100 100 0.999999499") == "0.000000,0.000000,0.999999"
+}
+
+test "an atom that would move more than 0.005 has no site" {
+  expect placed("9x-82y,x-9y,z", "0.041 0.004 0.3") is none
+  expect placed("9x-82y,x-9y,z", "0.005 0.0005 0.3") == "0.000000,0.000000,0.300000"
+  expect placed("9x-82y,x-9y,z", "-0.005 -0.0005 0.3") == "0.000000,0.000000,0.300000"
+  expect placed("9x-82y,x-9y,z", "0.005000001 0.0005 0.3") is none
+}
+
+// The cell is so skewed that a mirror nearly touches an inversion center that isn't on it.
+test "an atom has no site if the operations that barely move it fix no common point" {
+  (generators, centering) = ("-x+100y+100z,y,z -x,-y,-z", "1/12,0,0")
+  expect placed(generators, "0 0.000417 0.000417", centering) is none
+  expect placed(generators, "0 0.000317 0.000317", centering) == "0.000000,0.000000,0.000000"
+}
+
+// The rule for placing, done slowly. It multiplies whole operations and averages whole
+// images, and uses none of the code that reduces modulo centering.
+data Motion { rotation: Matrix, shift: [i128; 3] }
+
+fn Motion.image(self, point: [i128; 3]) -> [i128; 3] {
+  arrays.map([0, 1, 2], at => {
+    [a, b, c] = @rotation[at]
+    a * point[0] + b * point[1] + c * point[2] + @shift[at]
+  })
+}
+
+fn wide(v: Vector) -> [i128; 3] { arrays.map(v, entry => i128(entry)) }
+
+fn barely_moving(atom: [i128; 3], closed: Group) -> List<Motion> {
+  var near = List<Motion>()
+  for op in closed.operations {
+    for vector in closed.centering.points() {
+      shift = wide(matrix.scale(matrix.add(op.translation, vector), cell / 12))
+      var motion = Motion { rotation: op.rotation, shift }
+      image = motion.image(atom)
+      for at in 0..3 {
+        motion.shift[at] -= (image[at] - atom[at] + cell / 2).floor_div(cell) * cell
+      }
+
+      if [0, 1, 2].all(at => 1_000 * (motion.image(atom)[at] - atom[at]).abs() <= cell) {
+        near.push(motion)
+      }
+    }
+  }
+
+  near
+}
+
+fn place_slowly(atom: [i128; 3], closed: Group) -> Vector? {
+  var motions = barely_moving(atom, closed), known = 0
+  while known < motions.size {
+    known = motions.size
+    for a in copy motions {
+      for b in copy motions[..known] {
+        rotation = matrix.product(a.rotation, b.rotation)
+        motions.push_unique(Motion { rotation, shift: a.image(b.shift) })
+
+        // Only a finite group fixes a point.
+        if motions.size > 48 { return none }
+      }
+    }
+  }
+
+  var average = matrix.zero
+  for at in 0..3 {
+    total = motions.sum(motion => motion.image(atom)[at])
+    expect total % motions.size == 0
+    if 200 * (total / motions.size - atom[at]).abs() > cell { return none }
+    average[at] = Int((total / motions.size).floor_mod(cell))
+  }
+
+  expect motions.all(motion => {
+    [0, 1, 2].all(at => (motion.image(wide(average))[at] - average[at]) % cell == 0)
+  })
+
+  average
+}
+
+// Shears the cell `count` times, as far as the generators may still be posted.
+fn skewed(number: GroupNumber, count: Int, edit rng: Rng) -> operation.GeneratorSet {
+  var set = known_group(number).set
+  for _ in 0..count {
+    set = in_setting(set, [:shear(rng.below(3), rng.below(3), rng.below(7) - 3)]) else continue
+  }
+
+  set
+}
+
+// A coordinate that's up to 0.0012 from a 24th, and is often a tie with the tolerance.
+fn near_special(edit rng: Rng) -> Coordinate {
+  special = [rng.below(24), 12 * rng.below(2), 0][rng.below(3)] * 1_000_000_000 / 24
+  offset = [100_000 * (rng.below(25) - 12), rng.below(2_400_000) - 1_200_000, 0][rng.below(3)]
+  atoms.Number.units(special + offset + 1_000_000_000 * (rng.below(198) - 99))
+}
+
+test "in each of the 230 space groups, in plain and skewed cells, placing agrees with the model" {
+  set_time_limit(120s)
+  number = each(1..231)
+  var rng = random.new(u64(number))
+  for shears in [0, 2, 6, 300] {
+    closed = group.close(skewed(number, shears, edit rng))
+    for _ in 0..10 {
+      atom = [near_special(edit rng), near_special(edit rng), near_special(edit rng)]
+      as_typed = arrays.map(atom, coordinate => i128(coordinate.units) * cell / 1_000_000_000)
+      expect place(point_at(atom), closed) == place_slowly(as_typed, closed)
+    }
+  }
+}
