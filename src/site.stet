@@ -1,9 +1,11 @@
-// Places an atom on its site in a group.
+// Places an atom on its site in a group, and finds that site's orbit and positions.
 import arrays
 import ./atoms { Coordinate }
 import ./group { Centering, Group }
+import ./locus { Locus }
 import ./matrix { Matrix, Vector }
 import ./operation { Operation }
+import ./wyckoff { SpaceGroup }
 
 // Points are counted in 144ths of a billionth of a cell, which is exact. An atom's images are in
 // billionths and twelfths, and the number of them that are averaged divides 48.
@@ -38,7 +40,7 @@ pub fn place(atom: Point, closed: Group) -> Point? {
   moves = try all_products(near)
   var total = matrix.zero
   for move in moves { total = matrix.add(total, move.step) }
-  shift: Vector = [total[0] / moves.size, total[1] / moves.size, total[2] / moves.size]
+  shift = divided(total, moves.size)
   if shift.any(distance => distance.abs() > max_shift) { return none }
   matrix.in_cell(matrix.add(atom, shift), cell)
 }
@@ -63,6 +65,57 @@ fn all_products(factors: [Move]) -> List<Move>? {
 
   products
 }
+
+// Returns the position in the table of the orbit that has `point`, with just its site symmetry.
+pub fn orbit_of(point: Point, found: SpaceGroup) -> Int {
+  var rotations = List<Matrix>(), total = matrix.zero
+  for op in found.group.operations {
+    gap = gap_from_lattice(matrix.subtract(moved(point, op), point), found.group.centering)
+    if gap != matrix.zero { continue }
+    rotations.push(op.rotation)
+    total = matrix.add(total, matrix.subtract(point, matrix.apply(op.rotation, point)))
+  }
+
+  // The operations that fix the point also fix the mean of their translations. So that's on the
+  // same locus, and unlike the point, it's on the table's grid.
+  mean = divided(total, rotations.size * (cell / locus.grid))
+  origin = matrix.in_cell(mean, locus.grid)
+
+  // They fix all of a locus that goes through it in directions that they keep. If no other
+  // operation does, it's the point's own.
+  fine = locus.fine_lattice(found.group.centering)
+  found.orbits.find_where(orbit => {
+    orbit.site.operations.size == rotations.size and orbit.coordinates.any(listed => {
+      listed.directions.all(along => rotations.all(turn => matrix.apply(turn, along) == along))
+        and Locus { ..listed, origin }.normalized(fine) == listed.normalized(fine)
+    })
+  }) else panic("every point is in an orbit")
+}
+
+// A point's image under each operation, without the copies that centering adds.
+pub fn images(point: Point, closed: Group) -> List<Vector> {
+  closed.operations.map(op => moved(point, op))
+}
+
+// A point's images in the whole cell, each once.
+pub fn positions(point: Point, closed: Group) -> List<Point> {
+  vectors = closed.centering.points()
+  var found = Set<Point>()
+  for image in images(point, closed) {
+    for vector in vectors {
+      found.add(matrix.in_cell(matrix.add(image, matrix.scale(vector, twelfth)), cell))
+    }
+  }
+
+  found.keys()
+}
+
+// Whether a lattice vector takes `image` to within the tolerance of `point`.
+pub fn is_near(image: Vector, point: Point, centering: Centering) -> Bool {
+  gap_from_lattice(matrix.subtract(image, point), centering) is not none
+}
+
+fn divided(v: Vector, by: Int) -> Vector { [v[0] / by, v[1] / by, v[2] / by] }
 
 fn moved(point: Point, op: Operation) -> Vector {
   matrix.add(matrix.apply(op.rotation, point), matrix.scale(op.translation, twelfth))

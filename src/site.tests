@@ -1,7 +1,8 @@
 import arrays
 import random { Rng }
 import ./atoms
-import ./samples { GroupNumber, in_setting, known_group, set_of }
+import ./point_group
+import ./samples { Change, GroupNumber, in_larger_cell, in_setting, known_group, set_of }
 
 fn placed(generators: Str, coordinates: Str, centering: Str = "") -> Text? {
   atom = point_at(atoms.parse("A {coordinates}")[0].coordinates)
@@ -136,5 +137,75 @@ test "in each of the 230 space groups, in plain and skewed cells, placing agrees
       as_typed = arrays.map(atom, coordinate => i128(coordinate.units) * cell / 1_000_000_000)
       expect place(point_at(atom), closed) == place_slowly(as_typed, closed)
     }
+  }
+}
+
+// Takes a point with no special coordinates from each locus of each orbit, with a centering vector.
+fn check_each_orbit(found: SpaceGroup, edit rng: Rng) {
+  vectors = found.group.centering.points()
+  for at, orbit in found.orbits {
+    for listed in orbit.coordinates {
+      free: Vector = [rng.below(cell), rng.below(cell), rng.below(cell)]
+      along = matrix.apply(matrix.transposed(listed.directions), free)
+      shift = matrix.scale(vectors[rng.below(vectors.size)], cell / 12)
+      origin = matrix.add(matrix.scale(listed.origin, cell / locus.grid), shift)
+      expect orbit_of(matrix.in_cell(matrix.add(origin, along), cell), found) == at
+    }
+  }
+}
+
+test "in each of the 230 space groups, in any cell, a point of an orbit is found in that orbit" {
+  set_time_limit(120s)
+  number = each(1..231)
+  var rng = random.new(u64(number))
+  for shears in [0, 300] {
+    check_each_orbit(wyckoff.solve(skewed(number, shears, edit rng)), edit rng)
+  }
+
+  set = known_group(number).set
+  origin: Change = :origin([rng.below(12), rng.below(12), rng.below(12)])
+  for other in [
+    in_setting(set, [origin]),
+    in_larger_cell(set, [2, 2, 2]),
+    in_larger_cell(set, [3, 3, 1]),
+  ] {
+    check_each_orbit(wyckoff.solve(other else continue), edit rng)
+  }
+}
+
+test "the finest centering, in the most skewed cells, gives each orbit too" (
+  number: GroupNumber,
+  seed: u32,
+) {
+  var rng = random.new(seed), set = skewed(number, 300, edit rng)
+  set.centering = set_of("", "1/12,0,0 0,1/12,0 0,0,1/12").centering
+  check_each_orbit(wyckoff.solve(set), edit rng)
+}
+
+// Counts by brute force what fixes the placed point, and where it's taken.
+test "a placed point has just its orbit's site symmetry, and as many positions as its multiplicity" {
+  set_time_limit(120s)
+  number = each(1..231)
+  var rng = random.new(u64(number))
+  found = wyckoff.solve(skewed(number, 2 * (number % 2), edit rng))
+  for _ in 0..20 {
+    atom = [near_special(edit rng), near_special(edit rng), near_special(edit rng)]
+    point = place(point_at(atom), found.group) else continue
+    var fixing = List<Operation>(), expected = List<Vector>()
+    for op in found.group.operations {
+      for vector in found.group.centering.points() {
+        shift = wide(matrix.scale(matrix.add(op.translation, vector), cell / 12))
+        exact = Motion { rotation: op.rotation, shift }.image(wide(point))
+        image = arrays.map(exact, entry => Int(entry.floor_mod(cell)))
+        expected.push_unique(image)
+        if image == point { fixing.push(op) }
+      }
+    }
+
+    orbit = found.orbits[orbit_of(point, found)]
+    expect point_group.symbol(fixing) == orbit.site.symbol and expected.size == orbit.multiplicity
+    listed = positions(point, found.group)
+    expect listed.size == expected.size
+      and expected.all(image => listed.any(other => other == image))
   }
 }
