@@ -102,3 +102,5 @@ fn parse_number(text: Str) -> Number? {
 }
 
 fn is_digits(text: Str) -> Bool { text.bytes.skip(0, numerals) == text.size }
+
+pub fn written(number: Number) -> Text { number.text().without_trailing_zeros() }

@@ -1,4 +1,3 @@
-import error
 import ./samples { mixed_site }
 
 // Writes each atom as its label, element, coordinates and occupancy.

@@ -1,7 +1,7 @@
-// The Wyckoff position service. accounts.stet and sets.stet have the JSON routes, and pages/ has
-// the browser's. state.stet has the data, and access.stet says who may read what. closing.stet runs
-// the jobs, whose mathematics is in group.stet and wyckoff.stet. NOTES.md lists what must always
-// hold.
+// The Wyckoff position service. accounts.stet, sets.stet and checks.stet have the JSON routes, and
+// pages/ has the browser's. state.stet has the data, and access.stet says who may read what.
+// closing.stet runs the jobs, whose mathematics is in group.stet and wyckoff.stet. That of a check
+// is in site.stet. NOTES.md lists what must always hold.
 
 import cores
 import error
@@ -16,6 +16,7 @@ import server/saved_state
 import server/work_queue
 import ./access
 import ./accounts
+import ./checks
 import ./closing { Closures, Unsaved }
 import ./pages/compare as compare_page
 import ./pages/home as home_page
@@ -24,6 +25,7 @@ import ./pages/new_set as new_set_page
 import ./pages/set as set_page
 import ./pages/sign_in as sign_in_page
 import ./privacy
+import ./refusal
 import ./sets
 import ./state { database }
 
@@ -42,6 +44,7 @@ claim never uses private_rows.read_as except [
 fn add_routes(edit router: http.Router<Text>, limits: closing.Limits) {
   accounts.add_routes(edit router)
   sets.add_routes(edit router)
+  checks.add_routes(edit router)
   layout.add_routes(edit router)
   sign_in_page.add_routes(edit router)
   home_page.add_routes(edit router)
@@ -61,7 +64,7 @@ fn sign_in(request: http.SignInRequest) -> auth.SignIn<Text> {
 // Pages are at / and under /app/, and every other route speaks JSON.
 fn errors(request: http.Request, failure: error.Error) -> http.Response {
   is_page = request.path == "/" or request.path.starts_with("/app/")
-  if is_page { sign_in_page.error_page(failure) } else { http.coded_errors(request, failure) }
+  if is_page { sign_in_page.error_page(failure) } else { refusal.as_json(request, failure) }
 }
 
 fn main() { serve(closing.Limits {}) }

@@ -1,11 +1,14 @@
 // What clients are sent about a set. These have their own types, so that a field that's added to a
 // stored row isn't sent by accident.
 import json { Json }
+import ./atoms
 import ./comparison { Extras, Relation }
 import ./operation { Operation, Rotation, Translation }
 import ./point_group
 import ./rejection { Rejection }
+import ./site
 import ./state { Submission }
+import ./structure { PlacedAtom }
 import ./triplet
 import ./wyckoff { Orbit, SpaceGroup }
 
@@ -164,4 +167,43 @@ fn of_side(name: Str, found: SpaceGroup, extras: Extras) -> SideReply {
     extra_centering: extras.centering.map(triplet.format_translation),
     orbits: found.orbits.map(of_orbit),
   }
+}
+
+pub data CheckReply is Json { atoms: List<AtomReply>, contents: List<ElementReply> }
+
+// `orbit` numbers the table's rows from 1, and `same_site_as` the atoms.
+pub data AtomReply {
+  label: Text,
+  element: Text,
+  placed: Text,
+  orbit: Int,
+  representative: Text,
+  multiplicity: Int,
+  site_symmetry: Text,
+  same_site_as: Int?,
+}
+
+pub data ElementReply { element: Text, count: Text }
+
+pub fn of_check(placed: [PlacedAtom], found: SpaceGroup) -> CheckReply {
+  shared = structure.shared_sites(placed, found.group)
+  var listed = List<AtomReply>(), counts = Map<Text, atoms.Number>()
+  for at, PlacedAtom { atom, point } in placed {
+    row = site.orbit_of(point, found)
+    orbit = found.orbits[row]
+    counts.get_or_insert(atom.element, 0) += atom.occupancy * orbit.multiplicity
+    listed.push(AtomReply {
+      label: atom.label,
+      element: atom.element,
+      placed: site.written(site.millionths(point)).join(","),
+      orbit: row + 1,
+      representative: orbit.representative().text(),
+      multiplicity: orbit.multiplicity,
+      site_symmetry: orbit.site.symbol,
+      same_site_as: shared[at].map(earlier => earlier + 1),
+    })
+  }
+
+  contents = counts.map((element, count) => ElementReply { element, count: atoms.written(count) })
+  CheckReply { atoms: listed, contents }
 }

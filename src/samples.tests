@@ -118,3 +118,22 @@ pub const mixed_site = """
     "the rest"
   ? Cl1 . 0.5 0.5 0.5 ?
   """
+
+// The generators of Fm-3m and Fd-3m, which need `face_centered`.
+pub const rock_salt_group = "-y,x,z x,-y,-z z,x,y -x,-y,-z"
+pub const spinel_group = "-y,x+1/4,z+1/4 x,-y+1/4,-z+1/4 z,x,y -x,-y,-z"
+
+pub const spinel = "Mg1 0.125 0.125 0.125\nAl1 0.5 0.5 0.5\nO1 0.2624(1) 0.2624(1) 0.2624(1)"
+
+pub const bad_atom_texts: List<Text> = [
+  "Na1 0 0",
+  "Na1 0 0 x",
+  "Na1 0 0 0 1.2",
+  "Na1 0 0 100.1",
+  "=Na 0 0 0",
+  "# only a comment",
+  "",
+  mixed_site.trim_suffix(" ?"),
+  mixed_site.replace("  _atom_site_fract_z\n", ""),
+  mixed_site + "\nloop_",
+]

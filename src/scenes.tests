@@ -57,3 +57,15 @@ pub fn post_and_wait(member: TestClient, body: Str) -> Text {
   expect becomes_true(1s, () => status_of(member, id) != "queued")
   id
 }
+
+// Posts the form with triplets that have spaces between them, and returns the set's id once it has
+// its answer.
+pub fn post_triplets(member: TestClient, generators: Str, centering: Str = "") -> Text {
+  lines = [generators, centering].map(text => text.replace(" ", "\n").percent_encode())
+  reply = member.post("/app/sets", "name=a&generators={lines[0]}&centering={lines[1]}", :form)
+  id = reply.header("location").trim_prefix("/app/sets/")
+  expect becomes_true(1s, () => status_of(member, id) != "queued")
+  id
+}
+
+pub fn atoms_body(text: Str) -> Text { json.object().put("atoms", text).finish() }

@@ -1,0 +1,37 @@
+// The routes that check a structure's atoms against one of a member's groups.
+import json { Json }
+import server/http { Request, SignedIn }
+import server/verbs { Verbs }
+import ./access
+import ./replies { CheckReply }
+import ./state { database }
+import ./structure
+import ./wyckoff { SpaceGroup }
+
+pub const options = http.Options {
+  // There's room for 1,000 atoms with the longest labels and many columns, even from a form.
+  max_body: 1 << 20,
+  cpu: 10s,
+}
+
+pub fn add_routes(edit router: http.Router<Text>) {
+  // A route that's added with `read` can't save anything.
+  router.with(options, group => group.read("POST /sets/:id/check", check))
+}
+
+data Posted is Json { atoms: Text = "" }
+
+fn check(caller: SignedIn<Text>, request: Request, id: Str, posted: Posted) -> CheckReply {
+  answer(caller, request, id, posted.atoms)
+}
+
+pub fn answer(caller: SignedIn<Text>, request: Request, id: Str, text: Str) -> CheckReply {
+  found = own_group(caller, request, id)
+  request.compute(() => replies.of_check(structure.place_all(text, found.group), found))
+}
+
+fn own_group(caller: SignedIn<Text>, request: Request, id: Str) -> SpaceGroup {
+  database.read(request, state => {
+    access.submission(state, access.viewer_for(caller), id).space_group()
+  })
+}

@@ -1,0 +1,216 @@
+import server/scenarios { Reply, TestClient, anonymous, set_disk_fault }
+import ./samples { face_centered, mixed_site, rock_salt_group, spinel, spinel_group }
+import ./scenes {
+  atoms_body, c2_over_c, post_and_wait, post_triplets, sign_up, stray_glide, with_server,
+}
+
+with scenarios
+
+const routes = ["check"]
+
+fn send(member: TestClient, id: Str, text: Str, route: Str = "check") -> Reply {
+  member.post("/sets/{id}/{route}", atoms_body(text))
+}
+
+// Each atom's placed point, multiplicity and site symmetry, and whose site it shares.
+fn sites(reply: Reply) -> List<Text> {
+  List.filled_by(reply.int_at("atoms.size"), at => {
+    var words = ["placed", "multiplicity", "site_symmetry"].map(field => {
+      Text(reply.json_at("atoms.{at}.{field}").trim_chars(`"`))
+    })
+
+    if reply.json_at("atoms.{at}").contains("same_site_as") {
+      words.push("as {reply.int_at("atoms.{at}.same_site_as")}")
+    }
+
+    words.join(" ")
+  })
+}
+
+fn orbits(reply: Reply) -> List<Int> {
+  List.filled_by(reply.int_at("atoms.size"), at => reply.int_at("atoms.{at}.orbit"))
+}
+
+fn is_refused(reply: Reply, status: u16, code: Str) -> Bool {
+  reply.status() == status and reply.text_at("error") == code
+}
+
+test "each of spinel's atoms gets its orbit" {
+  with_server(() => {
+    ann = sign_up("ann")
+    reply = send(ann, post_triplets(ann, spinel_group, face_centered), spinel)
+    expect reply.status() == 200
+    expect reply.body
+      == `{"atoms":[`
+        + `{"label":"Mg1","element":"Mg","placed":"0.125000,0.125000,0.125000","orbit":8,`
+        + `"representative":"1/8,1/8,1/8","multiplicity":8,"site_symmetry":"-43m"},`
+        + `{"label":"Al1","element":"Al","placed":"0.500000,0.500000,0.500000","orbit":7,`
+        + `"representative":"0,0,1/2","multiplicity":16,"site_symmetry":"-3m"},`
+        + `{"label":"O1","element":"O","placed":"0.262400,0.262400,0.262400","orbit":5,`
+        + `"representative":"x,x,x","multiplicity":32,"site_symmetry":"3m"}],`
+        + `"contents":[{"element":"Mg","count":"8"},{"element":"Al","count":"16"},`
+        + `{"element":"O","count":"32"}]}`
+  })
+}
+
+test "thirds that were rounded find their site, and an atom that's on another's is pointed out" {
+  with_server(() => {
+    ann = sign_up("ann")
+    id = post_triplets(ann, "x-y,x,z+1/2 -y,-x,-z+1/2 -x,-y,-z")
+    reply = send(ann, id, """
+      Mg1 0.333 0.667 0.25
+      Mg2 0.33 0.67 0.25
+      Mg3 -0.3333333333333333 1.3333333333333333 .75
+      """)
+
+    expect sites(reply) == [
+      "0.333333,0.666667,0.250000 2 -6m2",
+      "0.330000,0.670000,0.250000 6 mm2",
+      "0.666667,0.333333,0.750000 2 -6m2 as 1",
+    ]
+    expect orbits(reply) == [11, 5, 11]
+    expect reply.json_at("contents") == `[{"element":"Mg","count":"10"}]`
+  })
+}
+
+const near_misses = """
+  A 0.0005 0 0
+  B 0.0006 0.5 0
+  C 0.9999996 0.2 0.3
+  D 0.1234565 0.2 0.3
+  E -0.0009 0.8 0.7
+  G 0.0011 0.8 0.7
+  """
+
+test "a site is special, or is shared, only within 0.001" {
+  with_server(() => {
+    ann = sign_up("ann")
+    expect sites(send(ann, post_triplets(ann, "-x,-y,-z"), near_misses)) == [
+      "0.000000,0.000000,0.000000 1 -1",
+      "0.000600,0.500000,0.000000 2 1",
+      "0.000000,0.200000,0.300000 2 1",
+      "0.123457,0.200000,0.300000 2 1",
+      "0.999100,0.800000,0.700000 2 1 as 3",
+      "0.001100,0.800000,0.700000 2 1",
+    ]
+  })
+}
+
+// A threefold axis takes a step of (0.001, -0.001) to (0.001, 0.002).
+test "a shared site is the first earlier atom's, and is measured at the later atom" {
+  with_server(() => {
+    ann = sign_up("ann")
+    id = post_triplets(ann, "-y,x-y,z", "0,0,1/2")
+    (a, b) = ("A 0.1 0.3 0\n", "B 0.701 0.799 0.5\n")
+    expect sites(send(ann, id, a + b + a + b)).map(site => site.cut_text(" as ").1 else "")
+      == ["", "1", "1", "1"]
+    expect not send(ann, id, b + a).contains("same_site_as")
+  })
+}
+
+test "an atom is averaged over products too, and is refused if that's too far" {
+  with_server(() => {
+    ann = sign_up("ann")
+    expect sites(send(ann, post_triplets(ann, "-y,x,z"), "K1 0.001 0 0.3\nK2 0.0011 0 0.6"))
+      == ["0.000000,0.000000,0.300000 1 4", "0.001100,0.000000,0.600000 4 1"]
+
+    id = post_triplets(ann, "9x-82y,x-9y,z")
+    expect sites(send(ann, id, "A1 0 0 0.3")) == ["0.000000,0.000000,0.300000 1 4"]
+
+    since = scenarios.checkpoint()
+    reply = send(ann, id, "Ok 0 0 0\nXe1 0.041 0.004 0.3\nXe2 0.041 0.004 0.3", each(routes))
+    expect is_refused(reply, 409, "unclear_site")
+    expect reply.text_at("message").starts_with("The site of Xe1 (atom 2) is unclear.")
+    expect not since.log_lines().any(line => line.contains("Xe1"))
+  })
+}
+
+test "the atoms of a mixed site both count, by their occupancies" {
+  with_server(() => {
+    ann = sign_up("ann")
+    id = post_triplets(ann, rock_salt_group, face_centered)
+    reply = send(ann, id, mixed_site)
+    expect sites(reply) == [
+      "0.000000,0.000000,0.000000 4 m-3m",
+      "0.500000,0.500000,0.000000 4 m-3m as 1",
+      "0.500000,0.500000,0.500000 4 m-3m",
+    ]
+    expect orbits(reply) == [11, 11, 12]
+    expect reply.json_at("contents")
+      == `[{"element":"Na","count":"2.6"},`
+        + `{"element":"K","count":"1.4"},{"element":"Cl","count":"4"}]`
+
+    expect send(ann, id, "O1 0 0 0 0.000000001\no 0 0 0 0\nO2 .25 0 0").json_at("contents")
+      == `[{"element":"O","count":"24.000000004"},{"element":"o","count":"0"}]`
+  })
+}
+
+test "text that isn't atoms is refused, with the line that's at fault" {
+  with_server(() => {
+    ann = sign_up("ann")
+    id = post_and_wait(ann, c2_over_c)
+    for route in routes {
+      for text in samples.bad_atom_texts {
+        expect is_refused(send(ann, id, text, route), 400, "bad_atoms")
+      }
+
+      expect is_refused(ann.post("/sets/{id}/{route}", `{}`), 400, "bad_atoms")
+      expect send(ann, id, "# salt\n\nNa1 0 0 0\nCl1 0.5 0.5", route)
+        .text_at("message")
+        .contains("line 4 ")
+    }
+  })
+}
+
+test "there may be 1,000 atoms, or fewer in a group of a large order" {
+  (centering, limit) = each(("", 1_000), ("1/12,0,0 0,1/12,0 0,0,1/12", 115))
+  with_server(() => {
+    ann = sign_up("ann")
+    id = post_triplets(ann, "", centering)
+    for route in routes {
+      expect send(ann, id, "A 0 0 0\n".repeat(limit), route).status() == 200
+      expect is_refused(send(ann, id, "A 0 0 0\n".repeat(limit + 1), route), 400, "too_many_atoms")
+    }
+  })
+}
+
+test "only a set's owner may check against it, and only once it's closed" {
+  with_server(() => {
+    ann = sign_up("ann")
+    bo = sign_up("bo", ann.get("/lab").text_at("code"))
+    (closed, rejected) = (post_and_wait(ann, c2_over_c), post_and_wait(ann, stray_glide))
+    set_disk_fault(:slow(3s))
+    queued = ann.post("/sets", c2_over_c).text_at("id")
+    for route in routes {
+      for text in ["A 0 0 0", "A"] {
+        for id in [closed, rejected, "missing"] {
+          expect is_refused(send(bo, id, text, route), 404, "not_found")
+          expect send(anonymous(), id, text, route).status() == 401
+        }
+
+        for id in [rejected, queued] {
+          expect is_refused(send(ann, id, text, route), 409, "not_closed")
+        }
+      }
+    }
+  })
+}
+
+test "a check stores nothing and sends no event, and works while the disk is full" {
+  with_server(() => {
+    ann = sign_up("ann")
+    id = post_and_wait(ann, c2_over_c)
+    events = ann.stream("/events")
+    expect events.read_for(1s).size == 1
+
+    before = (ann.get("/sets").body, ann.get("/sets/{id}").body)
+    set_disk_fault(each(:ok, :full), optional: true)  // A check never reaches the disk.
+    for route in routes {
+      expect send(ann, id, spinel, route).status() == 200
+        and send(ann, id, "A", route).status() == 400
+    }
+
+    expect events.read_for(5s).is_empty()
+    expect (ann.get("/sets").body, ann.get("/sets/{id}").body) == before
+  })
+}

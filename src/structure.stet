@@ -1,0 +1,51 @@
+// A structure file's atoms, placed in a group.
+import error
+import ./atoms { Atom }
+import ./group { Group }
+import ./refusal
+import ./site { Point }
+
+const max_atoms = 1_000
+
+// The most positions that the atoms could have, if none of them were on a special site.
+const max_positions = 200_000
+
+pub data PlacedAtom { atom: Atom, point: Point }
+
+// Fails with 400 `bad_atoms` or `too_many_atoms`, or with 409 `unclear_site`.
+pub fn place_all(text: Str, closed: Group) -> List<PlacedAtom> {
+  given = atoms.parse(text)
+  limit = min(max_atoms, max_positions / closed.order())
+  if given.size > limit {
+    fail error.bad_request(
+      "A group of order {closed.order()} can be checked with at most {limit} atoms.",
+      code: "too_many_atoms",
+    )
+  }
+
+  var placed = List<PlacedAtom>()
+  for at, atom in given {
+    point = site.place(site.point_at(atom.coordinates), closed) else fail unclear_site(at + 1, atom)
+    placed.push(PlacedAtom { atom, point })
+  }
+
+  placed
+}
+
+fn unclear_site(number: Int, atom: Atom) -> error.Error {
+  refusal.naming(
+    error.conflict(code: "unclear_site"),
+    `The site of {name} is unclear. The operations that barely move it fix no point near it.`,
+    "{atom.label} (atom {number})",
+  )
+}
+
+// For each atom, the index of the first earlier one that has a position near its placed point.
+pub fn shared_sites(placed: [PlacedAtom], closed: Group) -> List<Int?> {
+  images = placed.map(one => site.images(one.point, closed))
+  List.filled_by(placed.size, at => {
+    images[..at].find_where(earlier => {
+      earlier.any(image => site.is_near(image, placed[at].point, closed.centering))
+    })
+  })
+}
