@@ -1,6 +1,7 @@
 // The routes that check a structure's atoms against one of a member's groups.
 import json { Json }
 import server/http { Request, SignedIn }
+import server/sheets
 import server/verbs { Verbs }
 import ./access
 import ./replies { CheckReply }
@@ -15,8 +16,11 @@ pub const options = http.Options {
 }
 
 pub fn add_routes(edit router: http.Router<Text>) {
-  // A route that's added with `read` can't save anything.
-  router.with(options, group => group.read("POST /sets/:id/check", check))
+  // A route that's added with `read` or `stream` can't save anything.
+  router.with(options, group => {
+    group.read("POST /sets/:id/check", check)
+    group.stream("POST /sets/:id/cell.csv", download)
+  })
 }
 
 data Posted is Json { atoms: Text = "" }
@@ -25,9 +29,36 @@ fn check(caller: SignedIn<Text>, request: Request, id: Str, posted: Posted) -> C
   answer(caller, request, id, posted.atoms)
 }
 
+fn download(
+  caller: SignedIn<Text>,
+  edit out: http.Stream,
+  request: Request,
+  id: Str,
+  posted: Posted,
+) {
+  send_cell(caller, edit out, request, id, posted.atoms)
+}
+
 pub fn answer(caller: SignedIn<Text>, request: Request, id: Str, text: Str) -> CheckReply {
   found = own_group(caller, request, id)
   request.compute(() => replies.of_check(structure.place_all(text, found.group), found))
+}
+
+pub fn send_cell(
+  caller: SignedIn<Text>,
+  edit out: http.Stream,
+  request: Request,
+  id: Str,
+  text: Str,
+) {
+  found = own_group(caller, request, id)
+  file = request.compute(
+    () => Frozen.of(structure.cell_csv(structure.place_all(text, found.group), found))
+  )
+  out.send_with(http.bytes(200, sheets.content_type, []).as_attachment("cell-{id}.csv"), to => {
+    to.set_length(file.size)
+    for chunk in file.bytes.chunks(64 << 10) { to.add(chunk) }
+  })
 }
 
 fn own_group(caller: SignedIn<Text>, request: Request, id: Str) -> SpaceGroup {

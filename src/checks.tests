@@ -6,7 +6,7 @@ import ./scenes {
 
 with scenarios
 
-const routes = ["check"]
+const routes = ["check", "cell.csv"]
 
 fn send(member: TestClient, id: Str, text: Str, route: Str = "check") -> Reply {
   member.post("/sets/{id}/{route}", atoms_body(text))
@@ -142,6 +142,47 @@ test "the atoms of a mixed site both count, by their occupancies" {
 
     expect send(ann, id, "O1 0 0 0 0.000000001\no 0 0 0 0\nO2 .25 0 0").json_at("contents")
       == `[{"element":"O","count":"24.000000004"},{"element":"o","count":"0"}]`
+  })
+}
+
+fn cell_rows(member: TestClient, id: Str, text: Str) -> List<Text> {
+  file = send(member, id, text, "cell.csv")
+  expect file.status() == 200 and file.header("content-type").starts_with("text/csv")
+  expect file.header("content-disposition").starts_with("attachment")
+
+  lines = file.body.lines()
+  expect lines[0] == "label,element,x,y,z,occupancy"
+  lines[1..].map(line => Text(line))
+}
+
+test "the whole cell has a row for each position, by atom and then by x, y and z" {
+  with_server(() => {
+    ann = sign_up("ann")
+    rows = cell_rows(ann, post_triplets(ann, spinel_group, face_centered), spinel)
+    expect rows[..2]
+      == ["Mg1,Mg,0.125000,0.125000,0.125000,1", "Mg1,Mg,0.125000,0.625000,0.625000,1"]
+    expect rows.size == 56 and Set.of(rows).size == 56
+    for (label, part) in [("Mg1,", rows[..8]), ("Al1,", rows[8..24]), ("O1,", rows[24..])] {
+      expect part.is_sorted() and part.all(row => row.starts_with(label))
+    }
+
+    mixed = cell_rows(ann, post_triplets(ann, rock_salt_group, face_centered), mixed_site)
+    expect mixed.size == 12 and mixed[0] == "M1,Na,0.000000,0.000000,0.000000,0.65"
+  })
+}
+
+test "each position is rounded by itself, and is sorted as it's written" {
+  with_server(() => {
+    ann = sign_up("ann")
+    id = post_triplets(ann, "-x,-y,-z")
+    expect cell_rows(ann, id, near_misses)[3..7] == [
+      "C,C,0.000000,0.200000,0.300000,1",
+      "C,C,0.000000,0.800000,0.700000,1",
+      "D,D,0.123457,0.200000,0.300000,1",
+      "D,D,0.876544,0.800000,0.700000,1",
+    ]
+
+    expect cell_rows(ann, id, `H,"1 0 0 0 0.10`) == [`"H,""1",H,0.000000,0.000000,0.000000,0.1`]
   })
 }
 

@@ -10,7 +10,10 @@ fn set_up_customer(name: Str) -> Customer {
   id = post_and_wait(owner, c2_over_c.replace("C2/c", "{name}'s set"))
   _ = owner.post("/app/sets", "name={name}&generators=-x,-y,-z&centering=1/2,1/2,0", :form)
   for path in ["/compare", "/app/compare"] { _ = owner.get("{path}?left={id}&right={id}") }
-  _ = owner.post("/sets/{id}/check", atoms_body("{name} 0 0 0"))
+  for route in ["check", "cell.csv"] {
+    _ = owner.post("/sets/{id}/{route}", atoms_body("{name} 0 0 0"))
+  }
+
   Customer { people: [owner], leavers: [(spare, spare.new_request("POST", "/logout", ""))] }
 }
 

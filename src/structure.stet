@@ -1,9 +1,11 @@
 // A structure file's atoms, placed in a group.
+import csv
 import error
 import ./atoms { Atom }
 import ./group { Group }
 import ./refusal
 import ./site { Point }
+import ./wyckoff { SpaceGroup }
 
 const max_atoms = 1_000
 
@@ -48,4 +50,28 @@ pub fn shared_sites(placed: [PlacedAtom], closed: Group) -> List<Int?> {
       earlier.any(image => site.is_near(image, placed[at].point, closed.centering))
     })
   })
+}
+
+// A row for each position, by atom and then by the coordinates as they're written. A label begins
+// with a letter, so a spreadsheet won't take it for a formula.
+pub fn cell_csv(placed: [PlacedAtom], found: SpaceGroup) -> Text {
+  var sheet = csv.Writer.for_programs(',')
+  sheet.write_row(["label", "element", "x", "y", "z", "occupancy"])
+  for PlacedAtom { atom, point } in placed {
+    positions = site.positions(point, found.group)
+    if positions.size != found.orbits[site.orbit_of(point, found)].multiplicity {
+      panic("an atom has as many positions as its orbit's multiplicity")
+    }
+
+    occupancy = atoms.written(atom.occupancy)
+    for rounded in positions.map(site.millionths).sorted_by(it => (it[0], it[1], it[2])) {
+      sheet.write_cell(atom.label)
+      sheet.write_cell(atom.element)
+      for coordinate in site.written(rounded) { sheet.write_cell(coordinate) }
+      sheet.write_cell(occupancy)
+      sheet.end_row()
+    }
+  }
+
+  sheet.take_text()
 }
