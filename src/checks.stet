@@ -7,12 +7,16 @@ import ./access
 import ./replies { CheckReply }
 import ./state { database }
 import ./structure
+import ./turns { take_turn }
 import ./wyckoff { SpaceGroup }
 
 pub const options = http.Options {
   // There's room for 1,000 atoms with the longest labels and many columns, even from a form.
   max_body: 1 << 20,
   cpu: 10s,
+
+  // With a limit of its own, a request that waits for its turn doesn't take a page's place.
+  time_limit: 15m,
 }
 
 pub fn add_routes(edit router: http.Router<Text>) {
@@ -41,7 +45,9 @@ fn download(
 
 pub fn answer(caller: SignedIn<Text>, request: Request, id: Str, text: Str) -> CheckReply {
   found = own_group(caller, request, id)
-  request.compute(() => replies.of_check(structure.place_all(text, found.group), found))
+  take_turn(:computing, () => {
+    request.compute(() => replies.of_check(structure.place_all(text, found.group), found))
+  })
 }
 
 pub fn send_cell(
@@ -52,12 +58,18 @@ pub fn send_cell(
   text: Str,
 ) {
   found = own_group(caller, request, id)
-  file = request.compute(
-    () => Frozen.of(structure.cell_csv(structure.place_all(text, found.group), found))
-  )
-  out.send_with(http.bytes(200, sheets.content_type, []).as_attachment("cell-{id}.csv"), to => {
-    to.set_length(file.size)
-    for chunk in file.bytes.chunks(64 << 10) { to.add(chunk) }
+  take_turn(:downloading, () => {
+    file = take_turn(:computing, () => {
+      request.compute(
+        () => Frozen.of(structure.cell_csv(structure.place_all(text, found.group), found))
+      )
+    })
+
+    // Unlike `send`, this doesn't return until the file has gone.
+    out.send_with(http.bytes(200, sheets.content_type, []).as_attachment("cell-{id}.csv"), to => {
+      to.set_length(file.size)
+      for chunk in file.bytes.chunks(64 << 10) { to.add(chunk) }
+    })
   })
 }
 

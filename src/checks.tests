@@ -1,3 +1,4 @@
+import tasks
 import server/scenarios { Reply, TestClient, anonymous, set_disk_fault }
 import ./samples { face_centered, mixed_site, rock_salt_group, spinel, spinel_group }
 import ./scenes {
@@ -253,5 +254,23 @@ test "a check stores nothing and sends no event, and works while the disk is ful
 
     expect events.read_for(5s).is_empty()
     expect (ann.get("/sets").body, ann.get("/sets/{id}").body) == before
+  })
+}
+
+// test/busy_lab.py times this on the built server.
+test "checks that come at once each get their own answer, and a refused one gives its turn back" {
+  with_server(() => {
+    ann = sign_up("ann")
+    members = [ann, sign_up("bo", ann.get("/lab").text_at("code")), sign_up("cy")]
+    ids = members.map(member => post_and_wait(member, c2_over_c))
+    replies = simulate(only: [], () => tasks.map_index(12, at => {
+      text = if at < 6 { "Atom{at} 0 0" } else { "Atom{at} 0 0 0" }
+      send(members[at % 3], ids[at % 3], text, routes[at % 2])
+    }))
+
+    expect replies[..6].all(reply => is_refused(reply, 400, "bad_atoms"))
+    for at in 6..12 {
+      expect replies[at].status() == 200 and replies[at].contains("Atom{at}")
+    }
   })
 }

@@ -13,6 +13,7 @@ import server/http
 import server/members
 import server/private_rows
 import server/saved_state
+import server/slots
 import server/work_queue
 import ./access
 import ./accounts
@@ -84,6 +85,7 @@ pub fn serve(limits: closing.Limits) {
   http_config.validate(host)
   with Closures = work_queue.new(limits.queue_capacity),
       Unsaved = closing.KeyList {},
+      slots.Slots = slots.SlotTable.new(),
       saved_state.Store = database.open(saved_state.Options {
         members: members.Options { token_transport: :cookie },
       }) {

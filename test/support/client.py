@@ -23,12 +23,16 @@ FM3M = {"name": "Fm-3m", "generators": CUBIC, "centering": [[0, 6, 6], [6, 0, 6]
 
 
 class Member:
-    def __init__(self, name):
+    def __init__(self, name, **fields):
+        self.cookies = http.cookiejar.CookieJar()
         self.opener = urllib.request.build_opener(
             urllib.request.ProxyHandler({}),
-            urllib.request.HTTPCookieProcessor(http.cookiejar.CookieJar()),
+            urllib.request.HTTPCookieProcessor(self.cookies),
         )
-        self.json("/join", {"name": name, "password": "a long password"})
+        self.json("/join", {"name": name, "password": "a long password"} | fields)
+
+    def cookie(self):
+        return "; ".join(f"{cookie.name}={cookie.value}" for cookie in self.cookies)
 
     def text(self, path, body=None, method=None):
         data = None if body is None else json.dumps(body).encode()
@@ -59,7 +63,7 @@ class Member:
         return self.json(f"/sets/{id}")["group"]
 
 
-def start(**settings):
-    server = subprocess.Popen([os.environ["PROGRAM"]], stdout=subprocess.PIPE, env=os.environ | settings)
+def start(log=None, **settings):
+    server = subprocess.Popen([os.environ["PROGRAM"]], stdout=subprocess.PIPE, stderr=log, env=os.environ | settings)
     assert server.stdout.readline(), "the server didn't start"
     return server
