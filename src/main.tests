@@ -14,6 +14,10 @@ fn set_up_customer(name: Str) -> Customer {
     _ = owner.post("/sets/{id}/{route}", atoms_body("{name} 0 0 0"))
   }
 
+  for button in ["&download=true", ""] {
+    _ = owner.post("/app/sets/{id}", "atoms={name}+0+0+0{button}", :form)
+  }
+
   Customer { people: [owner], leavers: [(spare, spare.new_request("POST", "/logout", ""))] }
 }
 
@@ -29,7 +33,9 @@ test "each route keeps members apart" with scenarios {
 
 // This fails if a generated request breaks a rule in state.stet, causes a panic or gets a 500.
 test "no sequence of requests breaks a rule" (seed: request_search.Seed) with scenarios {
-  request_search.run(with_server, seed, set_up_customer)
+  // These aren't meant to save anything.
+  checks: [Str] = ["POST /sets/:id/check", "POST /sets/:id/cell.csv", "POST /app/sets/:id"]
+  request_search.run(with_server, seed, set_up_customer, except: checks)
 }
 
 // Ann posts her set in only one of two worlds, and the others have to be sent the same in both.

@@ -1,5 +1,8 @@
 import server/scenarios { BrowserClient, Reply, TestClient, anonymous, set_disk_fault, wait }
-import ./scenes { c2_over_c, post_and_wait, sign_up, stray_glide, with_server }
+import ./samples { face_centered, mixed_site, rock_salt_group, spinel, spinel_group }
+import ./scenes {
+  atoms_body, c2_over_c, post_and_wait, post_triplets, sign_up, stray_glide, with_server,
+}
 
 with scenarios
 
@@ -197,5 +200,131 @@ test "whatever a member's form is refused for, each field comes back, escaped" {
     page = ann.post("/app/sets", body, :form)
     expect page.status() == status and page.contains(`action="/app/sets"`)
     expect fields.all(((_, text)) => page.contains(text)) and not page.body.contains("<b>")
+  })
+}
+
+const buttons = ["", "&download=true"]
+
+fn post_atoms(member: TestClient, id: Str, text: Str, button: Str = "") -> Reply {
+  member.post("/app/sets/{id}", "atoms={text.percent_encode()}{button}", :form)
+}
+
+// What a browser would show in the page's box.
+fn box_of(page: Reply) -> Text? {
+  markup = try (try page.body.cut_text(`<textarea name="atoms"`).1).cut('>').1
+  var text = Text(markup.cut_text("</textarea>").0.trim_prefix("\n"))
+  for (entity, plain) in [
+    ("&lt;", "<"),
+    ("&gt;", ">"),
+    ("&quot;", `"`),
+    ("&#39;", "'"),
+    ("&#13;", "\r"),
+    ("&amp;", "&"),
+  ] {
+    text = text.replace(entity, plain)
+  }
+
+  text
+}
+
+// The text of each row under the box, with a bar after each cell.
+fn answer_rows(page: Reply) -> List<Text> {
+  below = page.body.cut_text("</textarea>").1 else ""
+  below.split_text("<tr>").filter_map(row => {
+    cells = row.cut_text("</tr>").0
+      .replace("</td>", "|")
+      .split('<')
+      .map(part => Text((part.cut('>').1 else "").trim()))
+    if row.contains("<td>") { cells.join("") } else { none }
+  })
+}
+
+test "a closed set's page checks atoms, and gives the same download as the route" {
+  with_server(() => {
+    ann = sign_up("ann")
+    id = post_triplets(ann, spinel_group, face_centered)
+    blank = ann.get("/app/sets/{id}")
+    expect box_of(blank) == ""
+      and blank.contains(`<form method="post" action="/app/sets/` + id + `">`)
+    expect blank.contains("<button>Check these atoms")
+      and blank.contains(`name="download" value="true"`)
+
+    page = post_atoms(ann, id, spinel)
+    expect page.status() == 200 and page.contains("order 192") and box_of(page) == Text(spinel)
+    expect answer_rows(page) == [
+      "1|Mg1|Mg|0.125000,0.125000,0.125000|8|1/8,1/8,1/8|8|-43m||",
+      "2|Al1|Al|0.500000,0.500000,0.500000|7|0,0,1/2|16|-3m||",
+      "3|O1|O|0.262400,0.262400,0.262400|5|x,x,x|32|3m||",
+      "Mg|8|",
+      "Al|16|",
+      "O|32|",
+    ]
+
+    file = post_atoms(ann, id, spinel, buttons[1])
+    expect file.header("content-disposition").starts_with("attachment")
+    expect file.body == ann.post("/sets/{id}/cell.csv", atoms_body(spinel)).body
+  })
+}
+
+test "the page points out a shared site, and escapes a label" {
+  with_server(() => {
+    ann = sign_up("ann")
+    text = mixed_site.replace("M1", "M<b>")
+    page = post_atoms(ann, post_triplets(ann, rock_salt_group, face_centered), text)
+    expect answer_rows(page)[..3].map(row => row.contains("Same site")) == [false, true, false]
+    expect page.contains("Same site as M<b> (atom 1)") and not page.body.contains("<b>")
+    expect box_of(page) == text
+  })
+}
+
+test "atoms that are refused come back as they were typed, from either button" {
+  with_server(() => {
+    ann = sign_up("ann")
+    (id, button) = (post_triplets(ann, "9x-82y,x-9y,z"), each(buttons))
+    for text in samples.bad_atom_texts + ["\nA", "\r\n\r\n A \r\n", "</textarea><b>&amp;"] {
+      page = post_atoms(ann, id, text, button)
+      expect page.status() == 400 and page.contains("order 4") and box_of(page) == text
+    }
+
+    for (text, status, reason) in [
+      (Text("# salt\n\nNa1 0 0 0\nCl1 0.5 0.5"), 400, "line 4 "),
+      ("A 0 0 0\n".repeat(1_001), 400, "at most 1000 atoms"),
+      (Text("A<b> 0.041 0.004 0.3"), 409, "The site of A<b> (atom 1) is unclear"),
+    ] {
+      page = post_atoms(ann, id, text, button)
+      expect page.status() == status and page.contains(reason) and box_of(page) == text
+      expect not page.body.contains("<b>")
+    }
+  })
+}
+
+test "only a closed set has the box, and only its owner may use it" {
+  with_server(() => {
+    ann = sign_up("ann")
+    bo = sign_up("bo", ann.get("/lab").text_at("code"))
+    (id, rejected) = (post_and_wait(ann, c2_over_c), post_and_wait(ann, stray_glide))
+    button = each(buttons)
+    expect box_of(ann.get("/app/sets/{rejected}")) is none
+    expect post_atoms(ann, rejected, spinel, button).status() == 409
+    expect post_atoms(anonymous(), id, spinel, button).status() == 401
+
+    // Another member is told just what they would be if there were no such set.
+    refused = post_atoms(bo, id, spinel, button)
+    _ = ann.delete("/sets/{id}")
+    deleted = post_atoms(ann, id, spinel, button)
+    expect refused.status() == 404 and deleted.status() == 404 and refused.body == deleted.body
+    expect box_of(deleted) == Text(spinel)
+  })
+}
+
+test "another site can't have a member's browser send a check" {
+  with_server(() => {
+    var ann = browser()
+    _ = ann.post("/app/join", "name=ann&password=ann+password")
+    _ = ann.post("/app/sets", set_form("-x,-y,-z", ""))
+    wait(1s)
+    address = ann.path
+    expect ann.post(address, "atoms=A+0+0+0").status() == 200
+    expect ann.post_cross_site(address, "atoms=A+0+0+0").status() == 403
   })
 }

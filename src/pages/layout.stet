@@ -15,9 +15,9 @@ pub fn for_anyone(status: u16, title: Str, content: Html) -> Response {
   document(status, title, "", content)
 }
 
-pub fn for_member(title: Str, content: Html) -> Response {
+pub fn for_member(title: Str, content: Html, status: u16 = 200) -> Response {
   sign_out: Html = `<form method="post" action="/app/logout"><button>Sign out</button></form>`
-  document(200, title, sign_out, content)
+  document(status, title, sign_out, content)
 }
 
 // A part that the browser draws again when one of the member's sets changes. A page has only one.

@@ -3,31 +3,74 @@ import markup
 import server/http { Request, Response, SignedIn }
 import server/verbs { Verbs }
 import /src/access
+import /src/checks
 import /src/names
+import /src/refusal
 import /src/replies { GroupReply, OrbitReply, SetReply }
 import /src/sets
 import /src/state { database }
 import /src/triplet
+import ./check
 import ./layout
 
 pub fn add_routes(edit router: http.Router<Text>) {
   router.read("GET /app/sets/:id", show)
+  router.with(checks.options, group => group.stream("POST /app/sets/:id", check_atoms))
   router.write("POST /app/sets/:id/delete", delete)
 }
 
 fn show(caller: SignedIn<Text>, request: Request, id: Str) -> Response {
+  set_page(caller, request, id, 200, check.section(id, "", ""))
+}
+
+// Only a closed set's page has the `box` for atoms.
+fn set_page(caller: SignedIn<Text>, request: Request, id: Str, status: u16, box: Html) -> Response {
   database.read(request, state => {
     set = replies.of_set(id, access.submission(state, access.viewer_for(caller), id))
     generators = set.generators.map(triplet.format_operation)
     centering = set.centering.map(triplet.format_translation)
-    layout.for_member(names.shown(set.name), """
-      {layout.live(answer(set))}
-      <h2>As posted</h2>
-      <p>{numbered("g", generators)}</p>
-      <p>{numbered("c", centering)}</p>
-      <form method="post" action="/app/sets/{id}/delete"><button>Delete this set</button></form>
-      """)
+    box_if_closed: Html = if set.group is none { "" } else { box }
+    layout.for_member(
+      names.shown(set.name),
+      """
+        {layout.live(answer(set))}
+        {box_if_closed}
+        <h2>As posted</h2>
+        <p>{numbered("g", generators)}</p>
+        <p>{numbered("c", centering)}</p>
+        <form method="post" action="/app/sets/{id}/delete"><button>Delete this set</button></form>
+        """,
+      status,
+    )
   })
+}
+
+// `download` is sent by the button for that.
+data AtomsForm is http.Form { atoms: Text, download: Bool }
+
+fn check_atoms(
+  caller: SignedIn<Text>,
+  edit out: http.Stream,
+  request: Request,
+  id: Str,
+  posted: AtomsForm,
+) {
+  {
+    if posted.download {
+      return checks.send_cell(caller, edit out, request, id, posted.atoms)
+    }
+
+    tables = check.tables(checks.answer(caller, request, id, posted.atoms))
+    out.send(set_page(caller, request, id, 200, check.section(id, posted.atoms, tables)))
+  } catch failure {
+    if failure.status >= 500 { Log.line("a form's atoms weren't checked: {failure}") }
+    box = check.section(id, posted.atoms, check.refusal(refusal.message(failure)))
+
+    // The text comes back even if the set has been deleted.
+    out.send(set_page(caller, request, id, failure.status, box) catch _ {
+      layout.for_anyone(failure.status, "That didn't work", box)
+    })
+  }
 }
 
 fn delete(caller: SignedIn<Text>, request: Request, id: Str) -> Response {

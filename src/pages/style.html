@@ -10,6 +10,7 @@ input, textarea, select { display: block; width: min(100%, 26rem); font: inherit
 button { padding: 0.2rem 1rem; font: inherit; }
 code { display: inline-block; margin-right: 1rem; }
 textarea { font-family: monospace; }
+textarea.wide { width: 100%; box-sizing: border-box; }
 .columns { display: grid; grid-template-columns: repeat(auto-fit, minmax(20rem, 1fr)); gap: 0 2rem; }
 .queued { color: #888; }
 .closed { color: #2a8a4a; }

@@ -1,0 +1,69 @@
+// The box in which a structure's atoms are pasted, and what a check says about them.
+import markup
+import /src/replies { AtomReply, CheckReply }
+
+// `outcome` is the answer or the refusal. The form is posted to the set's own page, so that the
+// address is still one that can be redrawn.
+pub fn section(id: Str, typed: Str, outcome: Html) -> Html {
+  """
+    <h2>Check a structure</h2>
+    <form method="post" action="/app/sets/{id}">
+      <label>Atoms: a label, x, y, z and perhaps an occupancy on each line, or one CIF atom loop
+        <textarea name="atoms" class="wide" rows="8" spellcheck="false" placeholder="O1 0.2624(1) 0.2624(1) 0.2624(1)">{typed}</textarea>
+      </label>
+      <button>Check these atoms</button>
+      <button name="download" value="true">Download the cell</button>
+    </form>
+    {outcome}
+    """
+}
+
+// This and `tables` take the focus, which scrolls the page to them.
+pub fn refusal(message: Str) -> Html {
+  """
+    <p class="rejected" tabindex="-1" autofocus>{message}</p>
+    """
+}
+
+pub fn tables(answer: CheckReply) -> Html {
+  var atoms = List<Html>(), contents = List<Html>()
+  for at, atom in answer.atoms { atoms.push(row(at + 1, atom, answer.atoms)) }
+  for entry in answer.contents {
+    contents.push("<tr><td>{entry.element}</td><td>{entry.count}</td></tr>")
+  }
+
+  """
+    <h3 tabindex="-1" autofocus>Atoms</h3>
+    <table>
+      <tr><th>Atom</th><th>Label</th><th>Element</th><th>Placed at</th><th>Orbit</th><th>Representative</th><th>Multiplicity</th><th>Site symmetry</th><th>Shared site</th></tr>
+      {atoms}
+    </table>
+    <h3>Contents of the cell</h3>
+    <table>
+      <tr><th>Element</th><th>Count</th></tr>
+      {contents}
+    </table>
+    """
+}
+
+fn row(number: Int, atom: AtomReply, all: [AtomReply]) -> Html {
+  shared: Html = if atom.same_site_as is some(earlier) {
+    "<mark>Same site as {all[earlier - 1].label} (atom {earlier})</mark>"
+  } else {
+    ""
+  }
+
+  """
+    <tr>
+      <td>{number}</td>
+      <td>{atom.label}</td>
+      <td>{atom.element}</td>
+      <td><code>{atom.placed}</code></td>
+      <td>{atom.orbit}</td>
+      <td><code>{atom.representative}</code></td>
+      <td>{atom.multiplicity}</td>
+      <td>{atom.site_symmetry}</td>
+      <td>{shared}</td>
+    </tr>
+    """
+}
