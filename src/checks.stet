@@ -50,6 +50,9 @@ pub fn answer(caller: SignedIn<Text>, request: Request, id: Str, text: Str) -> C
   })
 }
 
+// A cell's file can have tens of megabytes, so it's written only as fast as the client reads it.
+const rows_per_batch = 5_000
+
 pub fn send_cell(
   caller: SignedIn<Text>,
   edit out: http.Stream,
@@ -59,16 +62,13 @@ pub fn send_cell(
 ) {
   found = own_group(caller, request, id)
   take_turn(:downloading, () => {
-    file = take_turn(:computing, () => {
-      request.compute(
-        () => Frozen.of(structure.cell_csv(structure.place_all(text, found.group), found))
-      )
-    })
-
-    // Unlike `send`, this doesn't return until the file has gone.
+    placed =
+      take_turn(:computing, () => request.compute(() => structure.place_all(text, found.group)))
     out.send_with(http.bytes(200, sheets.content_type, []).as_attachment("cell-{id}.csv"), to => {
-      to.set_length(file.size)
-      for chunk in file.bytes.chunks(64 << 10) { to.add(chunk) }
+      to.add(structure.cell_header)
+      for batch in placed.chunks(rows_per_batch.ceil_div(found.group.order())) {
+        to.add(request.compute(() => structure.cell_rows(batch, found)))
+      }
     })
   })
 }

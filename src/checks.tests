@@ -274,3 +274,12 @@ test "checks that come at once each get their own answer, and a refused one give
     }
   })
 }
+
+test "a cell that's sent in several batches has each atom's rows once, in order" {
+  with_server(() => {
+    ann = sign_up("ann")
+    id = post_triplets(ann, "", "1/12,0,0 0,1/12,0 0,0,1/12")
+    rows = cell_rows(ann, id, List.filled_by(7, at => "A{at} 0 0 0").join("\n"))
+    expect rows.size == 7 * 1_728 and rows.is_sorted() and Set.of(rows).size == rows.size
+  })
+}

@@ -52,11 +52,12 @@ pub fn shared_sites(placed: [PlacedAtom], closed: Group) -> List<Int?> {
   })
 }
 
-// A row for each position, by atom and then by the coordinates as they're written. A label begins
-// with a letter, so a spreadsheet won't take it for a formula.
-pub fn cell_csv(placed: [PlacedAtom], found: SpaceGroup) -> Text {
+pub const cell_header = "label,element,x,y,z,occupancy\r\n"
+
+// A CSV row for each position, by atom and then by the coordinates as they're written. A label
+// begins with a letter, so a spreadsheet won't take it for a formula.
+pub fn cell_rows(placed: [PlacedAtom], found: SpaceGroup) -> Text {
   var sheet = csv.Writer.for_programs(',')
-  sheet.write_row(["label", "element", "x", "y", "z", "occupancy"])
   for PlacedAtom { atom, point } in placed {
     positions = site.positions(point, found.group)
     if positions.size != found.orbits[site.orbit_of(point, found)].multiplicity {

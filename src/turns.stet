@@ -7,7 +7,7 @@ import server/slots
 pub table Work | at_once: Int | per_lab: Int {
   computing    | 2            | 1
 
-  // A cell's file is in memory until a client, however slow, has read it.
+  // A download lasts until a client, however slow, has read it.
   downloading  | 16           | 2
 }
 
