@@ -68,6 +68,12 @@ try:
     assert teacher.json(f"/sets/{cubic}/check", general)["contents"] == [{"element": "E" * 20, "count": "192000"}]
     assert teacher.text(f"/sets/{cubic}/cell.csv", general).count("\n") == 1 + 192_000
 
+    # The form takes them too, in a body that's nearly 1 MiB.
+    padded = general["atoms"] + "\n#" + "x" * 690_000
+    page = teacher.form(f"/app/sets/{cubic}", atoms=padded)
+    assert padded in page and "<td>192000</td>" in page
+    assert teacher.form(f"/app/sets/{cubic}", atoms=padded, download="true").count("\n") == 1 + 192_000
+
     # The group of the largest order has room for two atoms.
     [finest] = teacher.post(LARGEST)
     teacher.group(finest)
@@ -103,6 +109,7 @@ try:
     assert longest_wait(teacher, 0.1) < 10
 
     log.seek(0)
-    assert not [line for line in log if b"task stopped" in line], "a request ran out of memory or time"
+    stops = [line for line in log if b"task stopped" in line]
+    assert not stops, f"a request ran out of memory or time: {stops[0]}"
 finally:
     server.kill()

@@ -29,6 +29,10 @@ pub fn live(content: Html) -> Html {
     """
 }
 
+// A part that follows the live one, and that's typed in. The browser adds it as soon as the page
+// has it, and never draws it again.
+pub fn kept(content: Html) -> Html { "<section id=\"kept\">{content}</section>" }
+
 pub fn codes(texts: [Text]) -> List<Html> {
   var items = List<Html>()
   for text in texts { items.push("<code>{text}</code> ") }

@@ -7,20 +7,28 @@ let events = null;
 async function redraw() {
   const response = await fetch(location.href);
   const shown = document.getElementById("live");
-  if (response.status === 401 && [...document.querySelectorAll("input, textarea")].some((field) => field.value)) {
+  const hasTyped = [...document.querySelectorAll("input, textarea")].some((field) => field.value);
+  if (response.status === 401 && hasTyped) {
     shown.textContent = "You've been signed out. To keep what you've typed, sign in again in another tab.";
+    return;
+  }
+
+  if (response.status === 404 && hasTyped) {
+    shown.textContent = "This set has been deleted.";
     return;
   }
 
   // The session has ended or the set was deleted, and the whole page says so.
   if (response.status === 401 || response.status === 404) return location.reload();
 
-  const fresh = new DOMParser().parseFromString(await response.text(), "text/html").getElementById("live");
+  const page = new DOMParser().parseFromString(await response.text(), "text/html");
+  const [fresh, kept] = [page.getElementById("live"), page.getElementById("kept")];
   if (!fresh) throw new Error(`the server answered ${response.status}`);
 
   const choices = [...shown.querySelectorAll("select")].map((select) => [select.id, select.value]);
   const focused = document.activeElement;
   shown.replaceWith(fresh);
+  if (kept && !document.getElementById("kept")) fresh.after(kept);
   if (focused !== document.activeElement) document.getElementById(focused.id)?.focus({ preventScroll: true });
   for (const [id, value] of choices) {
     const select = document.getElementById(id);

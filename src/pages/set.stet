@@ -29,7 +29,7 @@ fn set_page(caller: SignedIn<Text>, request: Request, id: Str, status: u16, box:
     set = replies.of_set(id, access.submission(state, access.viewer_for(caller), id))
     generators = set.generators.map(triplet.format_operation)
     centering = set.centering.map(triplet.format_translation)
-    box_if_closed: Html = if set.group is none { "" } else { box }
+    box_if_closed: Html = if set.group is none { "" } else { layout.kept(box) }
     layout.for_member(
       names.shown(set.name),
       """

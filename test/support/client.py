@@ -43,6 +43,9 @@ class Member:
     def json(self, path, body=None):
         return json.loads(self.text(path, body))
 
+    def form(self, path, **fields):
+        return self.opener.open(URL + path, urllib.parse.urlencode(fields).encode(), timeout=60).read().decode()
+
     def paste(self, **fields):
         """Posts the form for a set, and returns its id."""
         page = self.opener.open(URL + "/app/sets", urllib.parse.urlencode(fields).encode(), timeout=60)

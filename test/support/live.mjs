@@ -29,15 +29,16 @@ async function until(what, isTrue) {
   }
 }
 
-// As much of a document as the script uses: the live part, the controls in it, and the fields.
+// As much of a document as the script uses: the live part, the controls in it, the kept part and the fields.
 function parse(html) {
   const document = Object.assign(new EventTarget(), {
     activeElement: null,
     live: null,
+    kept: html.includes('<section id="kept">') ? { id: "kept", html: html.split('<section id="kept">')[1] } : null,
     fields: [...html.matchAll(/<(?:input|textarea) /g)].map(() => ({ value: "" })),
     querySelectorAll: (selector) => (selector === "input, textarea" ? document.fields : []),
     getElementById: (id) =>
-      [document.live, ...(document.live?.controls ?? [])].find((node) => id && node?.id === id) ?? null,
+      [document.live, document.kept, ...(document.live?.controls ?? [])].find((node) => id && node?.id === id) ?? null,
   });
 
   const part = html.match(/<div id="live">(.*)<\/div>\s*<script/s)?.[1];
@@ -62,6 +63,11 @@ function parse(html) {
       Object.assign(live, { html: text, controls: [] });
     },
     querySelectorAll: (selector) => live.controls.filter((control) => control.tag === selector),
+    after(kept) {
+      assert.equal(live.owner.live, live);
+      assert.equal(live.owner.kept, null, "the page has two boxes");
+      live.owner.kept = kept;
+    },
     replaceWith(fresh) {
       assert.equal(live.owner.live, live);
       if (live.controls.includes(live.owner.activeElement)) live.owner.activeElement = null;
@@ -73,8 +79,8 @@ function parse(html) {
 
 // `tab.network` is given each response on its way to the script, and may hold it up or replace it.
 // `tab.streamNetwork` is given each request for the event stream, and may answer it instead.
-async function openTab(path, { hidden = false } = {}) {
-  const html = await (await call("GET", path)).text();
+async function openTab(path, { hidden = false, html } = {}) {
+  html ??= await (await call("GET", path)).text();
   const tab = { document: Object.assign(parse(html), { hidden }), network: (response) => response };
   Object.assign(tab, { events: 0, loading: 0, reloads: 0, pauses: [], streams: new Set() });
   tab.setHidden = (hidden) => {
@@ -301,12 +307,38 @@ try {
   home.setHidden(false);
   await home.shows(`${count} of ${count} done`);
 
-  // A deleted set's page is loaded again as a whole.
+  // A page that was opened while its set was queued gets the box for atoms once the set closes.
+  const closedPage = await (await call("GET", `/app/sets/${ids[0]}`)).text();
+  const early = await openTab(`/app/sets/${ids[0]}`, { html: closedPage.replace(/<section id="kept">.*<\/section>/s, "") });
+  await until("the box appears", () => early.document.kept?.html.includes('<textarea name="atoms"'));
+  early.setHidden(true);
+
+  // After an answer or a refusal, the page is still redrawn, and the box and the answer are left alone.
+  const action = closedPage.match(/action="([^"]+)">\s*<label>Atoms/)[1];
+  const checked = [];
+  for (const form of [{ atoms: "Na1 0 0 0" }, { atoms: "Na1 0 0" }, { atoms: "Na1 0 0", download: "true" }]) {
+    const reply = await fetch(process.env.URL + action, { method: "POST", headers: { cookie }, body: new URLSearchParams(form) });
+    const tab = await openTab(action, { html: await reply.text() });
+    const { live, kept, fields } = tab.document;
+    assert(kept.html.includes(`>${form.atoms}</textarea>`) && !live.html.includes("<textarea"));
+    fields[0].value = form.atoms;
+    tab.loseStream();
+    await until("it's redrawn", () => tab.document.live !== live);
+    assert.equal(tab.document.kept, kept);
+    checked.push(tab);
+  }
+
+  // A deleted set's page is loaded again as a whole, unless that would lose the atoms.
   const page = await openTab(`/app/sets/${ids[0]}`);
   await page.shows("order 2");
   assert.equal(page.reloads, 0);
   await call("DELETE", `/sets/${ids[0]}`);
   await until("the page is loaded again", () => page.reloads > 0);
+  for (const tab of checked) {
+    await tab.shows("has been deleted");
+    assert.equal(tab.reloads, 0);
+    tab.setHidden(true);
+  }
 
   // So is a page whose session has ended, unless that would lose what the member has typed.
   const untouched = await openTab("/");
