@@ -1,7 +1,9 @@
 // Places an atom on its site in a group, and finds that site's orbit and positions.
 import arrays
 import ./atoms { Coordinate }
+import ./exact
 import ./group { Centering, Group }
+import ./lattice
 import ./locus { Locus }
 import ./matrix { Matrix, Vector }
 import ./operation { Operation }
@@ -32,6 +34,15 @@ data Move { rotation: Matrix, step: Vector }
 // Averages an atom's images under the operations that barely move it, and all their products.
 // Returns none if those fix no common point, or the average is too far from the atom.
 pub fn place(atom: Point, closed: Group) -> Point? {
+  claim if result is some(point) {
+    every axis in 0..3 {
+      200 * min(
+        (point[axis] - atom[axis]).floor_mod(cell),
+        (atom[axis] - point[axis]).floor_mod(cell),
+      ) <= cell
+    }
+  }
+
   near = closed.operations.filter_map(op => {
     step = try gap_from_lattice(matrix.subtract(moved(atom, op), atom), closed.centering)
     Move { rotation: op.rotation, step }
@@ -94,37 +105,75 @@ pub fn orbit_of(point: Point, found: SpaceGroup) -> Int {
 
 // A point's image under each operation, without the copies that centering adds.
 pub fn images(point: Point, closed: Group) -> List<Vector> {
+  claim are_images(result, point, closed)
+
   closed.operations.map(op => moved(point, op))
 }
 
 // A point's images in the whole cell, each once.
 pub fn positions(point: Point, closed: Group) -> List<Point> {
+  claim result.all_distinct(position => position)
+  claim every position: Point {
+    result.has(position) == any op in closed.operations {
+      is_copy(position, image_of(point, op), closed.centering.points())
+    }
+  }
+
   vectors = closed.centering.points()
   var found = Set<Point>()
-  for image in images(point, closed) {
-    for vector in vectors {
-      found.add(matrix.in_cell(matrix.add(image, matrix.scale(vector, twelfth)), cell))
+  for at, op in closed.operations {
+    invariant every position: Point {
+      found.has(position)
+        == any done in closed.operations[..at] { is_copy(position, image_of(point, done), vectors) }
     }
+
+    add_copies(edit found, moved(point, op), vectors)
   }
 
   found.keys()
 }
 
-// Whether a lattice vector takes `image` to within the tolerance of `point`.
-pub fn is_near(image: Vector, point: Point, centering: Centering) -> Bool {
-  gap_from_lattice(matrix.subtract(image, point), centering) is not none
+fn add_copies(edit found: Set<Point>, image: Vector, vectors: [Vector]) {
+  claim every position: Point {
+    found.has(position)
+      == ((old found).has(position) or is_copy(position, exact.vector(image), vectors))
+  }
+
+  for vector in vectors { found.add(shifted(image, vector)) }
+}
+
+fn shifted(image: Vector, twelfths: Vector) -> Point {
+  claim result == position_of(exact.vector(image), twelfths)
+
+  matrix.in_cell(matrix.add(image, matrix.scale(twelfths, twelfth)), cell)
+}
+
+// Whether a lattice vector takes one of a point's images to within the tolerance of `other`.
+pub fn comes_near(point_images: [Vector], other: Point, closed: Group) -> Bool {
+  claim every point: Point {
+    if are_images(point_images, point, closed) { result == has_position_near(point, other, closed) }
+  }
+
+  point_images.any(
+    image => gap_from_lattice(matrix.subtract(image, other), closed.centering) is not none
+  )
 }
 
 fn divided(v: Vector, by: Int) -> Vector { [v[0] / by, v[1] / by, v[2] / by] }
 
 fn moved(point: Point, op: Operation) -> Vector {
+  claim exact.vector(result) == image_of(point, op)
+
   matrix.add(matrix.apply(op.rotation, point), matrix.scale(op.translation, twelfth))
 }
 
 // Returns what's left of `v` without a lattice vector, if that's within the tolerance. Lattice
 // vectors are in twelfths, so only the nearest twelfths can be one.
 fn gap_from_lattice(v: Vector, centering: Centering) -> Vector? {
+  claim (result is not none) == is_near_lattice(exact.vector(v), centering)
+
   twelfths: Vector = [try near_twelfths(v[0]), try near_twelfths(v[1]), try near_twelfths(v[2])]
+  proof lattice.member_reduces_to_zero(centering, twelfths)
   if centering.reduce(twelfths) != matrix.zero { return none }
   matrix.subtract(v, matrix.scale(twelfths, twelfth))
 }
@@ -136,8 +185,64 @@ fn near_twelfths(distance: Int) -> Int? {
 
 // Rounds half up to six places. What rounds to a whole cell is 0.
 pub fn millionths(point: Point) -> Vector {
+  claim every axis in 0..3 {
+    0 <= result[axis] < 1_000_000
+      and (rounds_to(point[axis], result[axis]) or rounds_to(point[axis], result[axis] + 1_000_000))
+  }
+
   millionth = cell / 1_000_000
   arrays.map(point, coordinate => (coordinate + millionth / 2) / millionth % 1_000_000)
 }
 
 pub fn written(rounded: Vector) -> List<Text> { rounded.map(places => "0.{places.zero_pad(6)}") }
+
+// The rest is what the claims above say.
+
+spec fn image_of(point: Point, op: Operation) -> exact.Vector {
+  motion = exact.motion(op)
+  motion.rotation.apply(exact.vector(point)).plus(motion.shift.times(cell / 12))
+}
+
+pub spec fn are_images(listed: [Vector], point: Point, closed: Group) -> Bool {
+  opaque
+  listed.size == closed.operations.size
+    and every at, op in closed.operations { exact.vector(listed[at]) == image_of(point, op) }
+}
+
+// Whether one of `point`'s images, with any lattice vector added, is within 0.001 of `other`.
+pub spec fn has_position_near(point: Point, other: Point, closed: Group) -> Bool {
+  opaque
+  any op in closed.operations {
+    is_near_lattice(image_of(point, op).minus(exact.vector(other)), closed.centering)
+  }
+}
+
+// Whether `position` is `image` plus one of these centering vectors, give or take whole cells.
+spec fn is_copy(position: Point, image: exact.Vector, vectors: [Vector]) -> Bool {
+  opaque
+  any vector in vectors { position == position_of(image, vector) }
+}
+
+// Adds a vector in twelfths to an image, and reduces that into the cell.
+spec fn position_of(image: exact.Vector, twelfths: Vector) -> Point {
+  opaque
+  sum = image.plus(exact.vector(twelfths).times(cell / 12))
+  [sum.x.floor_mod(cell), sum.y.floor_mod(cell), sum.z.floor_mod(cell)]
+}
+
+// Whether `v` is within 0.001 of some lattice vector, in each coordinate.
+spec fn is_near_lattice(v: exact.Vector, centering: Centering) -> Bool {
+  opaque
+  any twelfths: exact.Vector {
+    centering.has(twelfths) and is_tiny(v.minus(twelfths.times(cell / 12)))
+  }
+}
+
+spec fn is_tiny(v: exact.Vector) -> Bool {
+  1_000 * max(v.x.abs(), max(v.y.abs(), v.z.abs())) <= cell
+}
+
+// Whether a coordinate is this many millionths, when it's rounded half up.
+spec fn rounds_to(coordinate: Int, count: Int) -> Bool {
+  (2 * count - 1) * cell <= 2_000_000 * coordinate < (2 * count + 1) * cell
+}

@@ -44,11 +44,24 @@ fn unclear_site(number: Int, atom: Atom) -> error.Error {
 
 // For each atom, the index of the first earlier one that has a position near its placed point.
 pub fn shared_sites(placed: [PlacedAtom], closed: Group) -> List<Int?> {
+  claim result.size == placed.size
+  claim every at, later in placed {
+    if result[at] is some(first) {
+      0 <= first < at and site.has_position_near(placed[first].point, later.point, closed)
+    }
+  }
+
+  claim every at, later in placed {
+    every earlier in 0..at {
+      if site.has_position_near(placed[earlier].point, later.point, closed) {
+        result[at] is some(first) and first <= earlier
+      }
+    }
+  }
+
   images = placed.map(one => site.images(one.point, closed))
   List.filled_by(placed.size, at => {
-    images[..at].find_where(earlier => {
-      earlier.any(image => site.is_near(image, placed[at].point, closed.centering))
-    })
+    images[..at].find_where(earlier => site.comes_near(earlier, placed[at].point, closed))
   })
 }
 
