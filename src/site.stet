@@ -84,12 +84,13 @@ pub fn orbit_of(point: Point, found: SpaceGroup) -> Int {
     gap = gap_from_lattice(matrix.subtract(moved(point, op), point), found.group.centering)
     if gap != matrix.zero { continue }
     rotations.push(op.rotation)
-    total = matrix.add(total, matrix.subtract(point, matrix.apply(op.rotation, point)))
+    translation = matrix.subtract(point, matrix.apply(op.rotation, point))
+    total = matrix.add(total, divided(translation, twelfth))
   }
 
   // The operations that fix the point also fix the mean of their translations. So that's on the
   // same locus, and unlike the point, it's on the table's grid.
-  mean = divided(total, rotations.size * (cell / locus.grid))
+  mean = divided(matrix.scale(total, locus.grid / 12), rotations.size)
   origin = matrix.in_cell(mean, locus.grid)
 
   // They fix all of a locus that goes through it in directions that they keep. If no other
