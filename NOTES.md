@@ -56,9 +56,10 @@ None.
 - In a CIF loop, a quote closes only before white space, so `'O1''` is `O1'`, and it has to close on its own line. A word that begins with `#` starts a comment. A text field between semicolons is refused, and so is a second column with a name that's read.
 - An atom is placed once. If its placed point has more symmetry than the operations that placed it, it gets that point's orbit.
 - Two positions that differ only after the sixth place each have their row in the cell's CSV.
+- A lab has one check computed at a time, and two downloads of cells. The rest of its own wait, even behind a lab mate's slow download. A download is cut off after 15 minutes.
 - The box for atoms appears as soon as an open page's set closes. If the set is deleted, the page says so and keeps the text.
 - A page catches up by itself after an outage, or when its tab is shown again, and keeps the keyboard's focus.
-- A set's form that's refused comes back as it was typed, unless the session has ended. An open page says when it has.
+- A form for a set or for atoms that's refused comes back as it was typed, unless its body is too large (413) or the session has ended. An open page says when it has.
 - Wrong invites aren't limited: each gets its 403.
 - A join that lacks the invite gets its 403 even if its name is taken or its password is too weak.
 - The Join form has a field for the invite only while INVITE is set. It ignores white space around the invite and around the setting, but the JSON route compares them exactly.

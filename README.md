@@ -3,7 +3,7 @@
 An HTTP service that closes a few generators into a full space group, and works out the group's
 Wyckoff orbits. A set whose products include a translation that's neither a lattice vector nor a
 centering vector is rejected, with the generators that show it. The work is done in background
-jobs, at which labs take turns.
+jobs, at which labs take turns. A structure file's atoms can then be checked against the group.
 
 ## Running it
 
@@ -22,7 +22,7 @@ it's unset or empty, anyone may join.
 In a browser, join and paste in generators such as `-x,y,-z+1/2`, or a structure file's lines such
 as `2 '-X, 0.5+Y, -Z'`. A decimal is read as the nearest twelfth if it's at most 0.001 from that, so
 0.333 is 1/3, and a line with 0.33 is refused. The page updates as each set finishes, and lets you
-compare two groups or download an orbit table. Or use the JSON routes:
+compare two groups, download an orbit table or check a structure's atoms. Or use the JSON routes:
 
     curl -c jar 127.0.0.1:8080/join --json '{"name": "ann", "password": "a long password"}'
     curl -b jar 127.0.0.1:8080/sets --json '{"name": "C2/c", "centering": [[6,6,0]], "generators": [
@@ -42,9 +42,41 @@ whole twelfths.
 | `GET /sets?limit=&from=` | Your sets, newest first. Pass a page's `next` as `from` |
 | `GET /sets/:id` | Its `status`: `queued`, `closed` with a `group`, `rejected` with a `rejection`, or `failed` |
 | `GET /sets/:id/orbits.csv` | The orbit table |
+| `POST /sets/:id/check` | Takes `atoms`, and gives each atom's orbit and the cell's contents. It stores nothing |
+| `POST /sets/:id/cell.csv` | Takes the same, and gives every position in the cell, as `label,element,x,y,z,occupancy` |
 | `DELETE /sets/:id` | Deletes it |
 | `GET /compare?left=ID&right=ID` | Whether left is the `same` group as right, a `subgroup`, a `supergroup` or `neither`, and what each has that the other lacks |
 | `GET /events` | A server-sent event, `changed`, whenever one of your sets changes |
+
+## Checking a structure
+
+Paste the atoms into the box on a closed set's page, or post them. With the C2/c above:
+
+    curl -b jar 127.0.0.1:8080/sets/ID/check --json '{"atoms": "Ca1 0 0.3015(2) 0.2501 0.9"}'
+
+    {"atoms": [{"label": "Ca1", "element": "Ca", "placed": "0.000000,0.301500,0.250000",
+                "orbit": 2, "representative": "0,y,1/4", "multiplicity": 4, "site_symmetry": "2"}],
+     "contents": [{"element": "Ca", "count": "3.6"}]}
+
+Each line has a label, x, y, z and perhaps an occupancy. Or the text is one CIF atom loop, with
+`_atom_site_label` and `_atom_site_fract_x`, `_y` and `_z`, and perhaps `_atom_site_type_symbol` and
+`_atom_site_occupancy`. Blank lines and lines that begin with `#` are skipped. The element is the
+leading letters of the type symbol, or else of the label. **One that's taken from a label may be
+wrong,** as `OW1` gives `OW`.
+
+Files round their coordinates. So an atom is `placed` at the average of its images under the
+operations that move it by at most 0.001 in each coordinate, and their products. `orbit` is a row of
+the orbit table, from 1. If an earlier atom has a position within 0.001 of the placed point,
+`same_site_as` is the first such atom's number, and both still count.
+
+| Limit | Past it |
+|-|-|
+| A label begins with an ASCII letter. It and a type symbol have at most 20 characters | 400 `bad_atoms` |
+| Coordinates are decimals from -100 to 100, and an occupancy is from 0 to 1. An uncertainty, and places after the ninth, are dropped | 400 `bad_atoms` |
+| At most 1,000 atoms, and atoms times the group's order at most 200,000 | 400 `too_many_atoms` |
+| The operations that place an atom fix a common point, and move it at most 0.005 in each coordinate | 409 `unclear_site` |
+| The request's body has at most 1 MiB | 413 |
+| Labs take turns at checks and downloads, and a request waits up to two minutes for each turn | 503 `busy` |
 
 ## How sure it is
 
@@ -67,6 +99,13 @@ whole twelfths.
 - Each orbit lists each image of its representative once, and just the operations that fix it. Its
   multiplicity times the order of its site symmetry is the order of the group. Both sides count the
   lattice points in a cell by one formula, which is only tested.
+- Placing never moves an atom by more than 0.005 in a coordinate, apart from whole cells. That it
+  gives the right average, and which atoms it refuses, are only tested.
+- An atom's positions are its placed point's images under each operation and centering vector, each
+  once. Listing a cell's centering vectors is only tested, and so is finding the point's orbit.
+- The atom whose site another shares is the first earlier one that has a position within 0.001 of
+  its placed point, and there's one whenever any has.
+- A coordinate in the cell is rounded half up to six places, and to 0 if that gives 1.
 - A change that's made for one member touches nobody else's sets, and nothing edits a stored set's
   generators or an answer once it's given. A job acts for a set's owner, but deletes none of their
   sets while they're in a lab. That last part rests on a check at each delete.
@@ -75,7 +114,7 @@ whole twelfths.
   tested.
 
 The last two trust Stet's store. Apart from decimals, the proofs stop at the stored values: reading
-a request, and writing JSON, CSV, triplets and a rejection's words and list of generators, are only
+a request or its atoms, and writing JSON, CSV, triplets and a rejection's words and list of generators, are only
 tested. So are the symbols of point groups and site symmetries, and that a saved group reads back in
 its order.
 
@@ -86,6 +125,7 @@ its order.
   by a proof that rests on a check at each new orbit. Finding those points, lines and planes, and
   telling whether two are the same, are only tested.
 - As a table is read from the disk: each orbit keeps the rule about the order.
+- As a cell is downloaded: each atom has as many positions as its orbit's multiplicity.
 - At each save: a group or a rejection is the one that closing its set gives, so a rejected set is
   never stored as a group. A member has at most 1,000 sets.
 
@@ -95,6 +135,12 @@ its order.
   exactly one orbit, and multiplicities and site symmetries agree with a brute-force count. Samples
   of them are also tried in other origins, and in skewed and larger cells.
 - All 3,612 centerings list and count the right lattice points.
+- In all 230 groups, in plain and skewed cells, placing agrees with a plain model, and a point of
+  each orbit is found in that orbit. A placed point's site symmetry and positions agree with a
+  brute-force count.
+- A check stores nothing and sends no event. The compiler also checks that its routes can't save.
+- While one lab sends the largest checks without pause, or leaves its downloads unread, another's
+  sets close and its pages open. test/busy_lab.py times that on the built server.
 - Closure agrees with a plain model on which sets are rejected.
 - While INVITE is set, no route gives an account to someone who has neither it nor a lab's code, and
   no reply or log has the secret.
@@ -105,5 +151,5 @@ its order.
 - Comparison, recovery from crashes and full disks, live events, the pages, and keeping members
   apart.
 - The script that redraws a page runs against the built server, with a stand-in for the browser,
-  through outages, background tabs and the end of a session. No real browser has run it. That test
-  needs `nodejs`, and is skipped without it.
+  through outages, background tabs, a check's answer and the end of a session. No real browser has
+  run it. That test needs `nodejs`, and is skipped without it.
