@@ -1,5 +1,4 @@
 // Places an atom on its site in a group, and finds that site's orbit and positions.
-import arrays
 import ./atoms { Coordinate }
 import ./exact
 import ./group { Centering, Group }
@@ -192,7 +191,7 @@ pub fn millionths(point: Point) -> Vector {
   }
 
   millionth = cell / 1_000_000
-  arrays.map(point, coordinate => (coordinate + millionth / 2) / millionth % 1_000_000)
+  matrix.in_cell(divided(matrix.add(point, [millionth / 2; 3]), millionth), 1_000_000)
 }
 
 pub fn written(rounded: Vector) -> List<Text> { rounded.map(places => "0.{places.zero_pad(6)}") }

@@ -1,4 +1,3 @@
-import arrays
 import random { Rng }
 import ./atoms
 import ./point_group
@@ -51,13 +50,15 @@ test "an atom has no site if the operations that barely move it fix no common po
 data Motion { rotation: Matrix, shift: [i128; 3] }
 
 fn Motion.image(self, point: [i128; 3]) -> [i128; 3] {
-  arrays.map([0, 1, 2], at => {
+  map_axes([0, 1, 2], at => {
     [a, b, c] = @rotation[at]
     a * point[0] + b * point[1] + c * point[2] + @shift[at]
   })
 }
 
-fn wide(v: Vector) -> [i128; 3] { arrays.map(v, entry => i128(entry)) }
+fn map_axes<T, R>(v: [T; 3], f: fn(T) -> R) -> [R; 3] { [f(v[0]), f(v[1]), f(v[2])] }
+
+fn wide(v: Vector) -> [i128; 3] { map_axes(v, entry => i128(entry)) }
 
 fn barely_moving(atom: [i128; 3], closed: Group) -> List<Motion> {
   var near = List<Motion>()
@@ -134,7 +135,7 @@ test "in each of the 230 space groups, in plain and skewed cells, placing agrees
     closed = group.close(skewed(number, shears, edit rng))
     for _ in 0..10 {
       atom = [near_special(edit rng), near_special(edit rng), near_special(edit rng)]
-      as_typed = arrays.map(atom, coordinate => i128(coordinate.units) * cell / 1_000_000_000)
+      as_typed = map_axes(atom, coordinate => i128(coordinate.units) * cell / 1_000_000_000)
       expect place(point_at(atom), closed) == place_slowly(as_typed, closed)
     }
   }
@@ -196,7 +197,7 @@ test "a placed point has just its orbit's site symmetry, and as many positions a
       for vector in found.group.centering.points() {
         shift = wide(matrix.scale(matrix.add(op.translation, vector), cell / 12))
         exact = Motion { rotation: op.rotation, shift }.image(wide(point))
-        image = arrays.map(exact, entry => Int(entry.floor_mod(cell)))
+        image = map_axes(exact, entry => Int(entry.floor_mod(cell)))
         expected.push_unique(image)
         if image == point { fixing.push(op) }
       }
