@@ -17,8 +17,8 @@ None.
 7. Nobody else can see, change or delete my sets.
 8. While INVITE is set, nobody gets an account without it or a lab's code, by any route. No reply,
    page or log shows the secret.
-9. A line that the form once accepted keeps its meaning, and a decimal is never moved by more than
-   0.001, apart from whole cells.
+9. A line that the form for a set once accepted keeps its meaning, and a decimal in it is never moved
+   by more than 0.001, apart from whole cells.
 10. Everything that an earlier release stored still opens, with the same answers.
 11. An atom's placed point is in the orbit that's named, with just that site symmetry. Its positions
     are that point's images, each once, and number the orbit's multiplicity.

@@ -83,9 +83,9 @@ the orbit table, from 1. If an earlier atom has a position within 0.001 of the p
 **Proved**, for calls that return. A job that panics, as on an overflow, ends as `failed`.
 - Reducing a translation gives components from 0 to 11, moves it only by a lattice vector, and
   leaves a reduced one unchanged. That holds modulo whole cells, and modulo centering too.
-- The digits after a decimal's point, however many, are read as the twelfth that's within 0.001 of
-  them, and are refused if there's none. Finding them in a line, and adding the decimal's sign and
-  whole part, are only tested.
+- In a set's form, the digits after a decimal's point, however many, are read as the twelfth that's
+  within 0.001 of them, and are refused if there's none. Finding them in a line, and adding the
+  decimal's sign and whole part, are only tested.
 - A group's lattice has the whole cells and the posted centering vectors, and nothing but their sums.
 - Every group, whether just closed or read back from the disk, is closed: the reduced product of any
   two of its operations is one of them. Each rotation keeps the lattice, so the operations of a
@@ -113,10 +113,10 @@ the orbit table, from 1. If an earlier atom has a position within 0.001 of the p
   trusts each route to pass the real caller, and doesn't cover timing. Lists and events are only
   tested.
 
-The last two trust Stet's store. Apart from decimals, the proofs stop at the stored values: reading
-a request or its atoms, and writing JSON, CSV, triplets and a rejection's words and list of generators, are only
-tested. So are the symbols of point groups and site symmetries, and that a saved group reads back in
-its order.
+The last two trust Stet's store. The proofs stop at the stored values and a check's points: reading a
+request or its atoms, adding up a cell's contents, and writing JSON, CSV, triplets and a rejection's
+words and list of generators, are only tested. So are the symbols of point groups and site
+symmetries, and that a saved group reads back in its order.
 
 **Checked at run time**
 - Every stored translation is from 0 to 11.
