@@ -24,6 +24,9 @@ None.
     are that point's images, each once, and number the orbit's multiplicity.
 12. A check changes nothing that's stored, and tells nobody else about my sets.
 13. Another lab's checks and downloads, however large, don't stall my set or my pages.
+14. A copy is the same group seen from the new origin. It closes, with the original's order,
+    multiplicities and site symmetries.
+15. Copying never changes the original, and deleting either leaves the other as it was.
 
 ## Other rules
 - A posted translation may be any integer, and is reduced as it's stored. One that's left out is zero.
@@ -48,7 +51,11 @@ None.
 - A site symmetry's symbol isn't oriented, so it's `mm2` where the Tables have `m.2m`. Its `site_operations` number the group's operations from 1, and fix the representative up to a lattice vector.
 - The CSV has symbols such as `-3m` as they are, so a spreadsheet should import its columns as text.
 - Groups are compared in the cell and origin as posted, so the two origin choices of Fd-3m are different groups.
-- Comparing, downloading or checking against a set that isn't closed gets 409.
+- Comparing, downloading, copying or checking against a set that isn't closed gets 409.
+- An origin that would give a generator a translation that isn't in whole twelfths gets 400 `bad_origin`, which names the first such generator. Nothing is rounded.
+- An origin's numbers may have leading zeros, and their limits apply as they're written, so `2000/4000` is refused. Tabs and line ends count as spaces, and a coordinate has none inside it. In JSON, an origin that isn't a string gets `bad_origin` too.
+- A copy's refusals come in this order: its name's 400, 404, `not_closed`, `bad_origin`, the limit of 1,000 sets.
+- A copy's table is worked out afresh, so an orbit may have another number than it has in the original.
 - A check's refusals come in this order: 404, `not_closed`, `bad_atoms`, `too_many_atoms`, `unclear_site`.
 - In a text of atoms, a comment line may be indented. A line's number counts blank lines and comments.
 - An atom's number may have a sign, and digits on either side of its point or both, but no exponent. Its range is tested once the places after the ninth are dropped.
@@ -57,9 +64,9 @@ None.
 - An atom is placed once. If its placed point has more symmetry than the operations that placed it, it gets that point's orbit.
 - Two positions that differ only after the sixth place each have their row in the cell's CSV.
 - A lab has one check computed at a time, and two downloads of cells. The rest of its own wait, even behind a lab mate's slow download. A download is cut off after 15 minutes.
-- The box for atoms appears as soon as an open page's set closes. If the set is deleted, the page says so and keeps the text.
+- The box for atoms and the form for a copy appear as soon as an open page's set closes. If the set is deleted, the page says so and keeps what's typed. Sending one of the two doesn't keep what's typed in the other.
 - A page catches up by itself after an outage, or when its tab is shown again, and keeps the keyboard's focus.
-- A form for a set or for atoms that's refused comes back as it was typed, unless its body is too large (413) or the session has ended. An open page says when it has.
+- A form for a set, a copy or atoms that's refused comes back as it was typed, unless its body is too large (413) or the session has ended. An open page says when it has.
 - Wrong invites aren't limited: each gets its 403.
 - A join that lacks the invite gets its 403 even if its name is taken or its password is too weak.
 - The Join form has a field for the invite only while INVITE is set. It ignores white space around the invite and around the setting, but the JSON route compares them exactly.
