@@ -227,15 +227,28 @@ fn box_of(page: Reply) -> Text? {
   text
 }
 
-// The text of each row under the box, with a bar after each cell.
-fn answer_rows(page: Reply) -> List<Text> {
-  below = page.body.cut_text("</textarea>").1 else ""
-  below.split_text("<tr>").filter_map(row => {
+fn orbit_rows(page: Reply) -> List<Text> { rows_in(page.body.cut_text("</table>").0) }
+
+fn answer_rows(page: Reply) -> List<Text> { rows_in(page.body.cut_text("</textarea>").1 else "") }
+
+// The text of each row, with a bar after each cell.
+fn rows_in(markup: Str) -> List<Text> {
+  markup.split_text("<tr>").filter_map(row => {
     cells = row.cut_text("</tr>").0
       .replace("</td>", "|")
       .split('<')
       .map(part => Text((part.cut('>').1 else "").trim()))
     if row.contains("<td>") { cells.join("") } else { none }
+  })
+}
+
+test "the rows of the orbit table are numbered from 1" {
+  with_server(() => {
+    ann = sign_up("ann")
+    page = ann.get("/app/sets/{post_triplets(ann, "-x,y,z")}")
+    expect page.contains("<tr><th>Orbit</th><th>Multiplicity</th>")
+    expect orbit_rows(page)
+      == ["1|2|1|x,y,z|x,y,z-x,y,z|", "2|1|m|0,y,z|0,y,z|", "3|1|m|1/2,y,z|1/2,y,z|"]
   })
 }
 

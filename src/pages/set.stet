@@ -95,8 +95,8 @@ fn describe(id: Str, group: GroupReply) -> Html {
     <h2>Wyckoff orbits</h2>
     <p>To each position, add {layout.codes(group.centering.map(triplet.format_translation))}</p>
     <table>
-      <tr><th>Multiplicity</th><th>Site symmetry</th><th>Representative</th><th>Coordinates</th></tr>
-      {group.orbits.map(row)}
+      <tr><th>Orbit</th><th>Multiplicity</th><th>Site symmetry</th><th>Representative</th><th>Coordinates</th></tr>
+      {List.filled_by(group.orbits.size, at => row(at + 1, group.orbits[at]))}
     </table>
     <p><a id="download" href="/sets/{id}/orbits.csv">Download the orbit table</a></p>
     <h2>Operations</h2>
@@ -104,9 +104,10 @@ fn describe(id: Str, group: GroupReply) -> Html {
     """
 }
 
-fn row(orbit: OrbitReply) -> Html {
+fn row(number: Int, orbit: OrbitReply) -> Html {
   """
     <tr>
+      <td>{number}</td>
       <td>{orbit.multiplicity}</td>
       <td>{orbit.site_symmetry}</td>
       <td><code>{orbit.representative}</code></td>
