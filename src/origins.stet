@@ -1,6 +1,7 @@
-// Other origins for a group.
+// Reads an origin, and gives a set as it's seen from there.
 import error
 import ./matrix { Vector }
+import ./operation { GeneratorSet, Operation }
 
 // The point `numerators / denominator`, in cells. It needn't be in twelfths.
 pub data Origin { numerators: Vector, denominator: Int } where denominator > 0
@@ -44,6 +45,30 @@ fn parse_number(digits: Str, axis: Literal) -> Int {
 
   if digits.to_int() is some(number) and number <= max_number { return number }
   fail refusal("The origin's {axis} has a number that's larger than {max_number}.")
+}
+
+// Returns the set in coordinates where a point at x is at x - `origin`. Fails with 400 `bad_origin`
+// unless its translations are still in twelfths.
+pub fn seen_from(set: GeneratorSet, origin: Origin) -> GeneratorSet {
+  var generators = List<Operation>()
+  for at, generator in set.generators {
+    generators.push(
+      moved(generator, origin) else fail refusal(
+        "From that origin, generator {at + 1} has a translation that isn't in twelfths."
+      )
+    )
+  }
+
+  GeneratorSet { generators, centering: set.centering }
+}
+
+// For the origin p, the translation t becomes t + Rp - p.
+fn moved(op: Operation, origin: Origin) -> Operation? {
+  Origin { numerators, denominator } = origin
+  [x, y, z] = matrix.scale(matrix.subtract(matrix.apply(op.rotation, numerators), numerators), 12)
+  if x % denominator != 0 or y % denominator != 0 or z % denominator != 0 { return none }
+  twelfths: Vector = [x / denominator, y / denominator, z / denominator]
+  Operation { ..op, translation: operation.reduce(matrix.add(op.translation, twelfths)) }
 }
 
 fn refusal(take why: error.Sentence) -> error.Error { error.bad_request(why, code: "bad_origin") }
