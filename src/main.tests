@@ -3,13 +3,14 @@ import server/access_test { Customer }
 import server/request_search
 import server/scenarios { anonymous, day, wait }
 import server/two_worlds
-import ./scenes { atoms_body, c2_over_c, log_in, post_and_wait, sign_up, with_server }
+import ./scenes { atoms_body, c2_over_c, copy_body, log_in, post_and_wait, sign_up, with_server }
 
 fn set_up_customer(name: Str) -> Customer {
   (owner, spare) = (sign_up(name, invite: "any"), log_in(name))
   id = post_and_wait(owner, c2_over_c.replace("C2/c", "{name}'s set"))
   _ = owner.post("/app/sets", "name={name}&generators=-x,-y,-z&centering=1/2,1/2,0", :form)
   for path in ["/compare", "/app/compare"] { _ = owner.get("{path}?left={id}&right={id}") }
+  _ = owner.post("/sets/{id}/copy", copy_body("{name}'s copy", "1/4,0,0"))
   for route in ["check", "cell.csv"] {
     _ = owner.post("/sets/{id}/{route}", atoms_body("{name} 0 0 0"))
   }

@@ -125,6 +125,14 @@ pub const spinel_group = "-y,x+1/4,z+1/4 x,-y+1/4,-z+1/4 z,x,y -x,-y,-z"
 
 pub const spinel = "Mg1 0.125 0.125 0.125\nAl1 0.5 0.5 0.5\nO1 0.2624(1) 0.2624(1) 0.2624(1)"
 
+// The same structure, as it's given in the origin at -1/8,-1/8,-1/8.
+pub const spinel_in_origin_1 = "Mg1 0 0 0\nAl1 0.625 0.625 0.625\nO1 0.3874 0.3874 0.3874"
+
+// The last can be read, but a group that has an inversion can't take it.
+pub const bad_origins: List<Text> = [
+  "1/4,0", "x,0,0", "0.25,0,0", "1/0,0,0", "0,1/1001,0", "1001,0,0", "", "1/5,0,0",
+]
+
 pub const bad_atom_texts: List<Text> = [
   "Na1 0 0",
   "Na1 0 0 x",

@@ -69,3 +69,7 @@ pub fn post_triplets(member: TestClient, generators: Str, centering: Str = "") -
 }
 
 pub fn atoms_body(text: Str) -> Text { json.object().put("atoms", text).finish() }
+
+pub fn copy_body(name: Str, origin: Str) -> Text {
+  json.object().put("name", name).put("origin", origin).finish()
+}

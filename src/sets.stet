@@ -12,6 +12,7 @@ import ./access { Viewer }
 import ./matrix { Vector }
 import ./names { PostedName }
 import ./operation { GeneratorSet, Operation, PostedRotation }
+import ./origins
 import ./replies { ComparisonReply, SetReply, SetSummary }
 import ./triplet
 import ./state { database, State, Submission }
@@ -21,6 +22,7 @@ pub fn add_routes(edit router: http.Router<Text>) {
   router.read("GET /sets", list)
   router.read("GET /sets/:id", show)
   router.read("GET /sets/:id/orbits.csv", download_orbits)
+  router.write("POST /sets/:id/copy", create_copy)
   router.write("DELETE /sets/:id", delete)
   router.read("GET /compare", compare)
   router.stream("GET /events", watch)
@@ -61,6 +63,30 @@ pub fn add(
   (id, submission) = (tx.new_id(), Submission { name, posted_at: tx.now, set })
   state.sets.insert(access.writer_for(tx).key(id), Private(tx.user_id, submission))
   (id, submission)
+}
+
+// `origin` takes any value, so that one that isn't a string gets `bad_origin` too.
+data NewCopy is Json { name: PostedName, origin: json.Tree = :null }
+
+fn create_copy(caller: SignedIn<Text>, request: Request, id: Str, new: NewCopy) -> Response {
+  database.write(request, caller, (state, tx) => {
+    (copy_id, submission) =
+      add_copy(edit state, edit tx, id, new.name, new.origin.as_text() else "")
+    Accepted(replies.of_set(copy_id, submission)).respond()
+  })
+}
+
+// Like `add`, for one of the member's closed sets as it's seen from `origin`.
+pub fn add_copy(
+  edit state: State,
+  edit tx: Tx,
+  id: Str,
+  name: PostedName,
+  origin: Str,
+) -> (Text, Submission) {
+  original = access.submission(state, access.writer_for(tx), id)
+  _ = original.space_group()  // This fails unless the set is closed.
+  add(edit state, edit tx, name, origins.seen_from(original.set, origins.parse(origin)))
 }
 
 fn show(caller: SignedIn<Text>, request: Request, id: Str) -> SetReply {
