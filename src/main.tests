@@ -11,6 +11,7 @@ fn set_up_customer(name: Str) -> Customer {
   _ = owner.post("/app/sets", "name={name}&generators=-x,-y,-z&centering=1/2,1/2,0", :form)
   for path in ["/compare", "/app/compare"] { _ = owner.get("{path}?left={id}&right={id}") }
   _ = owner.post("/sets/{id}/copy", copy_body("{name}'s copy", "1/4,0,0"))
+  _ = owner.post("/app/sets/{id}/copy", "name={name}&origin=0,0,1/4", :form)
   for route in ["check", "cell.csv"] {
     _ = owner.post("/sets/{id}/{route}", atoms_body("{name} 0 0 0"))
   }

@@ -1,5 +1,7 @@
 import server/scenarios { BrowserClient, Reply, TestClient, anonymous, set_disk_fault, wait }
-import ./samples { face_centered, mixed_site, rock_salt_group, spinel, spinel_group }
+import ./samples {
+  face_centered, mixed_site, rock_salt_group, spinel, spinel_group, spinel_in_origin_1,
+}
 import ./scenes {
   atoms_body, c2_over_c, post_and_wait, post_triplets, sign_up, stray_glide, with_server,
 }
@@ -212,7 +214,11 @@ fn post_atoms(member: TestClient, id: Str, text: Str, button: Str = "") -> Reply
 // What a browser would show in the page's box.
 fn box_of(page: Reply) -> Text? {
   markup = try (try page.body.cut_text(`<textarea name="atoms"`).1).cut('>').1
-  var text = Text(markup.cut_text("</textarea>").0.trim_prefix("\n"))
+  unescaped(markup.cut_text("</textarea>").0.trim_prefix("\n"))
+}
+
+fn unescaped(markup: Str) -> Text {
+  var text = Text(markup)
   for (entity, plain) in [
     ("&lt;", "<"),
     ("&gt;", ">"),
@@ -339,5 +345,87 @@ test "another site can't have a member's browser send a check" {
     address = ann.path
     expect ann.post(address, "atoms=A+0+0+0").status() == 200
     expect ann.post_cross_site(address, "atoms=A+0+0+0").status() == 403
+  })
+}
+
+fn post_copy(member: TestClient, id: Str, name: Str, origin: Str) -> Reply {
+  body = "name={name.percent_encode()}&origin={origin.percent_encode()}"
+  member.post("/app/sets/{id}/copy", body, :form)
+}
+
+// What a browser would show as the copy's name and origin.
+fn copy_fields(page: Reply) -> List<Text> {
+  ["name", "origin"].filter_map(field => {
+    unescaped((try page.body.cut_text("<input name=\"{field}\" value=\"").1).cut('"').0)
+  })
+}
+
+test "a closed set's form leads to its copy's page, whose rows have the numbers that a check gives" {
+  with_server(() => {
+    ann = sign_up("ann")
+    id = post_triplets(ann, spinel_group, "0,1/2,1/2 1/2,0,1/2")
+    blank = ann.get("/app/sets/{id}")
+    expect copy_fields(blank) == ["", ""]
+      and blank.contains("<form method=\"post\" action=\"/app/sets/{id}/copy\">")
+
+    reply = post_copy(ann, id, "Fd-3m, origin 1", "-1/8,-1/8,-1/8")
+    expect reply.status() == 303
+    wait(1s)
+    page = ann.get(reply.header("location"))
+    expect page.contains("<h1>Fd-3m, origin 1</h1>") and page.contains("(g1) -y+1/4,x+1/4,z+1/4")
+    rows = orbit_rows(page)
+    expect rows.map(row => Text(row.cut('|').0)) == List.filled_by(9, at => "{at + 1}")
+    expect rows[7].starts_with("8|8|-43m|0,0,0|")
+
+    checked =
+      post_atoms(ann, reply.header("location").trim_prefix("/app/sets/"), spinel_in_origin_1)
+    expect answer_rows(checked)[0] == "1|Mg1|Mg|0.000000,0.000000,0.000000|8|0,0,0|8|-43m||"
+    expect copy_fields(checked) == ["", ""]
+  })
+}
+
+test "a copy that's refused comes back as it was typed, with the reason" {
+  with_server(() => {
+    ann = sign_up("ann")
+    id = post_triplets(ann, spinel_group, face_centered)
+    name = `"><b>&amp; `
+    for origin in samples.bad_origins + [` "><b>,0,0 `] {
+      page = post_copy(ann, id, name, origin)
+      reason = ann.post("/sets/{id}/copy", scenes.copy_body(name, origin)).text_at("message")
+      expect page.status() == 400 and page.contains(reason) and copy_fields(page) == [name, origin]
+      expect page.contains("order 192") and box_of(page) == "" and not page.body.contains("<b>")
+    }
+
+    for bad_name in [Text(""), " ", "a\tb", "é".repeat(201)] {
+      page = post_copy(ann, id, bad_name, "0,0,0")
+      expect page.status() == 400 and page.contains("A name has 1 to 200 characters")
+      expect copy_fields(page) == [bad_name, "0,0,0"]
+    }
+
+    // The address that it comes back at can be redrawn.
+    expect ann.get("/app/sets/{id}/copy").body == ann.get("/app/sets/{id}").body
+
+    set_disk_fault(:full)
+    unsaved = post_copy(ann, id, name, "0,0,0")
+    expect unsaved.status() == 507 and copy_fields(unsaved) == [name, "0,0,0"]
+    expect ann.get("/").contains("1 of 1 done")
+  })
+}
+
+test "only a closed set has the form for a copy, and only its owner may use it" {
+  with_server(() => {
+    ann = sign_up("ann")
+    bo = sign_up("bo", ann.get("/lab").text_at("code"))
+    (id, rejected) = (post_and_wait(ann, c2_over_c), post_and_wait(ann, stray_glide))
+    expect copy_fields(ann.get("/app/sets/{rejected}")).is_empty()
+    expect post_copy(ann, rejected, "a", "0,0,0").status() == 409
+    expect post_copy(anonymous(), id, "a", "0,0,0").status() == 401
+
+    // Another member is told just what they would be if there were no such set.
+    refused = post_copy(bo, id, "a", "0,0,0")
+    _ = ann.delete("/sets/{id}")
+    deleted = post_copy(ann, id, "a", "0,0,0")
+    expect refused.status() == 404 and deleted.status() == 404 and refused.body == deleted.body
+    expect copy_fields(deleted) == ["a", "0,0,0"]
   })
 }

@@ -18,13 +18,7 @@ pub fn section(id: Str, typed: Str, outcome: Html) -> Html {
     """
 }
 
-// This and `tables` take the focus, which scrolls the page to them.
-pub fn refusal(message: Str) -> Html {
-  """
-    <p class="rejected" tabindex="-1" autofocus>{message}</p>
-    """
-}
-
+// This takes the focus, which scrolls the page to it.
 pub fn tables(answer: CheckReply) -> Html {
   var atoms = List<Html>(), contents = List<Html>()
   for at, atom in answer.atoms { atoms.push(row(at + 1, atom, answer.atoms)) }

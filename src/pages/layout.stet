@@ -33,6 +33,13 @@ pub fn live(content: Html) -> Html {
 // has it, and never draws it again.
 pub fn kept(content: Html) -> Html { "<section id=\"kept\">{content}</section>" }
 
+// This takes the focus, which scrolls the page to it.
+pub fn refusal(message: Str) -> Html {
+  """
+    <p class="rejected" tabindex="-1" autofocus>{message}</p>
+    """
+}
+
 pub fn codes(texts: [Text]) -> List<Html> {
   var items = List<Html>()
   for text in texts { items.push("<code>{text}</code> ") }

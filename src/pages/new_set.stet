@@ -3,7 +3,7 @@ import error
 import markup
 import server/http { Request, Response, SignedIn }
 import server/verbs { Verbs }
-import /src/names { PostedName }
+import /src/names
 import /src/operation { GeneratorSet }
 import /src/sets
 import /src/state { database }
@@ -48,9 +48,7 @@ fn create(caller: SignedIn<Text>, request: Request, posted: SetForm) -> Response
 }
 
 fn save(caller: SignedIn<Text>, request: Request, posted: SetForm) -> Response {
-  name = PostedName.of(posted.name) else fail error.bad_request(
-    "A name has 1 to 200 characters, and can't be only white space or have a control character."
-  )
+  name = names.from_form(posted.name)
   set = read_set(posted)
   database.write(request, caller, (state, tx) => {
     (id, _) = sets.add(edit state, edit tx, name, set)

@@ -12,29 +12,43 @@ import /src/state { database }
 import /src/triplet
 import ./check
 import ./layout
+import ./new_copy { CopyForm }
 
 pub fn add_routes(edit router: http.Router<Text>) {
   router.read("GET /app/sets/:id", show)
   router.with(checks.options, group => group.stream("POST /app/sets/:id", check_atoms))
   router.write("POST /app/sets/:id/delete", delete)
+  router.write("POST /app/sets/:id/copy", create_copy)
+
+  // A copy that's refused leaves the browser here, and live.js redraws a page from its address.
+  router.read("GET /app/sets/:id/copy", show)
 }
 
 fn show(caller: SignedIn<Text>, request: Request, id: Str) -> Response {
   set_page(caller, request, id, 200, check.section(id, "", ""))
 }
 
-// Only a closed set's page has the `box` for atoms.
-fn set_page(caller: SignedIn<Text>, request: Request, id: Str, status: u16, box: Html) -> Response {
+// Only a closed set's page has the `box` for atoms and the form for a copy, which is blank unless
+// it's given.
+fn set_page(
+  caller: SignedIn<Text>,
+  request: Request,
+  id: Str,
+  status: u16,
+  box: Html,
+  copy_form: Html? = none,
+) -> Response {
   database.read(request, state => {
     set = replies.of_set(id, access.submission(state, access.viewer_for(caller), id))
     generators = set.generators.map(triplet.format_operation)
     centering = set.centering.map(triplet.format_translation)
-    box_if_closed: Html = if set.group is none { "" } else { layout.kept(box) }
+    forms: Html = "{box}{copy_form else new_copy.blank_section(id)}"
+    forms_if_closed: Html = if set.group is none { "" } else { layout.kept(forms) }
     layout.for_member(
       names.shown(set.name),
       """
         {layout.live(answer(set))}
-        {box_if_closed}
+        {forms_if_closed}
         <h2>As posted</h2>
         <p>{numbered("g", generators)}</p>
         <p>{numbered("c", centering)}</p>
@@ -64,12 +78,30 @@ fn check_atoms(
     out.send(set_page(caller, request, id, 200, check.section(id, posted.atoms, tables)))
   } catch failure {
     if failure.status >= 500 { Log.line("a form's atoms weren't checked: {failure}") }
-    box = check.section(id, posted.atoms, check.refusal(refusal.message(failure)))
+    box = check.section(id, posted.atoms, layout.refusal(refusal.message(failure)))
 
     // The text comes back even if the set has been deleted.
     out.send(set_page(caller, request, id, failure.status, box) catch _ {
       layout.for_anyone(failure.status, "That didn't work", box)
     })
+  }
+}
+
+fn create_copy(caller: SignedIn<Text>, request: Request, id: Str, posted: CopyForm) -> Response {
+  {
+    name = names.from_form(posted.name)
+    database.write(request, caller, (state, tx) => {
+      (copy_id, _) = sets.add_copy(edit state, edit tx, id, name, posted.origin)
+      http.redirect("/app/sets/{copy_id}")
+    })
+  } catch failure {
+    if failure.status >= 500 { Log.line("a form's copy wasn't saved: {failure}") }
+    form = new_copy.section(id, posted, layout.refusal(failure.public_message()))
+
+    // What was typed comes back even if the set has been deleted.
+    set_page(caller, request, id, failure.status, check.section(id, "", ""), form) catch _ {
+      layout.for_anyone(failure.status, "That didn't work", form)
+    }
   }
 }
 

@@ -307,10 +307,11 @@ try {
   home.setHidden(false);
   await home.shows(`${count} of ${count} done`);
 
-  // A page that was opened while its set was queued gets the box for atoms once the set closes.
+  // A page that was opened while its set was queued gets the box for atoms and the form for a copy once it closes.
   const closedPage = await (await call("GET", `/app/sets/${ids[0]}`)).text();
   const early = await openTab(`/app/sets/${ids[0]}`, { html: closedPage.replace(/<section id="kept">.*<\/section>/s, "") });
   await until("the box appears", () => early.document.kept?.html.includes('<textarea name="atoms"'));
+  assert(early.document.kept.html.includes('<input name="origin"'));
   early.setHidden(true);
 
   // After an answer or a refusal, the page is still redrawn, and the box and the answer are left alone.
@@ -328,7 +329,23 @@ try {
     checked.push(tab);
   }
 
-  // A deleted set's page is loaded again as a whole, unless that would lose the atoms.
+  // So it is after a copy is refused, and the name and the origin are left alone.
+  {
+    const address = closedPage.match(/action="([^"]+\/copy)">/)[1];
+    const body = new URLSearchParams({ name: "my copy", origin: "1/4,0" });
+    const reply = await fetch(process.env.URL + address, { method: "POST", headers: { cookie }, body });
+    const tab = await openTab(address, { html: await reply.text() });
+    const { live, kept, fields } = tab.document;
+    assert(kept.html.includes('value="my copy"') && kept.html.includes('value="1/4,0"') && !live.html.includes("<input"));
+    fields[2].value = "1/4,0";
+    tab.loseStream();
+    await until("it's redrawn", () => tab.document.live !== live);
+    assert(tab.document.live.html.includes("order 2"));
+    assert.equal(tab.document.kept, kept);
+    checked.push(tab);
+  }
+
+  // A deleted set's page is loaded again as a whole, unless that would lose what's typed.
   const page = await openTab(`/app/sets/${ids[0]}`);
   await page.shows("order 2");
   assert.equal(page.reloads, 0);
