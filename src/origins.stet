@@ -1,7 +1,10 @@
 // Reads an origin, and gives a set as it's seen from there.
 import error
+import ./exact { Motion }
 import ./matrix { Vector }
 import ./operation { GeneratorSet, Operation }
+
+part proofs/origins
 
 // The point `numerators / denominator`, in cells. It needn't be in twelfths.
 pub data Origin { numerators: Vector, denominator: Int } where denominator > 0
@@ -19,6 +22,10 @@ pub fn parse(text: Str) -> Origin {
 }
 
 fn point_of(x: Fraction, y: Fraction, z: Fraction) -> Origin {
+  claim result.numerators[0] * x.below == x.above * result.denominator
+  claim result.numerators[1] * y.below == y.above * result.denominator
+  claim result.numerators[2] * z.below == z.above * result.denominator
+
   Origin {
     numerators: [
       x.above * y.below * z.below,
@@ -50,8 +57,14 @@ fn parse_number(digits: Str, axis: Literal) -> Int {
 // Returns the set in coordinates where a point at x is at x - `origin`. Fails with 400 `bad_origin`
 // unless its translations are still in twelfths.
 pub fn seen_from(set: GeneratorSet, origin: Origin) -> GeneratorSet {
+  claim if succeeds { is_copy(result, set, origin.point()) }
+  claim succeeds == every op in set.generators { has_view(exact.motion(op), origin.point()) }
+
   var generators = List<Operation>()
   for at, generator in set.generators {
+    invariant generators.size == at
+    invariant every i in 0..at { is_moved(generators[i], set.generators[i], origin.point()) }
+
     generators.push(
       moved(generator, origin) else fail refusal(
         "From that origin, generator {at + 1} has a translation that isn't in twelfths."
@@ -64,11 +77,71 @@ pub fn seen_from(set: GeneratorSet, origin: Origin) -> GeneratorSet {
 
 // For the origin p, the translation t becomes t + Rp - p.
 fn moved(op: Operation, origin: Origin) -> Operation? {
+  claim if result is some(seen) { is_moved(seen, op, origin.point()) }
+  claim (result is not none) == has_view(exact.motion(op), origin.point())
+
   Origin { numerators, denominator } = origin
   [x, y, z] = matrix.scale(matrix.subtract(matrix.apply(op.rotation, numerators), numerators), 12)
+  spec (motion, p) = (exact.motion(op), origin.point())
+  prove drift(motion.rotation, p) == exact.vector([x, y, z]) by {
+    exact.apply_to_multiple(motion.rotation, exact.vector(numerators), 12)
+  }
+
+  spec view = Motion { ..motion, shift: motion.shift.plus(step(motion.rotation, p)) }
+  proof view_adds_step(view, motion, p)
+  prove every seen: Motion {
+    if is_view(seen, motion, p) { is_view(view, motion, p) }
+  } by {
+    view_adds_step(seen, motion, p)
+  }
+
   if x % denominator != 0 or y % denominator != 0 or z % denominator != 0 { return none }
   twelfths: Vector = [x / denominator, y / denominator, z / denominator]
   Operation { ..op, translation: operation.reduce(matrix.add(op.translation, twelfths)) }
 }
 
 fn refusal(take why: error.Sentence) -> error.Error { error.bad_request(why, code: "bad_origin") }
+
+// The rest is what the claims above say.
+
+// The point `twelfths / parts`, in twelfths of a cell.
+spec data Point { twelfths: exact.Vector, parts: Int }
+
+spec fn Origin.point(self) -> Point {
+  Point { twelfths: exact.vector(@numerators).times(12), parts: @denominator }
+}
+
+// Whether `seen` takes x - p to y - p, wherever `motion` takes x to y.
+spec fn is_view(seen: Motion, motion: Motion, p: Point) -> Bool {
+  opaque
+  (there, back) = (exact.translation(p.twelfths), exact.translation(exact.zero().minus(p.twelfths)))
+  in_parts(seen, p.parts) == back.times(in_parts(motion, p.parts)).times(there)
+}
+
+spec fn in_parts(motion: Motion, parts: Int) -> Motion {
+  Motion { rotation: motion.rotation, shift: motion.shift.times(parts) }
+}
+
+// Whether it can be written in twelfths from there.
+spec fn has_view(motion: Motion, p: Point) -> Bool {
+  any seen: Motion { is_view(seen, motion, p) }
+}
+
+// Whether `seen` is `op` as it's seen from p, apart from whole cells.
+spec fn is_moved(seen: Operation, op: Operation, p: Point) -> Bool {
+  any view: Motion {
+    is_view(view, exact.motion(op), p)
+      and view.rotation == exact.matrix(seen.rotation)
+      and is_whole_cells(view.shift.minus(exact.vector(seen.translation)))
+  }
+}
+
+spec fn is_whole_cells(v: exact.Vector) -> Bool {
+  v.x % 12 == 0 and v.y % 12 == 0 and v.z % 12 == 0
+}
+
+spec fn is_copy(copied: GeneratorSet, set: GeneratorSet, p: Point) -> Bool {
+  copied.centering == set.centering
+    and copied.generators.size == set.generators.size
+    and every at, op in set.generators { is_moved(copied.generators[at], op, p) }
+}
