@@ -1,8 +1,11 @@
 // Reads an origin, and gives a set as it's seen from there.
 import error
 import ./exact { Motion }
+import ./group { Group }
+import ./lattice
 import ./matrix { Vector }
 import ./operation { GeneratorSet, Operation }
+import ./rejection { Factor, Word }
 
 part proofs/origins
 
@@ -102,6 +105,35 @@ fn moved(op: Operation, origin: Origin) -> Operation? {
 
 fn refusal(take why: error.Sentence) -> error.Error { error.bad_request(why, code: "bad_origin") }
 
+// Proves that a closed set's copy is the same group. Nothing calls this.
+pub fn copy_is_same_group(set: GeneratorSet, origin: Origin) -> ProofOnly<Bool> fails nothing {
+  claim result
+
+  original = group.close(set) catch _ { return proof_only(true) }
+  copied = seen_from(set, origin) catch _ { return proof_only(true) }
+  spec p = origin.point()
+  proof has_generators(original, set, copied, p)
+  found = group.close(copied) catch rejected {
+    proof has_word(original, copied, rejected.product, p)
+    proof translation_is_own_view(rejection.value(rejected.product, copied).shift, p)
+    return proof_only(rejected.reason is not :stray_translation(_))
+  }
+
+  proof {
+    copy_goes_back(copied, set, p)
+    has_generators(found, copied, set, p.opposite())
+    has_operations(original, found, copied, p)
+    has_operations(found, original, set, p.opposite())
+  }
+
+  proof_only(
+    found.order() == original.order()
+      and found.centering == original.centering
+      and (every op in found.operations { shows(original, exact.motion(op), p) })
+      and every op in original.operations { shows(found, exact.motion(op), p.opposite()) }
+  )
+}
+
 // The rest is what the claims above say.
 
 // The point `twelfths / parts`, in twelfths of a cell.
@@ -110,6 +142,8 @@ spec data Point { twelfths: exact.Vector, parts: Int }
 spec fn Origin.point(self) -> Point {
   Point { twelfths: exact.vector(@numerators).times(12), parts: @denominator }
 }
+
+spec fn Point.opposite(self) -> Point { Point { ..self, twelfths: exact.zero().minus(@twelfths) } }
 
 // Whether `seen` takes x - p to y - p, wherever `motion` takes x to y.
 spec fn is_view(seen: Motion, motion: Motion, p: Point) -> Bool {
@@ -144,4 +178,9 @@ spec fn is_copy(copied: GeneratorSet, set: GeneratorSet, p: Point) -> Bool {
   copied.centering == set.centering
     and copied.generators.size == set.generators.size
     and every at, op in set.generators { is_moved(copied.generators[at], op, p) }
+}
+
+// Whether `seen` is one of the group's motions, as it's seen from p.
+spec fn shows(closed: Group, seen: Motion, p: Point) -> Bool {
+  closed.contains(source_of(seen, p)) and is_view(seen, source_of(seen, p), p)
 }

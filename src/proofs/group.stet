@@ -30,7 +30,7 @@ proof fn identity_suits(centering: Centering) {
   lattice.identity_keeps(centering)
 }
 
-proof fn generator_is_own_word(set: GeneratorSet, at: Int) {
+pub proof fn generator_is_own_word(set: GeneratorSet, at: Int) {
   require 0 <= at < set.generators.size
   claim rejection.value([Factor { source: :generator(at + 1) }], set)
     == exact.motion(set.generators[at])
