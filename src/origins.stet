@@ -65,9 +65,6 @@ pub fn seen_from(set: GeneratorSet, origin: Origin) -> GeneratorSet {
 
   var generators = List<Operation>()
   for at, generator in set.generators {
-    invariant generators.size == at
-    invariant every i in 0..at { is_moved(generators[i], set.generators[i], origin.point()) }
-
     generators.push(
       moved(generator, origin) else fail refusal(
         "From that origin, generator {at + 1} has a translation that isn't in twelfths."
@@ -120,9 +117,11 @@ pub fn copy_is_same_group(set: GeneratorSet, origin: Origin) -> ProofOnly<Bool> 
   }
 
   proof {
+    has_operations(original, found, copied, p)
+
+    // The original is the copy's copy from the opposite origin, so the same goes the other way.
     copy_goes_back(copied, set, p)
     has_generators(found, copied, set, p.opposite())
-    has_operations(original, found, copied, p)
     has_operations(found, original, set, p.opposite())
   }
 

@@ -51,10 +51,6 @@ proof fn translation_is_own_view(by: exact.Vector, p: Point) {
   require p.parts > 0
   claim is_view(exact.translation(by), exact.translation(by), p)
   claim source_of(exact.translation(by), p) == exact.translation(by)
-
-  exact.identity_is_neutral(exact.identity(), p.twelfths)
-  view_adds_drift(exact.translation(by), exact.translation(by), p)
-  view_has_source(exact.translation(by), exact.translation(by), p)
 }
 
 proof fn parts_multiply(a: Motion, b: Motion, parts: Int) {
@@ -87,7 +83,6 @@ proof fn view_inverts(seen: Motion, a: Motion, p: Point) {
   view_adds_drift(seen, a, p)
   view_adds_drift(seen.inverse(), a.inverse(), p)
   exact.matrix_inverse_undoes(a.rotation)
-  exact.identity_is_neutral(undo, p.twelfths)
   exact.apply_in_turn(undo, a.rotation, p.twelfths)
   exact.apply_to_difference(undo, a.rotation.apply(p.twelfths), p.twelfths)
   exact.apply_to_difference(undo, seen.shift, a.shift)
@@ -117,12 +112,10 @@ proof fn has_neighbor(closed: Group, a: Motion, b: Motion, p: Point) {
   claim shows(closed, b, p)
 
   gap = exact.zero().minus(a.shift.minus(b.shift))
-  lattice.has_zero(closed.centering)
   lattice.has_difference(closed.centering, exact.zero(), a.shift.minus(b.shift))
   has_translation(closed, gap, p)
   has_product(closed, exact.translation(gap), a, p)
   exact.identity_is_neutral(a.rotation, a.shift)
-  prove exact.translation(gap).times(a) == b
 }
 
 proof fn has_power(closed: Group, a: Motion, n: Int, p: Point) {
@@ -216,12 +209,10 @@ proof fn copy_goes_back(copied: GeneratorSet, set: GeneratorSet, p: Point) {
     exact.identity_is_neutral(seen.rotation, p.twelfths)
     back = Motion { ..seen, shift: seen.shift.minus(by_step) }
     view_adds_drift(back, seen, p.opposite())
-    prove is_view(back, seen, p.opposite())
   }
 }
 
-// Each of a group's operations has a rotation of its own, so the one that has another's is no
-// smaller.
+// No two of a group's operations share a rotation, so a group that has all of them is no smaller.
 proof fn has_operations(closed: Group, found: Group, set: GeneratorSet, p: Point) {
   require p.parts > 0, shows_set(closed, set, p), found.centering == closed.centering
   require every op in found.operations { group.is_generated(op, set, found.centering) }
@@ -240,8 +231,6 @@ proof fn has_operations(closed: Group, found: Group, set: GeneratorSet, p: Point
       has_word(closed, set, word, p)
       has_neighbor(closed, rejection.value(word, set), exact.motion(op), p)
     }
-
-    view_has_source(exact.motion(op), source_of(exact.motion(op), p), p)
   }
 
   pigeonhole(found.operations, op => exact.matrix(op.rotation), rotations)
