@@ -4,6 +4,19 @@ import urllib.error
 
 from support.client import FM3M, LARGEST, Member, start
 
+
+def refusal_of(send):
+    try:
+        send()
+    except urllib.error.HTTPError as refusal:
+        return refusal.code, refusal.read().decode()
+    raise AssertionError("it wasn't refused")
+
+
+def sites(group):
+    return sorted((orbit["multiplicity"], orbit["site_symmetry"]) for orbit in group["orbits"])
+
+
 server = start()
 try:
     teacher, researcher = Member("teacher"), Member("researcher")
@@ -27,15 +40,25 @@ try:
     assert teacher.json(f"/compare?left={largest[0]}&right={largest[1]}")["relation"] == "same"
     assert "the same group" in teacher.text(f"/app/compare?left={largest[0]}&right={largest[1]}")
 
+    # The largest set is copied by the route and by the form, in bodies that are nearly 256 KB.
+    route, fields = f"/sets/{largest[0]}/copy", {"name": "é" * 200}
+    origin = f"{' ' * 130_000}-{'0' * 130_000}1000/960,1000/960,875/1000"
+    copied = teacher.json(route, fields | {"origin": origin})["id"]
+    assert sites(teacher.group(copied)) == sites(teacher.group(largest[0]))
+    assert f"<h1>{fields['name']}</h1>" in teacher.form("/app" + route, origin=origin, **fields)
+    for origin in ["1000/997,-1000/999,999/1000", "9" * 260_000 + ",0,0", "," * 260_000, [0] * 86_000]:
+        code, body = refusal_of(lambda: teacher.json(route, fields | {"origin": origin}))
+        assert code == 400 and '"bad_origin"' in body
+    code, page = refusal_of(lambda: teacher.form("/app" + route, origin="x" * 260_000, **fields))
+    assert code == 400 and f'value="{"x" * 260_000}"' in page
+
     # A member's page shows a full quota, and one more set is refused.
-    teacher.post(FM3M, 900)
+    teacher.post(FM3M, 898)
     teacher.wait_for("1000 of 1000 done", "/")
     assert "failed</td>" not in teacher.text("/")
-    try:
-        teacher.post(FM3M)
-        raise AssertionError("the quota wasn't enforced")
-    except urllib.error.HTTPError as refusal:
-        assert refusal.code == 409
+    assert refusal_of(lambda: teacher.post(FM3M))[0] == 409
+    code, page = refusal_of(lambda: teacher.form("/app" + route, name="one more", origin="0,0,0"))
+    assert code == 409 and "1,000 sets already" in page and 'value="one more"' in page
 
     # The form takes its longest list, and its longest decimal, in a body that's nearly 256 KB.
     for count, places in [(256, 950), (1, 260_000)]:
