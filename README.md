@@ -22,7 +22,8 @@ it's unset or empty, anyone may join.
 In a browser, join and paste in generators such as `-x,y,-z+1/2`, or a structure file's lines such
 as `2 '-X, 0.5+Y, -Z'`. A decimal is read as the nearest twelfth if it's at most 0.001 from that, so
 0.333 is 1/3, and a line with 0.33 is refused. The page updates as each set finishes, and lets you
-compare two groups, download an orbit table or check a structure's atoms. Or use the JSON routes:
+compare two groups, download an orbit table, check a structure's atoms or copy a group to another
+origin. Or use the JSON routes:
 
     curl -c jar 127.0.0.1:8080/join --json '{"name": "ann", "password": "a long password"}'
     curl -b jar 127.0.0.1:8080/sets --json '{"name": "C2/c", "centering": [[6,6,0]], "generators": [
@@ -44,6 +45,7 @@ whole twelfths.
 | `GET /sets/:id/orbits.csv` | The orbit table |
 | `POST /sets/:id/check` | Takes `atoms`, and gives each atom's orbit and the cell's contents. It stores nothing |
 | `POST /sets/:id/cell.csv` | Takes the same, and gives every position in the cell, as `label,element,x,y,z,occupancy` |
+| `POST /sets/:id/copy` | Takes `name` and `origin`, stores a closed set's copy at that origin, and answers 202 with its `id`. It honors `idempotency-key` |
 | `DELETE /sets/:id` | Deletes it |
 | `GET /compare?left=ID&right=ID` | Whether left is the `same` group as right, a `subgroup`, a `supergroup` or `neither`, and what each has that the other lacks |
 | `GET /events` | A server-sent event, `changed`, whenever one of your sets changes |
@@ -78,6 +80,28 @@ the orbit table, from 1. If an earlier atom has a position within 0.001 of the p
 | The request's body has at most 1 MiB | 413 |
 | Labs take turns at checks and downloads, and a request waits up to two minutes for each turn | 503 `busy` |
 
+## Copying a group to another origin
+
+The International Tables give many groups in two origins, and atoms have to be checked against the
+one that they're given in. Take Fd-3m in origin 2, with the generators `-y,x+1/4,z+1/4`,
+`x,-y+1/4,-z+1/4`, `z,x,y` and `-x,-y,-z`, and the centering `0,1/2,1/2` and `1/2,0,1/2`. Against
+that, spinel's atoms in origin 1 (`Mg1 0 0 0`, `Al1 0.625 0.625 0.625`, `O1 0.3874 0.3874 0.3874`)
+count as Mg 16 and Al 8, which is backwards. Copy it, by the form on its page or by the route:
+
+    curl -b jar 127.0.0.1:8080/sets/ID/copy --json '{"name": "Fd-3m, origin 1", "origin": "-1/8,-1/8,-1/8"}'
+
+Against the copy, they count as Mg 8, Al 16 and O 32.
+
+The origin, p, is where the copy's origin lies in the original's coordinates. So **a point at x in
+the original is at x - p in the copy:** here, 0,0,0 becomes 1/8,1/8,1/8. Each generator keeps its
+place and its rotation R, and its translation t becomes t + Rp - p, reduced into the cell. The
+centering vectors stay as posted. The copy is an ordinary set, just as if you had posted it.
+
+An origin is three coordinates with commas between them, and any spaces around each. Each is a whole
+number or a fraction, perhaps with a sign. No number is over 1,000, and no denominator is 0. The
+origin needn't be in twelfths, but the copy's translations have to be. Any other gets 400
+`bad_origin`, which says why.
+
 ## How sure it is
 
 **Proved**, for calls that return. A job that panics, as on an overflow, ends as `failed`.
@@ -106,6 +130,12 @@ the orbit table, from 1. If an earlier atom has a position within 0.001 of the p
 - The atom whose site another shares is the first earlier one that has a position within 0.001 of
   its placed point, and there's one whenever any has.
 - A coordinate in the cell is rounded half up to six places, and to 0 if that gives 1.
+- Each of a copy's generators is the original's as it's seen from the new origin, apart from whole
+  cells, and the centering vectors are the same. An origin that's been read is refused just when a
+  generator's translation wouldn't be in twelfths.
+- A closed set's copy is never rejected for a stray translation. When it closes, it has the
+  original's order, and just the original's operations, seen from the new origin. That it does
+  close, with the same multiplicities and site symmetries, is only tested.
 - A change that's made for one member touches nobody else's sets, and nothing edits a stored set's
   generators or an answer once it's given. A job acts for a set's owner, but deletes none of their
   sets while they're in a lab. That last part rests on a check at each delete.
@@ -114,9 +144,9 @@ the orbit table, from 1. If an earlier atom has a position within 0.001 of the p
   tested.
 
 The last two trust Stet's store. The proofs stop at the stored values and a check's points: reading a
-request or its atoms, adding up a cell's contents, and writing JSON, CSV, triplets and a rejection's
-words and list of generators, are only tested. So are the symbols of point groups and site
-symmetries, and that a saved group reads back in its order.
+request, its atoms or its origin, adding up a cell's contents, and writing JSON, CSV, triplets and a
+rejection's words and list of generators, are only tested. So are the symbols of point groups and
+site symmetries, and that a saved group reads back in its order.
 
 **Checked at run time**
 - Every stored translation is from 0 to 11.
@@ -138,6 +168,8 @@ symmetries, and that a saved group reads back in its order.
 - In all 230 groups, in plain and skewed cells, placing agrees with a plain model, and a point of
   each orbit is found in that orbit. A placed point's site symmetry and positions agree with a
   brute-force count.
+- Copies of all 230 groups close with the original's multiplicities and site symmetries, and so do
+  samples in skewed cells. Deleting a copy or its original leaves the other as it was.
 - A check stores nothing and sends no event. The compiler also checks that its routes can't save.
 - While one lab sends the largest checks without pause, or leaves its downloads unread, another's
   sets close and its pages open. test/busy_lab.py times that on the built server.
@@ -151,5 +183,5 @@ symmetries, and that a saved group reads back in its order.
 - Comparison, recovery from crashes and full disks, live events, the pages, and keeping members
   apart.
 - The script that redraws a page runs against the built server, with a stand-in for the browser,
-  through outages, background tabs, a check's answer and the end of a session. No real browser has
-  run it. That test needs `nodejs`, and is skipped without it.
+  through outages, background tabs, a check's answer, a refused copy and the end of a session. No
+  real browser has run it. That test needs `nodejs`, and is skipped without it.

@@ -1,7 +1,7 @@
 // The Wyckoff position service. accounts.stet, sets.stet and checks.stet have the JSON routes, and
 // pages/ has the browser's. state.stet has the data, and access.stet says who may read what.
 // closing.stet runs the jobs, whose mathematics is in group.stet and wyckoff.stet. That of a check
-// is in site.stet. NOTES.md lists what must always hold.
+// is in site.stet, and that of a copy in origins.stet. NOTES.md lists what must always hold.
 
 import cores
 import error
