@@ -104,49 +104,62 @@ origin needn't be in twelfths, but the copy's translations have to be. Any other
 
 ## How sure it is
 
-**Proved**, for calls that return. A job that panics, as on an overflow, ends as `failed`.
+Here, a group's *lattice* is the whole cells, its centering vectors and their sums. A *stray
+translation* is a pure translation that isn't in the lattice.
+
+**Proved**, whenever the work finishes. A job that's stopped, as by an overflow, ends as `failed`.
+
+Groups
 - Reducing a translation gives components from 0 to 11, moves it only by a lattice vector, and
-  leaves a reduced one unchanged. That holds modulo whole cells, and modulo centering too.
+  leaves a reduced one unchanged. That holds with or without centering.
 - In a set's form, the digits after a decimal's point, however many, are read as the twelfth that's
-  within 0.001 of them, and are refused if there's none. Finding them in a line, and adding the
-  decimal's sign and whole part, are only tested.
+  within 0.001 of them, and are refused if there's none. Reading the rest of the line, including
+  that decimal's sign and whole part, is only tested.
 - A group's lattice has the whole cells and the posted centering vectors, and nothing but their sums.
 - Every group, whether just closed or read back from the disk, is closed: the reduced product of any
-  two of its operations is one of them. Each rotation keeps the lattice, so the operations of a
-  whole cell are closed too.
+  two of its operations is one of them. That stays true when the centering vectors are added to them.
 - When a set closes, its group has every product of its generators, their inverses and its lattice,
-  and nothing else. So a set that yields a stray translation never closes.
-- When a set is rejected for a stray translation, the product that's named really is that
-  translation, give or take a lattice vector, and isn't a lattice vector itself. That's for
-  generators that have inverses, as all that can be posted do. The three other reasons for a
-  rejection are only tested, and so is that a valid set does close.
-- Each orbit lists each image of its representative once, and just the operations that fix it. Its
-  multiplicity times the order of its site symmetry is the order of the group. Both sides count the
-  lattice points in a cell by one formula, which is only tested.
+  and nothing else. So a set that yields a stray translation never closes. That a valid set does
+  close is only tested.
+- When a set is rejected for a stray translation, the product that's named really is a stray
+  translation. It's the one that's reported, give or take a lattice vector. The three other reasons
+  for a rejection are only tested.
+- Each orbit lists each image of its representative once, leaving out those that centering adds. Its
+  site symmetry has just the operations that fix the representative. Its multiplicity times the
+  order of its site symmetry is the order of the group.
+
+Checking a structure
 - Placing never moves an atom by more than 0.005 in a coordinate, apart from whole cells. That it
-  gives the right average, and which atoms it refuses, are only tested.
+  gives the right average, which atoms it refuses, and finding an atom's orbit are only tested.
 - An atom's positions are its placed point's images under each operation and centering vector, each
-  once. Listing a cell's centering vectors is only tested, and so is finding the point's orbit.
-- The atom whose site another shares is the first earlier one that has a position within 0.001 of
-  its placed point, and there's one whenever any has.
+  once.
+- An atom has `same_site_as` just when an earlier atom has a position within 0.001 of its placed
+  point, and it names the first such atom.
 - A coordinate in the cell is rounded half up to six places, and to 0 if that gives 1.
+
+Copies
 - Each of a copy's generators is the original's as it's seen from the new origin, apart from whole
-  cells, and the centering vectors are the same. An origin that's been read is refused just when a
+  cells, and the centering vectors are the same. A well-formed origin is refused just when a
   generator's translation wouldn't be in twelfths.
 - A closed set's copy is never rejected for a stray translation. When it closes, it has the
   original's order, and just the original's operations, seen from the new origin. That it does
   close, with the same multiplicities and site symmetries, is only tested.
-- A change that's made for one member touches nobody else's sets, and nothing edits a stored set's
-  generators or an answer once it's given. A job acts for a set's owner, but deletes none of their
-  sets while they're in a lab. That last part rests on a check at each delete.
-- Looking up a set by its id gives the same set or refusal, whatever sets other members have. That
-  trusts each route to pass the real caller, and doesn't cover timing. Lists and events are only
-  tested.
 
-The last two trust Stet's store. The proofs stop at the stored values and a check's points: reading a
-request, its atoms or its origin, adding up a cell's contents, and writing JSON, CSV, triplets and a
-rejection's words and list of generators, are only tested. So are the symbols of point groups and
-site symmetries, and that a saved group reads back in its order.
+Members' sets (these trust Stet's store, and each route to say who is really calling)
+- A change that's made for one member touches nobody else's sets.
+- Nothing edits a stored set's generators, or its answer once that's given.
+- No background job deletes a member's sets, unless they've deleted their account. That rests on a
+  check at each delete.
+- Looking up a set by its id gives the same set or refusal, whatever sets other members have. That
+  doesn't cover how long it takes, and lists and events are only tested.
+
+The proofs cover the calculations and the stored values. These steps around them are only tested:
+- Reading a request, its atoms or its origin.
+- Listing and counting the centering vectors in a cell. Every order, multiplicity and list of an
+  atom's positions depends on that.
+- Naming point groups and site symmetries, comparing two groups, and adding up a cell's contents.
+- Writing the answer: JSON, CSV, triplets, and a rejection's words and list of generators.
+- Reading a saved group's operations back in the same order, which its site symmetries depend on.
 
 **Checked at run time**
 - Every stored translation is from 0 to 11.
