@@ -1,5 +1,57 @@
 # Reviews
 
+## 2027-01-07, second review, at 08271a5
+
+**One bug found.**
+
+### Bug: if a CIF loop's lines end in CR alone, the atoms after a comment are dropped with no warning
+**Input.** The group is Fm-3m: `-y,x,z`, `x,-y,-z`, `z,x,y` and `-x,-y,-z`, with the centering
+`0,1/2,1/2` and `1/2,0,1/2`. Post this rock salt to `/sets/ID/check`:
+
+    {"atoms": "loop_\r_atom_site_label\r_atom_site_fract_x\r_atom_site_fract_y\r_atom_site_fract_z\rNa1 0 0 0\r# anions\rCl1 0.5 0.5 0.5\r"}
+
+**The right answer** is two atoms, with Na `4` and Cl `4`, as the same text gives with LF or CR LF.
+CIF allows CR as a line's end, as files from old Macs have it, and README.md says that a comment
+skips just its own line. A 400 `bad_atoms` would be safe too, but part of the structure isn't.
+
+**The program** answers 200 with Na1 alone, and the contents Na `4`. `/sets/ID/cell.csv` gives four
+rows of Na and no Cl. Without the comment, it reads both atoms, so such files seem to work.
+- A comment after a value, as in `Na1 0 0 0 # cation\r`, does the same.
+- A plain list with mixed line ends loses an atom too: `Na1 0 0 0\n# anions\rCl1 .5 .5 .5\n`.
+- A browser sends a box's line ends as CR LF, so this would hit those who post a file from a script.
+
+### What else I tried
+All of it was on the built server, and all of it behaved as documented. There was no real browser.
+- 4,000 CIF loops built from known atoms, with shuffled columns, wrapped rows, and quoted values and
+  comments that look like keywords. 16,000 damaged copies of them gave no panic.
+- One store taken through 5801b4d, da4465d, ed68f88 and today's release, with a kill during a backlog
+  at each step. Its answers, sessions, lab code and idempotency keys held.
+- 6,000 generator lines in 5801b4d's form and today's. The 1,737 that it accepted mean the same.
+- 8,000 large sets, with restarts after the log had been rewritten. A restart took under 4 seconds.
+- Sixteen callers racing for a member's last free set, or with one `idempotency-key`. That key on
+  another set, route or member. Deleting an account while it posts and someone joins its lab.
+- Paging across a delete and a restart, and with another member's `next`. 200 checks and downloads
+  that were abandoned, a set deleted during its download, and an event stream after signing out.
+- 3,600 groups in cells that were skewed by multiples of 2 and 3, with centering as fine as twelfths.
+  They have the plain cell's multiplicities and site symmetries.
+- The data reached through a link, and replaced while in use. Odd values of INVITE, a proxy's
+  headers, and odd names and passwords by both the forms and JSON.
+
+### For the owner to decide
+These follow the rules as they're written, and are in addition to the first review's eight. The first
+two are in P21/c, which is `-x,y+1/2,-z+1/2` and `-x,-y,-z`.
+
+1. **A CIF's dummy atom is counted.** `_atom_site_calc_flag` is ignored like any other column, so
+   `H1 -1 -1 -1 dum`, whose coordinates mean nothing, is placed at the origin and adds H 2. Should
+   such a row be refused or pointed out?
+2. **A displacement parameter after z is read as the occupancy.** Papers often list x, y, z and U.
+   `O1 0.1 0.2 0.3 0.012` gives O 0.048 and not 4, and the table of atoms doesn't show the occupancy
+   that was read. Should it?
+3. **`/healthz` says `ok` while nothing can be saved.** After the store's files were replaced under
+   the running server, each `POST /sets` got 503, and `/healthz` still got 200.
+4. **A `from` that's damaged gives the first page again.** `GET /sets?from=zz` and `from=null` get
+   200 and no refusal, so a script that passes on the last page's `null` would go round forever.
+
 ## 2027-01-07, at 4a53164
 
 **No bug found.**
