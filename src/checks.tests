@@ -187,6 +187,41 @@ test "each position is rounded by itself, and is sorted as it's written" {
   })
 }
 
+const loop_head =
+  "loop_\n_atom_site_label\n_atom_site_fract_x\n_atom_site_fract_y\n_atom_site_fract_z\n"
+
+const salt_contents = `[{"element":"Na","count":"4"},{"element":"Cl","count":"4"}]`
+
+test "a comment ends with its line, whether that's at CR, LF or CR LF" {
+  ending = each("\r", "\n", "\r\n")
+  with_server(() => {
+    ann = sign_up("ann")
+    id = post_triplets(ann, rock_salt_group, "0,1/2,1/2 1/2,0,1/2")
+    texts: List<Text> = [
+      "{loop_head}Na1 0 0 0\n# anions\nCl1 0.5 0.5 0.5",
+      "{loop_head}Na1 0 0 0 # cation\nCl1 0.5 0.5 0.5",
+      "# salt\nNa1 0 0 0\nCl1 .5 .5 .5",
+    ]
+
+    for text in texts.map(text => text.replace("\n", ending)) {
+      expect send(ann, id, text).json_at("contents") == salt_contents
+      expect cell_rows(ann, id, text).size == 8
+    }
+  })
+}
+
+test "a text may mix its line ends, and each counts as one line" {
+  with_server(() => {
+    ann = sign_up("ann")
+    id = post_triplets(ann, rock_salt_group, "0,1/2,1/2 1/2,0,1/2")
+    expect send(ann, id, "Na1 0 0 0\n# anions\rCl1 .5 .5 .5\n").json_at("contents") == salt_contents
+    for text in ["# salt\r\rNa1 0 0 0\rCl1 .5 .5", "# salt\r\n\rNa1 0 0 0\nCl1 .5 .5"] {
+      reply = send(ann, id, text)
+      expect is_refused(reply, 400, "bad_atoms") and reply.text_at("message").contains("line 4 ")
+    }
+  })
+}
+
 test "text that isn't atoms is refused, with the line that's at fault" {
   with_server(() => {
     ann = sign_up("ann")
