@@ -74,6 +74,10 @@ test "a refusal names the line, counting blank lines and comments" {
   expect refusal_of("# salt\n\nNa1 0 0 0\n{line}\nK1 0 0 0").contains("line 4 ")
 }
 
+test "a byte order mark before the first line is dropped" {
+  expect summary("\u{feff}A 0 0 0") == ["A A 0 0 0 1"]
+}
+
 test "a text without atoms is refused" {
   expect refusal_of(each("", " \n", "# nothing")) == "There are no atoms in that text."
 }
@@ -152,5 +156,47 @@ test "each kind of white space is read or refused in a loop" {
   blank = Char(u8(each(0..=32)))
   for text in ["{blank}A{blank}0 0 0{blank}", "'A'{blank}0 0 0 {blank} ", "A 0 0 0 '{blank}"] {
     expect is_read_or_refused("{header}\n{text}")
+  }
+}
+
+table Ending | text: Str {
+  cr         | "\r"
+  lf         | "\n"
+  cr_lf      | "\r\n"
+}
+
+// An @ stands for a label. A loop may have any of these, and a plain list only some.
+table Line         | text: Str       | needs_loop: Bool {
+  atom             | "@ 0 0 0"       | false
+  empty            | ""              | false
+  blank            | " \t"           | false
+  comment          | "# it's 0 0 0"  | false
+  atom_and_comment | "@ 0 0 0 # a b" | true
+  quoted           | "'@' 0 0 '0'"   | true
+}
+
+test "whatever ends each line, every atom is read, and a faulty line is refused by its number" (
+  lines: List<(Line, Ending)>,
+  is_in_loop: Bool,
+  other_ending: Ending,
+) {
+  var text = "{if is_in_loop { header } else { "# a list" }}{other_ending.text}"
+  var labels = List<Text>(), line_count = 1
+  for at, (line, ending) in lines {
+    if line.needs_loop and not is_in_loop { continue }
+
+    // An LF straight after a CR wouldn't end another line.
+    if text.ends_with("\r") and line is :empty and ending is :lf { text.add(" ") }
+    text.add(line.text.replace("@", "A{at}") + ending.text)
+    if line.text.has('@') { labels.push("A{at}") }
+    line_count += 1
+  }
+
+  expect parse(text + "Last 0 0 0").map(atom => atom.label) == labels + ["Last"]
+
+  // The quote in C' can't close one on the line before.
+  for faulty in ["B 0 x 0", ";B 0 0 0", "B 0 0 '0"] {
+    expect refusal_of("{text}{faulty}{other_ending.text}C' 0 0 0")
+      .contains("line {line_count + 1} ")
   }
 }
