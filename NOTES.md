@@ -27,6 +27,8 @@ None.
 14. A copy is the same group seen from the new origin. It closes, with the original's order,
     multiplicities and site symmetries.
 15. Copying never changes the original, and deleting either leaves the other as it was.
+16. Each atom that I send is counted, or my text is refused, and the answer is the same whichever
+    line ends it has.
 
 ## Other rules
 - A posted translation may be any integer, and is reduced as it's stored. One that's left out is zero.

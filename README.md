@@ -62,9 +62,9 @@ Paste the atoms into the box on a closed set's page, or post them. With the C2/c
 
 Each line has a label, x, y, z and perhaps an occupancy. Or the text is one CIF atom loop, with
 `_atom_site_label` and `_atom_site_fract_x`, `_y` and `_z`, and perhaps `_atom_site_type_symbol` and
-`_atom_site_occupancy`. Blank lines and lines that begin with `#` are skipped. The element is the
-leading letters of the type symbol, or else of the label. **One that's taken from a label may be
-wrong,** as `OW1` gives `OW`.
+`_atom_site_occupancy`. CR, LF and CR LF each end one line, in any mix. Blank lines and lines that
+begin with `#` are skipped. The element is the leading letters of the type symbol, or else of the
+label. **One that's taken from a label may be wrong,** as `OW1` gives `OW`.
 
 Files round their coordinates. So an atom is `placed` at the average of its images under the
 operations that move it by at most 0.001 in each coordinate, and their products. `orbit` is a row of
@@ -181,6 +181,7 @@ The proofs cover the calculations and the stored values. These steps around them
 - In all 230 groups, in plain and skewed cells, placing agrees with a plain model, and a point of
   each orbit is found in that orbit. A placed point's site symmetry and positions agree with a
   brute-force count.
+- Every atom of a text is read, and a faulty line gets its right number, with any mix of line ends.
 - Copies of all 230 groups close with the original's multiplicities and site symmetries, and so do
   samples in skewed cells. Deleting a copy or its original leaves the other as it was.
 - A check stores nothing and sends no event. The compiler also checks that its routes can't save.

@@ -21,7 +21,9 @@ data Piece { text: Str, line: Int }
 // Reads an atom on each line, or one CIF atom loop. Fails with 400 `bad_atoms` for any other text,
 // or if it has no atoms.
 pub fn parse(text: Str) -> List<Atom> {
-  lines = filled_lines(text)
+  // `Str.lines` doesn't end a line at CR alone, as CIF does.
+  unified = text.replace("\r\n", "\n").replace("\r", "\n")
+  lines = filled_lines(unified)
   atoms = if is_loop(lines) { atoms_in_loop(lines) } else { lines.map(atom_on_line) }
   if atoms.is_empty() { fail refusal("There are no atoms in that text.") }
   atoms
