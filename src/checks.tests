@@ -1,6 +1,8 @@
 import tasks
 import server/scenarios { Reply, TestClient, anonymous, set_disk_fault }
-import ./samples { face_centered, mixed_site, rock_salt_group, spinel, spinel_group }
+import ./samples {
+  face_centered, mixed_site, quartz, quartz_group, rock_salt_group, spinel, spinel_group,
+}
 import ./scenes {
   atoms_body, c2_over_c, post_and_wait, post_triplets, sign_up, stray_glide, with_server,
 }
@@ -123,6 +125,59 @@ test "an atom is averaged over products too, and is refused if that's too far" {
     expect is_refused(reply, 409, "unclear_site")
     expect reply.text_at("message").starts_with("The site of Xe1 (atom 2) is unclear.")
     expect not since.log_lines().any(line => line.contains("Xe1"))
+  })
+}
+
+// The labels of the atoms that have `near_own_image`, which is never there as false.
+fn near_own_images(reply: Reply) -> List<Text> {
+  var labels = List<Text>()
+  for at in 0..reply.int_at("atoms.size") {
+    if not reply.json_at("atoms.{at}").contains("near_own_image") { continue }
+    expect reply.json_at("atoms.{at}.near_own_image") == "true"
+    labels.push(reply.text_at("atoms.{at}.label"))
+  }
+
+  labels
+}
+
+test "an atom that just misses a special site is pointed out, and still counts in full" {
+  with_server(() => {
+    ann = sign_up("ann")
+    id = post_triplets(ann, quartz_group)
+    for (z, count, is_near) in [
+      ("0.666", 6, true),
+      ("0.67", 6, true),
+      ("0.66", 6, true),
+      ("0.667", 3, false),
+      ("0.65", 6, false),
+    ] {
+      reply = send(ann, id, quartz(z))
+      expect reply.text_at("contents.0.count") == "{count}"
+        and reply.text_at("contents.1.count") == "6"
+      expect near_own_images(reply).join(" ") == if is_near { "Si1" } else { "" }
+      expect cell_rows(ann, id, quartz(z)).size == count + 6
+    }
+  })
+}
+
+test "an atom is near its own image within 0.02, across a cell's edge or by centering" {
+  with_server(() => {
+    ann = sign_up("ann")
+    id = post_triplets(ann, "-x,-y,-z")
+    reply = send(ann, id, """
+      A 0.01 0 0
+      B 0.0101 0.5 0
+      C 0.0005 0 0.5
+      D 0.995 0.5 0.5
+      E 0.01 0.3 0
+      """)
+
+    expect near_own_images(reply) == ["A", "D"]
+    expect List.filled_by(5, at => reply.int_at("atoms.{at}.multiplicity")) == [2, 2, 1, 2, 2]
+    expect near_own_images(send(ann, id, "F 0.01 -0.01 0.51\nH 0 0 -0.010000001")) == ["F"]
+
+    centered = send(ann, post_triplets(ann, "-x,-y,-z", "1/2,1/2,0"), "G 0.255 0.25 0")
+    expect near_own_images(centered) == ["G"] and centered.int_at("atoms.0.multiplicity") == 4
   })
 }
 

@@ -1,6 +1,7 @@
 import server/scenarios { BrowserClient, Reply, TestClient, anonymous, set_disk_fault, wait }
 import ./samples {
-  face_centered, mixed_site, rock_salt_group, spinel, spinel_group, spinel_in_origin_1,
+  face_centered, mixed_site, quartz, quartz_group, rock_salt_group, spinel, spinel_group,
+  spinel_in_origin_1,
 }
 import ./scenes {
   atoms_body, c2_over_c, post_and_wait, post_triplets, sign_up, stray_glide, with_server,
@@ -293,6 +294,19 @@ test "the page points out a shared site, and escapes a label" {
     expect answer_rows(page)[..3].map(row => row.contains("Same site")) == [false, true, false]
     expect page.contains("Same site as M<b> (atom 1)") and not page.body.contains("<b>")
     expect box_of(page) == text
+  })
+}
+
+test "the page points out each atom that's near its own image, and no other" {
+  with_server(() => {
+    ann = sign_up("ann")
+    id = post_triplets(ann, quartz_group)
+    warning = "may belong on a special site and be counted too often"
+    expect not post_atoms(ann, id, quartz(each("0.667", "0.65"))).contains(warning)
+
+    rows = answer_rows(post_atoms(ann, id, quartz("0.666") + "\nSi2 0.470 0 0.666"))
+    expect rows[..3].map(row => row.contains(warning)) == [true, false, true]
+    expect rows[2].contains("Same site as Si1 (atom 1)") and rows[3..] == ["Si|12|", "O|6|"]
   })
 }
 

@@ -123,6 +123,11 @@ pub const mixed_site = """
 pub const rock_salt_group = "-y,x,z x,-y,-z z,x,y -x,-y,-z"
 pub const spinel_group = "-y,x+1/4,z+1/4 x,-y+1/4,-z+1/4 z,x,y -x,-y,-z"
 
+pub const quartz_group = "-y,x-y,z+2/3 y,x,-z"
+
+// Silicon's special site has a z of 2/3.
+pub fn quartz(silicon_z: Str) -> Text { "Si1 0.470 0 {silicon_z}\nO1 0.4135 0.2669 0.7857" }
+
 pub const spinel = "Mg1 0.125 0.125 0.125\nAl1 0.5 0.5 0.5\nO1 0.2624(1) 0.2624(1) 0.2624(1)"
 
 // The same structure, as it's given in the origin at -1/8,-1/8,-1/8.
