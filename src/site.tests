@@ -1,7 +1,11 @@
+import error
+import json
 import random { Rng }
 import ./atoms
 import ./point_group
+import ./replies
 import ./samples { Change, GroupNumber, in_larger_cell, in_setting, known_group, set_of }
+import ./structure
 
 fn placed(generators: Str, coordinates: Str, centering: Str = "") -> Text? {
   atom = point_at(atoms.parse("A {coordinates}")[0].coordinates)
@@ -208,5 +212,40 @@ test "a placed point has just its orbit's site symmetry, and as many positions a
     listed = positions(point, found.group)
     expect listed.size == expected.size
       and expected.all(image => listed.any(other => other == image))
+  }
+}
+
+// A coordinate that's up to 0.025 from a 24th, and is often 0.02 from its own image.
+fn near_miss(edit rng: Rng) -> Coordinate {
+  special = [rng.below(24), 12 * rng.below(2), 0][rng.below(3)] * 1_000_000_000 / 24
+  offset = [5_000_000 * (rng.below(11) - 5), rng.below(50_000_000) - 25_000_000, 0][rng.below(3)]
+  atoms.Number.units(special + offset)
+}
+
+fn are_crowded(a: Point, b: Point) -> Bool {
+  gaps = map_axes([0, 1, 2], at => (a[at] - b[at]).abs())
+  a != b and gaps.all(gap => 50 * min(gap, cell - gap) <= cell)
+}
+
+// Compares what a check answers with each position that it counts.
+test "in each of the 230 space groups, an atom is pointed out just when it's counted within 0.02 of itself" {
+  set_time_limit(120s)
+  number = each(1..231)
+  var rng = random.new(u64(number))
+  var set = skewed(number, [0, 2, 300][number % 3], edit rng)
+  if number % 10 == 0 {
+    set.centering = set_of("", "1/12,0,0 0,1/12,0 0,0,1/12").centering
+  }
+
+  found = wyckoff.solve(set)
+  for _ in 0..if number % 10 == 0 { 2 } else { 20 } {
+    text = "A {near_miss(edit rng)} {near_miss(edit rng)} {near_miss(edit rng)}"
+    checked = structure.place_all(text, found.group) catch error.Error { status: 409, .. } {
+      continue
+    }
+
+    point = checked[0].point
+    expect json.encode(replies.of_check(checked, found)).contains("near_own_image")
+      == positions(point, found.group).any(other => are_crowded(point, other))
   }
 }
