@@ -71,6 +71,12 @@ operations that move it by at most 0.001 in each coordinate, and their products.
 the orbit table, from 1. If an earlier atom has a position within 0.001 of the placed point,
 `same_site_as` is the first such atom's number, and both still count.
 
+An atom that just misses a special site isn't placed on it. In quartz, `Si1 0.470 0 0.667` gives
+Si 3, but `0.666` gives Si 6. So an atom has `"near_own_image": true`, and the page points it out, if
+another of its own positions is within 0.02 of its placed point in each coordinate, give or take
+whole cells. It still counts in full. **The cell's lengths aren't known, so a true split site is
+pointed out too, and a wider miss isn't.**
+
 | Limit | Past it |
 |-|-|
 | A label begins with an ASCII letter. It and a type symbol have at most 20 characters | 400 `bad_atoms` |
@@ -135,6 +141,8 @@ Checking a structure
   once.
 - An atom has `same_site_as` just when an earlier atom has a position within 0.001 of its placed
   point, and it names the first such atom.
+- An atom is found to be near its own image just when another of its positions is within 0.02 of its
+  placed point. Putting that in the answer and on the page is only tested.
 - A coordinate in the cell is rounded half up to six places, and to 0 if that gives 1.
 
 Copies
@@ -179,8 +187,8 @@ The proofs cover the calculations and the stored values. These steps around them
   of them are also tried in other origins, and in skewed and larger cells.
 - All 3,612 centerings list and count the right lattice points.
 - In all 230 groups, in plain and skewed cells, placing agrees with a plain model, and a point of
-  each orbit is found in that orbit. A placed point's site symmetry and positions agree with a
-  brute-force count.
+  each orbit is found in that orbit. A placed point's site symmetry, its positions and
+  `near_own_image` agree with a brute-force count.
 - Every atom of a text is read, and a faulty line gets its right number, with any mix of line ends.
 - Copies of all 230 groups close with the original's multiplicities and site symmetries, and so do
   samples in skewed cells. Deleting a copy or its original leaves the other as it was.

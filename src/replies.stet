@@ -171,7 +171,8 @@ fn of_side(name: Str, found: SpaceGroup, extras: Extras) -> SideReply {
 
 pub data CheckReply is Json { atoms: List<AtomReply>, contents: List<ElementReply> }
 
-// `orbit` numbers the table's rows from 1, and `same_site_as` the atoms.
+// `orbit` numbers the table's rows from 1, and `same_site_as` the atoms. `near_own_image` is true
+// or left out.
 pub data AtomReply {
   label: Text,
   element: Text,
@@ -181,6 +182,7 @@ pub data AtomReply {
   multiplicity: Int,
   site_symmetry: Text,
   same_site_as: Int?,
+  near_own_image: Bool?,
 }
 
 pub data ElementReply { element: Text, count: Text }
@@ -201,6 +203,7 @@ pub fn of_check(placed: [PlacedAtom], found: SpaceGroup) -> CheckReply {
       multiplicity: orbit.multiplicity,
       site_symmetry: orbit.site.symbol,
       same_site_as: shared[at].map(earlier => earlier + 1),
+      near_own_image: if site.is_near_own_image(point, found.group) { true } else { none },
     })
   }
 

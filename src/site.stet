@@ -20,6 +20,9 @@ const tolerance = cell / 1_000
 // The furthest that placing may move an atom.
 const max_shift = cell / 200
 
+// An atom that's this near its own image may have been meant for a special site.
+const near_miss_distance = cell / 50
+
 pub type Point = Vector where 0 <= it[0] < cell and 0 <= it[1] < cell and 0 <= it[2] < cell
 
 pub fn point_at(coordinates: [Coordinate; 3]) -> Point {
@@ -159,6 +162,18 @@ pub fn comes_near(point_images: [Vector], other: Point, closed: Group) -> Bool {
   )
 }
 
+// Whether another of a point's own positions is within 0.02 of it.
+pub fn is_near_own_image(point: Point, closed: Group) -> Bool {
+  claim result == any op in closed.operations {
+    just_misses_lattice(image_of(point, op).minus(exact.vector(point)), closed.centering)
+  }
+
+  closed.operations.any(op => {
+    step = matrix.subtract(moved(point, op), point)
+    gap_from_lattice(step, closed.centering, near_miss_distance) is some(gap) and gap != matrix.zero
+  })
+}
+
 fn divided(v: Vector, by: Int) -> Vector { [v[0] / by, v[1] / by, v[2] / by] }
 
 fn moved(point: Point, op: Operation) -> Vector {
@@ -167,20 +182,30 @@ fn moved(point: Point, op: Operation) -> Vector {
   matrix.add(matrix.apply(op.rotation, point), matrix.scale(op.translation, twelfth))
 }
 
-// Returns what's left of `v` without a lattice vector, if that's within the tolerance. Lattice
-// vectors are in twelfths, so only the nearest twelfths can be one.
-fn gap_from_lattice(v: Vector, centering: Centering) -> Vector? {
-  claim (result is not none) == is_near_lattice(exact.vector(v), centering)
+// Lattice vectors are in twelfths, so at most one is within this distance of any vector.
+type Reach = Int where 0 <= it < twelfth / 2
 
-  twelfths: Vector = [try near_twelfths(v[0]), try near_twelfths(v[1]), try near_twelfths(v[2])]
+// Returns what's left of `v` without a lattice vector, if that's within `reach`.
+fn gap_from_lattice(v: Vector, centering: Centering, reach: Reach = tolerance) -> Vector? {
+  claim (result is not none) == is_near_lattice(exact.vector(v), centering, reach)
+  claim if result is some(gap) {
+    (gap == matrix.zero) == is_near_lattice(exact.vector(v), centering, 0)
+  }
+
+  twelfths: Vector = [
+    try near_twelfths(v[0], reach),
+    try near_twelfths(v[1], reach),
+    try near_twelfths(v[2], reach),
+  ]
+
   proof lattice.member_reduces_to_zero(centering, twelfths)
   if centering.reduce(twelfths) != matrix.zero { return none }
   matrix.subtract(v, matrix.scale(twelfths, twelfth))
 }
 
-fn near_twelfths(distance: Int) -> Int? {
-  count = (distance + tolerance).floor_div(twelfth)
-  if distance - count * twelfth <= tolerance { count } else { none }
+fn near_twelfths(distance: Int, reach: Reach) -> Int? {
+  count = (distance + reach).floor_div(twelfth)
+  if distance - count * twelfth <= reach { count } else { none }
 }
 
 // Rounds half up to six places. What rounds to a whole cell is 0.
@@ -213,7 +238,7 @@ pub spec fn are_images(listed: [Vector], point: Point, closed: Group) -> Bool {
 pub spec fn has_position_near(point: Point, other: Point, closed: Group) -> Bool {
   opaque
   any op in closed.operations {
-    is_near_lattice(image_of(point, op).minus(exact.vector(other)), closed.centering)
+    is_near_lattice(image_of(point, op).minus(exact.vector(other)), closed.centering, cell / 1_000)
   }
 }
 
@@ -230,17 +255,20 @@ spec fn position_of(image: exact.Vector, twelfths: Vector) -> Point {
   [sum.x.floor_mod(cell), sum.y.floor_mod(cell), sum.z.floor_mod(cell)]
 }
 
-// Whether `v` is within 0.001 of some lattice vector, in each coordinate.
-spec fn is_near_lattice(v: exact.Vector, centering: Centering) -> Bool {
+// Whether `v` is within 0.02 of a lattice vector, but isn't one.
+spec fn just_misses_lattice(v: exact.Vector, centering: Centering) -> Bool {
+  is_near_lattice(v, centering, cell / 50) and not is_near_lattice(v, centering, 0)
+}
+
+// Whether `v` is within `reach` of some lattice vector, in each coordinate.
+spec fn is_near_lattice(v: exact.Vector, centering: Centering, reach: Int) -> Bool {
   opaque
   any twelfths: exact.Vector {
-    centering.has(twelfths) and is_tiny(v.minus(twelfths.times(cell / 12)))
+    centering.has(twelfths) and largest_coordinate(v.minus(twelfths.times(cell / 12))) <= reach
   }
 }
 
-spec fn is_tiny(v: exact.Vector) -> Bool {
-  1_000 * max(v.x.abs(), max(v.y.abs(), v.z.abs())) <= cell
-}
+spec fn largest_coordinate(v: exact.Vector) -> Int { max(v.x.abs(), max(v.y.abs(), v.z.abs())) }
 
 // Whether a coordinate is this many millionths, when it's rounded half up.
 spec fn rounds_to(coordinate: Int, count: Int) -> Bool {

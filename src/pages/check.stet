@@ -29,7 +29,7 @@ pub fn tables(answer: CheckReply) -> Html {
   """
     <h3 tabindex="-1" autofocus>Atoms</h3>
     <table>
-      <tr><th>Atom</th><th>Label</th><th>Element</th><th>Placed at</th><th>Orbit</th><th>Representative</th><th>Multiplicity</th><th>Site symmetry</th><th>Shared site</th></tr>
+      <tr><th>Atom</th><th>Label</th><th>Element</th><th>Placed at</th><th>Orbit</th><th>Representative</th><th>Multiplicity</th><th>Site symmetry</th><th>Notes</th></tr>
       {atoms}
     </table>
     <h3>Contents of the cell</h3>
@@ -41,10 +41,15 @@ pub fn tables(answer: CheckReply) -> Html {
 }
 
 fn row(number: Int, atom: AtomReply, all: [AtomReply]) -> Html {
-  shared: Html = if atom.same_site_as is some(earlier) {
-    "<mark>Same site as {all[earlier - 1].label} (atom {earlier})</mark>"
-  } else {
-    ""
+  var notes = List<Html>()
+  if atom.same_site_as is some(earlier) {
+    notes.push("<mark>Same site as {all[earlier - 1].label} (atom {earlier})</mark>")
+  }
+
+  if atom.near_own_image == true {
+    notes.push(
+      "<mark>Near its own image, so it may belong on a special site and be counted too often</mark>"
+    )
   }
 
   """
@@ -57,7 +62,7 @@ fn row(number: Int, atom: AtomReply, all: [AtomReply]) -> Html {
       <td><code>{atom.representative}</code></td>
       <td>{atom.multiplicity}</td>
       <td>{atom.site_symmetry}</td>
-      <td>{shared}</td>
+      <td>{notes}</td>
     </tr>
     """
 }

@@ -9,6 +9,7 @@ label { display: block; margin: 0.6rem 0; }
 input, textarea, select { display: block; width: min(100%, 26rem); font: inherit; }
 button { padding: 0.2rem 1rem; font: inherit; }
 code { display: inline-block; margin-right: 1rem; }
+td mark { display: block; }
 textarea { font-family: monospace; }
 textarea.wide { width: 100%; box-sizing: border-box; }
 .columns { display: grid; grid-template-columns: repeat(auto-fit, minmax(20rem, 1fr)); gap: 0 2rem; }
