@@ -1,7 +1,8 @@
 import tasks
 import server/scenarios { Reply, TestClient, anonymous, set_disk_fault }
 import ./samples {
-  face_centered, mixed_site, quartz, quartz_group, rock_salt_group, spinel, spinel_group,
+  face_centered, flagged_loop, loop_head, mixed_site, quartz, quartz_group, rock_salt_group, spinel,
+  spinel_group,
 }
 import ./scenes {
   atoms_body, c2_over_c, post_and_wait, post_triplets, sign_up, stray_glide, with_server,
@@ -242,9 +243,6 @@ test "each position is rounded by itself, and is sorted as it's written" {
   })
 }
 
-const loop_head =
-  "loop_\n_atom_site_label\n_atom_site_fract_x\n_atom_site_fract_y\n_atom_site_fract_z\n"
-
 const salt_contents = `[{"element":"Na","count":"4"},{"element":"Cl","count":"4"}]`
 
 test "a comment ends with its line, whether that's at CR, LF or CR LF" {
@@ -302,6 +300,31 @@ test "there may be 1,000 atoms, or fewer in a group of a large order" {
     for route in routes {
       expect send(ann, id, "A 0 0 0\n".repeat(limit), route).status() == 200
       expect is_refused(send(ann, id, "A 0 0 0\n".repeat(limit + 1), route), 400, "too_many_atoms")
+    }
+  })
+}
+
+test "a loop's dummy atoms are named, and aren't counted" {
+  with_server(() => {
+    ann = sign_up("ann")
+    id = post_triplets(ann, "-x,y+1/2,-z+1/2 -x,-y,-z")
+    (h1, c1) = ("H1 -1 -1 -1 dum", "C1 0.1 0.2 0.3 d")
+    (h2, n1) = ("H2 ? ? ? DUM", "N1 0.1 0.2 0.3 calc")
+    expect send(ann, id, flagged_loop([h1, c1])).json_at("contents")
+      == `[{"element":"C","count":"4"}]`
+
+    text = flagged_loop([h1, c1, h2, n1])
+    reply = send(ann, id, text)
+    expect reply.text_at("atoms.0.label") == "C1" and reply.text_at("atoms.1.label") == "N1"
+    expect reply.int_at("atoms.size") == 2 and reply.int_at("atoms.1.same_site_as") == 1
+    expect reply.json_at("contents") == `[{"element":"C","count":"4"},{"element":"N","count":"4"}]`
+    expect reply.json_at("dummies") == `["H1","H2"]`
+
+    rows = cell_rows(ann, id, text)
+    expect rows.size == 8 and not rows.any(row => row.starts_with("H"))
+    expect not send(ann, id, flagged_loop([c1, n1])).contains("dummies")
+    for route in routes {
+      expect is_refused(send(ann, id, flagged_loop([h1, h2]), route), 400, "bad_atoms")
     }
   })
 }

@@ -1,7 +1,7 @@
 import server/scenarios { BrowserClient, Reply, TestClient, anonymous, set_disk_fault, wait }
 import ./samples {
-  face_centered, mixed_site, quartz, quartz_group, rock_salt_group, spinel, spinel_group,
-  spinel_in_origin_1,
+  face_centered, flagged_loop, mixed_site, quartz, quartz_group, rock_salt_group, spinel,
+  spinel_group, spinel_in_origin_1,
 }
 import ./scenes {
   atoms_body, c2_over_c, post_and_wait, post_triplets, sign_up, stray_glide, with_server,
@@ -307,6 +307,22 @@ test "the page points out each atom that's near its own image, and no other" {
     rows = answer_rows(post_atoms(ann, id, quartz("0.666") + "\nSi2 0.470 0 0.666"))
     expect rows[..3].map(row => row.contains(warning)) == [true, false, true]
     expect rows[2].contains("Same site as Si1 (atom 1)") and rows[3..] == ["Si|12|", "O|6|"]
+  })
+}
+
+test "the page names the dummy atoms as left out, and doesn't number them" {
+  with_server(() => {
+    ann = sign_up("ann")
+    id = post_triplets(ann, "-x,y+1/2,-z+1/2 -x,-y,-z")
+    (c1, n1) = ("C1 0.1 0.2 0.3 d", "N1 0.1 0.2 0.3 calc")
+    plain = post_atoms(ann, id, flagged_loop([c1, n1]))
+    expect plain.status() == 200 and not plain.contains("Left out")
+
+    page = post_atoms(ann, id, flagged_loop(["H1 -1 -1 -1 dum", c1, "H2<b> ? ? ? DUM", n1]))
+    expect answer_rows(page) == answer_rows(plain)
+    expect page.body.contains(
+      "Left out as dummy atoms: <code>H1</code> <code>H2&lt;b&gt;</code> </p>"
+    )
   })
 }
 

@@ -119,6 +119,12 @@ pub const mixed_site = """
   ? Cl1 . 0.5 0.5 0.5 ?
   """
 
+pub const loop_head =
+  "loop_\n_atom_site_label\n_atom_site_fract_x\n_atom_site_fract_y\n_atom_site_fract_z\n"
+
+// Each row has a label, x, y, z and the flag that may make it a dummy.
+pub fn flagged_loop(rows: [Str]) -> Text { "{loop_head}_atom_site_calc_flag\n{rows.join("\n")}" }
+
 // The generators of Fm-3m and Fd-3m, which need `face_centered`.
 pub const rock_salt_group = "-y,x,z x,-y,-z z,x,y -x,-y,-z"
 pub const spinel_group = "-y,x+1/4,z+1/4 x,-y+1/4,-z+1/4 z,x,y -x,-y,-z"
