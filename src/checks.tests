@@ -1,3 +1,4 @@
+import json
 import tasks
 import server/scenarios { Reply, TestClient, anonymous, set_disk_fault }
 import ./samples {
@@ -325,6 +326,75 @@ test "a loop's dummy atoms are named, and aren't counted" {
     expect not send(ann, id, flagged_loop([c1, n1])).contains("dummies")
     for route in routes {
       expect is_refused(send(ann, id, flagged_loop([h1, h2]), route), 400, "bad_atoms")
+    }
+  })
+}
+
+table Flag   | text: Str | is_dummy: Bool {
+  dummy      | "dum"     | true
+  mixed_case | "dUM"     | true
+  quoted     | "'Dum'"   | true
+  measured   | "d"       | false
+  calculated | "calc"    | false
+  unknown    | "?"       | false
+  longer     | "dummy"   | false
+}
+
+// A row's x, y, z, occupancy and type symbol.
+table Values | text: Str {
+  general    | "0.1 0.2 0.3 0.5 C"
+  special    | "0 0 0.3 1 H"
+  unclear    | "0.041 0.004 0.3 1 H"
+  unreadable | "? 101 x 2 H12345678901234567890"
+}
+
+type Rows = List<(Flag, Values)> where it.size <= 8
+
+test "a loop is answered as if its dummies weren't there, except that it names them" (rows: Rows) {
+  columns = "{loop_head}_atom_site_occupancy _atom_site_type_symbol"
+  var flagged = "{columns} _ATOM_SITE_CALC_FLAG\n", plain = "{columns}\n", dummies = List<Text>()
+  for at, (flag, values) in rows {
+    flagged.add("A{at} {values.text} {flag.text}\n")
+    plain.add(if flag.is_dummy { "\n" } else { "A{at} {values.text}\n" })
+    if flag.is_dummy { dummies.push("A{at}") }
+  }
+
+  with_server(() => {
+    ann = sign_up("ann")
+    id = post_triplets(ann, "9x-82y,x-9y,z")
+    for route in routes {
+      (reply, expected) = (send(ann, id, flagged, route), send(ann, id, plain, route))
+      expect reply.status() == expected.status()
+      if route == "check" and expected.status() == 200 and not dummies.is_empty() {
+        expect reply.body
+          == expected.body.trim_suffix("}") + `,"dummies":` + json.encode(dummies) + "}"
+      } else {
+        expect reply.body == expected.body
+      }
+    }
+  })
+}
+
+test "a dummy needs a label, a whole row and one flag, and counts toward the limits" {
+  (centering, limit) = each(("", 1_000), ("1/12,0,0 0,1/12,0 0,0,1/12", 115))
+  with_server(() => {
+    ann = sign_up("ann")
+    id = post_triplets(ann, "", centering)
+    (atom, dummy) = ("A 0 0 0 d", "H ? ? ? dum\n")
+    for route in routes {
+      expect send(ann, id, flagged_loop([atom, dummy.repeat(limit - 1)]), route).status() == 200
+      too_many = send(ann, id, flagged_loop([atom, dummy.repeat(limit)]), route)
+      expect is_refused(too_many, 400, "too_many_atoms")
+
+      for (rows, reason) in [
+        (["1H 0 0 0 dum", atom], "label on line 7 "),
+        ([atom, "H12345678901234567890 0 0 0 dum"], "label on line 8 "),
+        ([atom, "H 0 0 dum"], "atom on line 8 "),
+        (["_atom_site_calc_flag", "A 0 0 0 d dum"], "again on line 7."),
+      ] {
+        reply = send(ann, id, flagged_loop(rows), route)
+        expect is_refused(reply, 400, "bad_atoms") and reply.text_at("message").contains(reason)
+      }
     }
   })
 }
