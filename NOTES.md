@@ -27,8 +27,8 @@ None.
 14. A copy is the same group seen from the new origin. It closes, with the original's order,
     multiplicities and site symmetries.
 15. Copying never changes the original, and deleting either leaves the other as it was.
-16. Each atom that I send is counted, or my text is refused, and the answer is the same whichever
-    line ends it has.
+16. Each atom that I send is counted or named as a dummy, or my text is refused, and the answer is
+    the same whichever line ends it has.
 
 ## Other rules
 - A posted translation may be any integer, and is reduced as it's stored. One that's left out is zero.
@@ -63,6 +63,7 @@ None.
 - An atom's number may have a sign, and digits on either side of its point or both, but no exponent. Its range is tested once the places after the ninth are dropped.
 - Elements that differ in letter case are counted apart, and labels may repeat.
 - In a CIF loop, a quote closes only before white space, so `'O1''` is `O1'`, and it has to close on its own line. A word that begins with `#` starts a comment. A text field between semicolons is refused, and so is a second column with a name that's read.
+- A dummy's row still needs a value for each column. Its flag may be in quotes.
 - An atom is placed once. If its placed point has more symmetry than the operations that placed it, it gets that point's orbit.
 - Two positions that differ only after the sixth place each have their row in the cell's CSV.
 - A lab has one check computed at a time, and two downloads of cells. The rest of its own wait, even behind a lab mate's slow download. A download is cut off after 15 minutes.

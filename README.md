@@ -66,6 +66,10 @@ Each line has a label, x, y, z and perhaps an occupancy. Or the text is one CIF 
 begin with `#` are skipped. The element is the leading letters of the type symbol, or else of the
 label. **One that's taken from a label may be wrong,** as `OW1` gives `OW`.
 
+A loop's row is a dummy if its `_atom_site_calc_flag` is `dum`, in any letter case. Only its label is
+read. It isn't in `atoms`, `contents` or the cell's CSV, and takes no atom's number. The answer's
+`dummies` lists their labels in order, if there are any, and the page names them as left out.
+
 Files round their coordinates. So an atom is `placed` at the average of its images under the
 operations that move it by at most 0.001 in each coordinate, and their products. `orbit` is a row of
 the orbit table, from 1. If an earlier atom has a position within 0.001 of the placed point,
@@ -81,7 +85,8 @@ pointed out too, and a wider miss isn't.**
 |-|-|
 | A label begins with an ASCII letter. It and a type symbol have at most 20 characters | 400 `bad_atoms` |
 | Coordinates are decimals from -100 to 100, and an occupancy is from 0 to 1. An uncertainty, and places after the ninth, are dropped | 400 `bad_atoms` |
-| At most 1,000 atoms, and atoms times the group's order at most 200,000 | 400 `too_many_atoms` |
+| There's an atom that isn't a dummy | 400 `bad_atoms` |
+| At most 1,000 atoms, and atoms times the group's order at most 200,000. Dummies count too | 400 `too_many_atoms` |
 | The operations that place an atom fix a common point, and move it at most 0.005 in each coordinate | 409 `unclear_site` |
 | The request's body has at most 1 MiB | 413 |
 | Labs take turns at checks and downloads, and a request waits up to two minutes for each turn | 503 `busy` |
@@ -190,6 +195,7 @@ The proofs cover the calculations and the stored values. These steps around them
   each orbit is found in that orbit. A placed point's site symmetry, its positions and
   `near_own_image` agree with a brute-force count.
 - Every atom of a text is read, and a faulty line gets its right number, with any mix of line ends.
+- A loop gets the answer that it would without its dummies, except that they're named.
 - Copies of all 230 groups close with the original's multiplicities and site symmetries, and so do
   samples in skewed cells. Deleting a copy or its original leaves the other as it was.
 - A check stores nothing and sends no event. The compiler also checks that its routes can't save.

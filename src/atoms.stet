@@ -11,6 +11,9 @@ pub type Occupancy = Number where 0 <= it <= 1
 
 pub data Atom { label: Text, element: Text, coordinates: [Coordinate; 3], occupancy: Occupancy }
 
+// `dummies` has the labels of a loop's rows that aren't real atoms.
+pub data Listing { atoms: List<Atom> = [], dummies: List<Text> = [] }
+
 const max_label_size = 20
 const numerals = ascii_set("0123456789")
 const letters = ascii_set_where(c => c is 'a'..='z' | 'A'..='Z')
@@ -19,14 +22,19 @@ const letters = ascii_set_where(c => c is 'a'..='z' | 'A'..='Z')
 data Piece { text: Str, line: Int }
 
 // Reads an atom on each line, or one CIF atom loop. Fails with 400 `bad_atoms` for any other text,
-// or if it has no atoms.
-pub fn parse(text: Str) -> List<Atom> {
+// or if it has no real atoms.
+pub fn parse(text: Str) -> Listing {
   // `Str.lines` doesn't end a line at CR alone, as CIF does.
   unified = text.replace("\r\n", "\n").replace("\r", "\n")
   lines = filled_lines(unified)
-  atoms = if is_loop(lines) { atoms_in_loop(lines) } else { lines.map(atom_on_line) }
-  if atoms.is_empty() { fail refusal("There are no atoms in that text.") }
-  atoms
+  listing = if is_loop(lines) {
+    atoms_in_loop(lines)
+  } else {
+    Listing { atoms: lines.map(atom_on_line) }
+  }
+
+  if listing.atoms.is_empty() { fail refusal("There are no atoms in that text.") }
+  listing
 }
 
 fn refusal(take why: error.Sentence) -> error.Error { error.bad_request(why, code: "bad_atoms") }
@@ -53,20 +61,23 @@ fn atom_on_line(line: Piece) -> Atom {
 }
 
 fn atom_of(label: Piece, coordinates: [Piece; 3], occupancy: Piece?) -> Atom {
-  element = leading_letters(label.text)
-  if element.is_empty() or label.text.char_count() > max_label_size {
-    fail refusal(
-      "The label on line {label.line} has to begin with an ASCII letter, and have at most {max_label_size} characters."
-    )
-  }
-
   [x, y, z] = coordinates
   Atom {
-    label: label.text,
-    element,
+    label: label_of(label),
+    element: leading_letters(label.text),
     coordinates: [coordinate_of(x), coordinate_of(y), coordinate_of(z)],
     occupancy: if occupancy is some(given) { occupancy_of(given) } else { 1 },
   }
+}
+
+fn label_of(value: Piece) -> Text {
+  if leading_letters(value.text).is_empty() or value.text.char_count() > max_label_size {
+    fail refusal(
+      "The label on line {value.line} has to begin with an ASCII letter, and have at most {max_label_size} characters."
+    )
+  }
+
+  value.text
 }
 
 fn leading_letters(text: Str) -> Str { text[..text.bytes.skip(0, letters)] }

@@ -2,7 +2,7 @@ import ./samples { mixed_site }
 
 // Writes each atom as its label, element, coordinates and occupancy.
 fn summary(text: Str) -> List<Text> {
-  parse(text).map(atom => {
+  parse(text).atoms.map(atom => {
     numbers = atom.coordinates.map(n => n.text()) + [atom.occupancy.text()]
     "{atom.label} {atom.element} {numbers.map(n => n.without_trailing_zeros()).join(" ")}"
   })
@@ -36,7 +36,7 @@ test "places after the ninth are dropped, and not rounded" {
 }
 
 test "a number reads back, whatever follows its ninth place" (number: Coordinate, more: u32) {
-  expect parse("A {number}{more}({more}) 0 0")[0].coordinates[0] == number
+  expect parse("A {number}{more}({more}) 0 0").atoms[0].coordinates[0] == number
 }
 
 test "a label has up to 20 characters, however many bytes they take" {
@@ -105,7 +105,8 @@ test "a quote closes only before white space, and what's in quotes is a value" {
   ])
 
   other = each("'_name'", "''", "'#'", "';'")
-  expect parse("{header} _other _other\n{typed} 0 0 0\n{other}\t{other}").map(atom => atom.label)
+  expect parse("{header} _other _other\n{typed} 0 0 0\n{other}\t{other}").atoms
+      .map(atom => atom.label)
     == [label]
 }
 
@@ -119,7 +120,7 @@ test "the element comes from the label if the type symbol begins with no letter"
     ("O1234567890123456789", "O"),
   ])
 
-  expect parse("{header} _atom_site_type_symbol\nOW1 0 0 0 {symbol}")[0].element == element
+  expect parse("{header} _atom_site_type_symbol\nOW1 0 0 0 {symbol}").atoms[0].element == element
 }
 
 test "a loop that's at fault is refused, with the line if there is one" {
@@ -145,7 +146,7 @@ test "a loop that's at fault is refused, with the line if there is one" {
 }
 
 fn is_read_or_refused(text: Str) -> Bool {
-  not (parse(text) catch failure { return failure.client_code() == "bad_atoms" }).is_empty()
+  not (parse(text) catch failure { return failure.client_code() == "bad_atoms" }).atoms.is_empty()
 }
 
 test "any text is read or refused" (text: Text) {
@@ -192,7 +193,7 @@ test "whatever ends each line, every atom is read, and a faulty line is refused 
     line_count += 1
   }
 
-  expect parse(text + "Last 0 0 0").map(atom => atom.label) == labels + ["Last"]
+  expect parse(text + "Last 0 0 0").atoms.map(atom => atom.label) == labels + ["Last"]
 
   // The quote in C' can't close one on the line before.
   for faulty in ["B 0 x 0", ";B 0 0 0", "B 0 0 '0"] {

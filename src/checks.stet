@@ -62,8 +62,10 @@ pub fn send_cell(
 ) {
   found = own_group(caller, request, id)
   take_turn(:downloading, () => {
-    placed =
-      take_turn(:computing, () => request.compute(() => structure.place_all(text, found.group)))
+    placed = take_turn(:computing, () => {
+      request.compute(() => structure.place_all(text, found.group).placed)
+    })
+
     out.send_with(http.bytes(200, sheets.content_type, []).as_attachment("cell-{id}.csv"), to => {
       to.add(structure.cell_header)
       for batch in placed.chunks(rows_per_batch.ceil_div(found.group.order())) {

@@ -10,7 +10,7 @@ fn is_loop(lines: [Piece]) -> Bool {
   lines.first()?.text.words().first() is some(word) and unquoted_token(word) is :loop_start
 }
 
-fn atoms_in_loop(lines: [Piece]) -> List<Atom> {
+fn atoms_in_loop(lines: [Piece]) -> Listing {
   found = read_loop(lines)
   label = found.needed_column("_atom_site_label")
   x = found.needed_column("_atom_site_fract_x")
@@ -18,19 +18,25 @@ fn atoms_in_loop(lines: [Piece]) -> List<Atom> {
   z = found.needed_column("_atom_site_fract_z")
   type_symbol = found.column("_atom_site_type_symbol")
   occupancy = found.column("_atom_site_occupancy")
+  calc_flag = found.column("_atom_site_calc_flag")
 
-  var atoms = List<Atom>()
+  var listing = Listing {}
   for row in found.values.chunks(found.names.size) {
     if row.size < found.names.size {
       fail refusal("The atom on line {row[0].line} doesn't have a value for each column.")
     }
 
+    if calc_flag is some(at) and row[at].text.equals_no_case_ascii("dum") {
+      listing.dummies.push(label_of(row[label]))
+      continue
+    }
+
     var atom = atom_of(row[label], [row[x], row[y], row[z]], occupancy.map(at => row[at]))
     if type_symbol is some(at) and element_of(row[at]) is some(element) { atom.element = element }
-    atoms.push(atom)
+    listing.atoms.push(atom)
   }
 
-  atoms
+  listing
 }
 
 fn element_of(type_symbol: Piece) -> Text? {

@@ -8,7 +8,7 @@ import ./point_group
 import ./rejection { Rejection }
 import ./site
 import ./state { Submission }
-import ./structure { PlacedAtom }
+import ./structure { PlacedAtom, Structure }
 import ./triplet
 import ./wyckoff { Orbit, SpaceGroup }
 
@@ -169,7 +169,12 @@ fn of_side(name: Str, found: SpaceGroup, extras: Extras) -> SideReply {
   }
 }
 
-pub data CheckReply is Json { atoms: List<AtomReply>, contents: List<ElementReply> }
+// `dummies` is left out if there are none.
+pub data CheckReply is Json {
+  atoms: List<AtomReply>,
+  contents: List<ElementReply>,
+  dummies: List<Text>?,
+}
 
 // `orbit` numbers the table's rows from 1, and `same_site_as` the atoms. `near_own_image` is true
 // or left out.
@@ -187,7 +192,8 @@ pub data AtomReply {
 
 pub data ElementReply { element: Text, count: Text }
 
-pub fn of_check(placed: [PlacedAtom], found: SpaceGroup) -> CheckReply {
+pub fn of_check(checked: Structure, found: SpaceGroup) -> CheckReply {
+  Structure { placed, dummies } = checked
   shared = structure.shared_sites(placed, found.group)
   var listed = List<AtomReply>(), counts = Map<Text, atoms.Number>()
   for at, PlacedAtom { atom, point } in placed {
@@ -208,5 +214,5 @@ pub fn of_check(placed: [PlacedAtom], found: SpaceGroup) -> CheckReply {
   }
 
   contents = counts.map((element, count) => ElementReply { element, count: atoms.written(count) })
-  CheckReply { atoms: listed, contents }
+  CheckReply { atoms: listed, contents, dummies: if dummies.is_empty() { none } else { dummies } }
 }

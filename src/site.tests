@@ -8,7 +8,7 @@ import ./samples { Change, GroupNumber, in_larger_cell, in_setting, known_group,
 import ./structure
 
 fn placed(generators: Str, coordinates: Str, centering: Str = "") -> Text? {
-  atom = point_at(atoms.parse("A {coordinates}")[0].coordinates)
+  atom = point_at(atoms.parse("A {coordinates}").atoms[0].coordinates)
   place(atom, group.close(set_of(generators, centering)))
     .map(point => written(millionths(point)).join(","))
 }
@@ -244,7 +244,7 @@ test "in each of the 230 space groups, an atom is pointed out just when it's cou
       continue
     }
 
-    point = checked[0].point
+    point = checked.placed[0].point
     expect json.encode(replies.of_check(checked, found)).contains("near_own_image")
       == positions(point, found.group).any(other => are_crowded(point, other))
   }

@@ -14,11 +14,14 @@ const max_positions = 200_000
 
 pub data PlacedAtom { atom: Atom, point: Point }
 
+// `dummies` has the labels of the rows that were left out.
+pub data Structure { placed: List<PlacedAtom>, dummies: List<Text> }
+
 // Fails with 400 `bad_atoms` or `too_many_atoms`, or with 409 `unclear_site`.
-pub fn place_all(text: Str, closed: Group) -> List<PlacedAtom> {
+pub fn place_all(text: Str, closed: Group) -> Structure {
   given = atoms.parse(text)
   limit = min(max_atoms, max_positions / closed.order())
-  if given.size > limit {
+  if given.atoms.size + given.dummies.size > limit {
     fail error.bad_request(
       "A group of order {closed.order()} can be checked with at most {limit} atoms.",
       code: "too_many_atoms",
@@ -26,12 +29,12 @@ pub fn place_all(text: Str, closed: Group) -> List<PlacedAtom> {
   }
 
   var placed = List<PlacedAtom>()
-  for at, atom in given {
+  for at, atom in given.atoms {
     point = site.place(site.point_at(atom.coordinates), closed) else fail unclear_site(at + 1, atom)
     placed.push(PlacedAtom { atom, point })
   }
 
-  placed
+  Structure { placed, dummies: given.dummies }
 }
 
 fn unclear_site(number: Int, atom: Atom) -> error.Error {

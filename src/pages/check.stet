@@ -1,6 +1,7 @@
 // The box in which a structure's atoms are pasted, and what a check says about them.
 import markup
 import /src/replies { AtomReply, CheckReply }
+import ./layout
 
 // `outcome` is the answer or the refusal. The form is posted to the set's own page, so that the
 // address is still one that can be redrawn.
@@ -26,12 +27,19 @@ pub fn tables(answer: CheckReply) -> Html {
     contents.push("<tr><td>{entry.element}</td><td>{entry.count}</td></tr>")
   }
 
+  left_out: Html = if answer.dummies is some(labels) {
+    "<p>Left out as dummy atoms: {layout.codes(labels)}</p>"
+  } else {
+    ""
+  }
+
   """
     <h3 tabindex="-1" autofocus>Atoms</h3>
     <table>
       <tr><th>Atom</th><th>Label</th><th>Element</th><th>Placed at</th><th>Orbit</th><th>Representative</th><th>Multiplicity</th><th>Site symmetry</th><th>Notes</th></tr>
       {atoms}
     </table>
+    {left_out}
     <h3>Contents of the cell</h3>
     <table>
       <tr><th>Element</th><th>Count</th></tr>
