@@ -100,6 +100,23 @@ test "a lab's code needs no invite, and members outlast a change of INVITE" {
   })
 }
 
+test "a made-up lab code is refused as that, even with a member's name" {
+  with_server(() => {
+    start(["INVITE={secret}"])
+    code = lab_code(sign_up("ann", invite: secret))
+    invite: Str? = each(none, "wrong", secret)
+    for name in ["ann", "nobody"] {
+      refused = join_at("/join", name, invite, "zz")
+      expect refused.status() == 400 and refused.text_at("error") == "unknown_lab"
+      page = join_at("/app/join", name, invite, "zz")
+      expect page.status() == 400 and page.contains("No lab has that code.")
+    }
+
+    taken = join_at("/join", "ann", invite, code)
+    expect taken.status() == 409 and taken.text_at("error") == "taken"
+  })
+}
+
 test "the Join form has a field for the invite only while there is one" {
   with_server(() => {
     expect not anonymous().get("/").contains("invite")
@@ -163,10 +180,10 @@ test "a join is let in by a lab's code, or without one by the invite, if there i
     is_stranger = is_set and code is none and invite != secret
     expected = if is_stranger {
       403
-    } else if name == "ann" {
-      409
     } else if code == "zz" {
       400
+    } else if name == "ann" {
+      409
     } else {
       joined
     }
