@@ -164,6 +164,33 @@ test "no route gives a stranger an account or the secret" {
   })
 }
 
+// This finds each route by itself too. Ann is a member, and nobody is named Bob.
+test "no route tells a stranger whether a name is a member's" {
+  with_server(() => {
+    start(["INVITE={secret}"])
+    real_code = lab_code(sign_up("ann", invite: secret))
+    invite: Str? = each(none, "", "quartz")
+    code: Str? = each(none, "", " ", "zz", real_code[..31], "{real_code}0")
+    password = each("a good password", "weak")
+    for (method, path) in served_routes() {
+      if method == "GET" { continue }
+      for as_form in [false, true] {
+        [member, other] = ["ann", "bob"].map(name => {
+          fields: [(Str, Str?)] = [
+            ("name", name),
+            ("password", password),
+            ("invite", invite),
+            ("lab_code", code),
+          ]
+          post(path, fields, as_form)
+        }) else panic("there are two names")
+
+        expect member.status() == other.status() and member.body == other.body
+      }
+    }
+  })
+}
+
 test "a join is let in by a lab's code, or without one by the invite, if there is one" {
   with_server(() => {
     ann_code = lab_code(sign_up("ann"))
