@@ -29,6 +29,8 @@ None.
 15. Copying never changes the original, and deleting either leaves the other as it was.
 16. Each atom that I send is counted or named as a dummy, or my text is refused, and the answer is
     the same whichever line ends it has.
+17. While INVITE is set, someone with neither it nor a lab's code gets the same refusal of a join,
+    whether or not the name is a member's.
 
 ## Other rules
 - A posted translation may be any integer, and is reduced as it's stored. One that's left out is zero.
@@ -70,8 +72,8 @@ None.
 - The box for atoms and the form for a copy appear as soon as an open page's set closes. If the set is deleted, the page says so and keeps what's typed. Sending one of the two doesn't keep what's typed in the other.
 - A page catches up by itself after an outage, or when its tab is shown again, and keeps the keyboard's focus.
 - A form for a set, a copy or atoms that's refused comes back as it was typed, unless its body is too large (413) or the session has ended. An open page says when it has.
-- Wrong invites aren't limited: each gets its 403.
-- A join that lacks the invite gets its 403 even if its name is taken or its password is too weak.
+- Wrong invites and lab codes aren't limited: each gets its 403 or 400.
+- A join that lacks the invite gets its 403, and one with a wrong lab code its 400, even if its name is taken or its password is too weak.
 - The Join form has a field for the invite only while INVITE is set. It ignores white space around the invite and around the setting, but the JSON route compares them exactly.
 - A lab shares only its turn on the workers. So a class whose students don't use its code gets a turn for each of them, and a teacher can't see a student's sets.
 - A member's lab is fixed when they join. Its code works for as long as the lab has a member.

@@ -17,7 +17,8 @@ HOSTS lists the names that it answers to. Sessions use a cookie, so put it behin
 sets. It holds a secret that's then needed to start a lab. Make it long and random, since wrong
 guesses aren't limited. A lab's code lets people in without it, so someone who has a code can still
 make many accounts. Setting or changing INVITE does nothing to those who are members already. If
-it's unset or empty, anyone may join.
+it's unset or empty, anyone may join. A join doesn't tell a stranger who is a member, but someone who
+may join can still learn that a name is taken.
 
 In a browser, join and paste in generators such as `-x,y,-z+1/2`, or a structure file's lines such
 as `2 '-X, 0.5+Y, -Z'`. A decimal is read as the nearest twelfth if it's at most 0.001 from that, so
@@ -36,7 +37,7 @@ whole twelfths.
 
 | Route | What it does |
 |-|-|
-| `POST /join` | Takes `name`, `password`, and optionally `lab_code` and `invite`. Without a code, it starts a lab, or gets 403 `invite_needed` if INVITE is set and `invite` isn't it |
+| `POST /join` | Takes `name`, `password`, and optionally `lab_code` and `invite`. Without a code, it starts a lab, or gets 403 `invite_needed` if INVITE is set and `invite` isn't it. A code that no lab has gets 400 `unknown_lab` |
 | `POST /login`, `POST /logout`, `DELETE /me` | Sign in, sign out, and delete your account and sets |
 | `GET /lab` | The code that others join your lab with |
 | `POST /sets` | Stores a set, and answers 202 with its `id`. It honors `idempotency-key` |
@@ -203,7 +204,7 @@ The proofs cover the calculations and the stored values. These steps around them
   sets close and its pages open. test/busy_lab.py times that on the built server.
 - Closure agrees with a plain model on which sets are rejected.
 - While INVITE is set, no route gives an account to someone who has neither it nor a lab's code, and
-  no reply or log has the secret.
+  no reply or log has the secret. They get the same refusal for a member's name as for any other.
 - Which names are refused, and that a set that was stored with a blank one opens as `(no name)`.
 - Turns between labs, even with more sets than the queue holds, and a job that ends as `failed`.
 - While nothing can be saved, the workers are nearly idle. slow/full_store.py measures that on the

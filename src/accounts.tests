@@ -1,4 +1,5 @@
 import json
+import tasks
 import server/scenarios {
   Reply, TestClient, anonymous, checkpoint, count_writes_containing, served_routes, start,
   stored_rows, wait,
@@ -36,6 +37,25 @@ test "a lab lasts until its last member leaves" {
     for member in [bo, cy] { expect member.delete("/me").status() == 204 }
     wait(5s)
     expect scenes.join("di", code).status() == 400
+  })
+}
+
+test "a join that races a lab's last member leaving gets that lab, or no account" {
+  with_server(() => {
+    ann = sign_up("ann")
+    code = lab_code(ann)
+    replies = simulate(only: [], () => tasks.map_index(4, at => {
+      if at == 0 { ann.delete("/me") } else { scenes.join("bo{at}", code) }
+    }))
+
+    expect replies[0].status() == 204
+    for at in 1..4 {
+      if replies[at].status() == 201 {
+        expect lab_code(anonymous().with_login(replies[at])) == code
+      } else {
+        expect replies[at].text_at("error") == "unknown_lab" and log_in_status("bo{at}") == 401
+      }
+    }
   })
 }
 

@@ -21,11 +21,19 @@ pub Labs is store.Tables
 
 pub fn Labs.new() -> Labs { Labs {} }
 
-// Puts the change's member in the lab that has their code, or without one, in a new lab.
+// Fails with 400 `unknown_lab` unless a lab has this code.
+pub fn Labs.check_code(self, code: Str) { _ = @with_code(code) }
+
+fn Labs.with_code(self, code: Str) -> Lab {
+  @by_member.all_with_key(it => it.code, code).limit(1).values().first()
+    else fail error.bad_request("No lab has that code.", code: "unknown_lab")
+}
+
+// Puts the change's member in the lab that has their code, or without one, in a new lab. Fails with
+// 400 `unknown_lab` if the lab's last member has left since they were admitted.
 pub fn Labs.join(edit self, edit tx: Tx, admission: Admission) {
   lab = if admission.lab_code is some(given) {
-    @by_member.all_with_key(it => it.code, given).limit(1).values().first()
-      else fail error.bad_request("No lab has that code.", code: "unknown_lab")
+    @with_code(given)
   } else {
     Lab { id: tx.new_id(), code: codec.hex(Random.bytes(16)) }
   }
