@@ -10,7 +10,7 @@ import ./accounts
 import ./closing
 import ./main as server
 import ./samples { set_of }
-import ./scenes { sign_up, with_server }
+import ./scenes { copy_body, post_triplets, sign_up, with_server }
 import ./state { database, Name, Submission }
 import ./wyckoff
 
@@ -25,6 +25,13 @@ fn post_both(member: TestClient, name: Str) -> (Int, Int) {
   )
 }
 
+fn copy_both(member: TestClient, id: Str, name: Str) -> (Int, Int) {
+  (
+    member.post("/sets/{id}/copy", copy_body(name, "0,0,0")).status(),
+    member.post("/app/sets/{id}/copy", "name={name.percent_encode()}&origin=0,0,0", :form).status(),
+  )
+}
+
 fn last_two_names(member: TestClient) -> List<Text> {
   list = member.get("/sets?limit=2")
   List.filled_by(list.int_at("sets.size"), at => list.text_at("sets.{at}.name"))
@@ -36,6 +43,20 @@ test "a name that's only white space, or has a control character, is refused" {
     for name in ["   ", "\u{a0}", "a\tb"] { expect post_both(ann, name) == (400, 400) }
     expect post_both(ann, " a ") == (202, 303)
     expect last_two_names(ann) == [" a ", " a "]
+  })
+}
+
+test "a set or a copy can't be named with only zero-width characters, but may have one" {
+  with_server(() => {
+    ann = sign_up("ann")
+    id = post_triplets(ann, "")
+    for name in ["\u{200b}", "\u{feff} \u{2060}"] {
+      expect post_both(ann, name) == (400, 400) and copy_both(ann, id, name) == (400, 400)
+    }
+
+    joined = "a\u{200d}b"
+    expect post_both(ann, joined) == (202, 303) and last_two_names(ann) == [joined, joined]
+    expect copy_both(ann, id, joined) == (202, 303) and last_two_names(ann) == [joined, joined]
   })
 }
 
@@ -132,11 +153,12 @@ fn with_old_sets(names: [Name], scene: fn([OldMember])) {
 }
 
 test "a set that was stored with a blank name opens, and gets its answer" {
-  with_old_sets(["   "], owners => {
+  name: Name = each("   ", "\u{200b}")
+  with_old_sets([name], owners => {
     ann = owners[0].client
     for at, id in owners[0].ids {
       set = ann.get("/sets/{id}")
-      expect set.text_at("name") == "   " and set.int_at("group.order") == [2, 1][at]
+      expect set.text_at("name") == name and set.int_at("group.order") == [2, 1][at]
       expect ann.get("/").contains("href=\"/app/sets/{id}\">(no name)</a>")
       expect ann.get("/").contains("<option value=\"{id}\">(no name)</option>")
       expect ann.get("/app/sets/{id}").contains("<h1>(no name)</h1>")
