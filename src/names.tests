@@ -60,13 +60,23 @@ test "a set or a copy can't be named with only zero-width characters, but may ha
   })
 }
 
-// These are Unicode's White_Space, and the control characters.
+// These are Unicode's White_Space and the zero-width characters, and then the control characters.
 fn is_white_code(code: Int) -> Bool {
   code is 0x9..=0xd | 0x20 | 0x85 | 0xa0 | 0x1680 | 0x2000..=0x200a | 0x2028 | 0x2029 | 0x202f
-    | 0x205f | 0x3000
+    | 0x205f | 0x3000 | 0x200b..=0x200d | 0x2060 | 0xfeff
 }
 
 fn is_control_code(code: Int) -> Bool { code is 0..=0x1f | 0x7f..=0x9f }
+
+test "in all of Unicode, a name is accepted and shown just when it has a character that isn't blank" {
+  plane = each(0..17)
+  for code in plane * 0x10000..(plane + 1) * 0x10000 {
+    char = Char.of(u32(code)) else continue
+    name = "\u{200c}{char} "
+    is_blank = is_white_code(code) or is_control_code(code)
+    expect (PostedName.of(name) is none) == is_blank and (shown(name) == "(no name)") == is_blank
+  }
+}
 
 test "any character is refused, or stored as typed, by what it is and what's beside it" {
   (from, to) = each(
@@ -187,7 +197,10 @@ test "wherever a page names a set, it has (no name) for one that can't be seen, 
     ("\u{a0}\u{3000}", true),
     ("\u{0}\u{7f}", true),
     ("\t \u{9f}\n", true),
+    ("\u{200b}", true),
+    ("\u{feff}\u{1} \u{200c}\u{200d}\u{2060}", true),
     ("a\tb", false),
+    ("a\u{200d}b", false),
     (" . ", false),
   )
 
