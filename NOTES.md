@@ -40,7 +40,7 @@ None.
 - A set may have no generators, and then gives just the lattice.
 - A matrix of which no power is the identity, or with an entry beyond ±100, is refused with 400.
 - A set has a name of up to 200 characters, and at most 256 generators and 256 centering vectors.
-- A name that's only white space (Unicode's), or has a control character (U+0000 to U+001F, U+007F to U+009F), is refused with 400. Any other is stored as typed.
+- A name that's only white space (Unicode's, with U+200B to U+200D, U+2060 and U+FEFF), or has a control character (U+0000 to U+001F, U+007F to U+009F), is refused with 400. Any other is stored as typed.
 - A set that's already stored with such a name keeps it in JSON. Pages show `(no name)` if it's only white space and control characters.
 - A member has at most 1,000 sets, and one more gets 409.
 - A group's order counts centering, and multiplicities count the whole cell, as in the International Tables. So Fm-3m is stored as 48 operations and 4 centering vectors, and its order is 192.

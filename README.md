@@ -35,6 +35,10 @@ origin. Or use the JSON routes:
 A rotation is three rows that act on a column (x, y, z). Translations and centering vectors are in
 whole twelfths.
 
+The name of a new set or a copy can't be only white space, which here includes the zero-width
+characters U+200B to U+200D, U+2060 and U+FEFF. Pages show a stored one like that as `(no name)`.
+Other characters may draw as nothing too, and those aren't refused.
+
 | Route | What it does |
 |-|-|
 | `POST /join` | Takes `name`, `password`, and optionally `lab_code` and `invite`. Without a code, it starts a lab, or gets 403 `invite_needed` if INVITE is set and `invite` isn't it. A code that no lab has gets 400 `unknown_lab` |

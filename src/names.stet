@@ -18,9 +18,9 @@ pub fn shown(name: Str) -> Str {
   if is_visible(name) { name } else { "(no name)" }
 }
 
-// `Str.is_blank` won't do, as it also counts zero-width characters, which aren't white space.
+// `is_blank` counts U+200B to U+200D, U+2060 and U+FEFF as white space, which `is_space` doesn't.
 fn is_visible(name: Str) -> Bool {
-  name.char_list().any(c => not c.is_space() and not is_control(c))
+  name.char_list().any(c => not is_control(c) and not "{c}".is_blank())
 }
 
 fn is_control(c: Char) -> Bool { c is '\u{0}'..='\u{1f}' | '\u{7f}'..='\u{9f}' }
