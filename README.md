@@ -13,6 +13,9 @@ jobs, at which labs take turns. A structure file's atoms can then be checked aga
 It serves http://127.0.0.1:8080 and keeps its data in data/. HOST, PORT and DATA change those, and
 HOSTS lists the names that it answers to. Sessions use a cookie, so put it behind TLS to deploy it.
 
+**Back up the data,** since the server keeps only one copy. After a crash, it starts on whatever is
+left of a file that was cut short. Stop the server while you copy its folder.
+
 **Set INVITE on any server that strangers can reach,** or they can make accounts and fill it with
 sets. It holds a secret that's then needed to start a lab. Make it long and random, since wrong
 guesses aren't limited. A lab's code lets people in without it, so someone who has a code can still
@@ -71,6 +74,10 @@ Each line has a label, x, y, z and perhaps an occupancy. Or the text is one CIF 
 begin with `#` are skipped. The element is the leading letters of the type symbol, or else of the
 label. **One that's taken from a label may be wrong,** as `OW1` gives `OW`.
 
+**A plain line's numbers are always x, y, z and occupancy,** so take out a SHELX type number or a
+displacement parameter first. Otherwise `Fe1 1 0.1 0.2 0.3` is put at 1,0.1,0.2, and
+`O1 0.1 0.2 0.3 0.012` counts as 0.012 of an atom, with no warning.
+
 A loop's row is a dummy if its `_atom_site_calc_flag` is `dum`, in any letter case. Only its label is
 read. It isn't in `atoms`, `contents` or the cell's CSV, and takes no atom's number. The answer's
 `dummies` lists their labels in order, if there are any, and the page names them as left out.
@@ -95,6 +102,9 @@ pointed out too, and a wider miss isn't.**
 | The operations that place an atom fix a common point, and move it at most 0.005 in each coordinate | 409 `unclear_site` |
 | The request's body has at most 1 MiB | 413 |
 | Labs take turns at checks and downloads, and a request waits up to two minutes for each turn | 503 `busy` |
+
+All labs share 16 downloads of cells at once, and each may have two of them. So eight labs that are
+slow to read theirs can hold up everyone else's.
 
 ## Copying a group to another origin
 
