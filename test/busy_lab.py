@@ -9,7 +9,7 @@ import time
 import urllib.parse
 from concurrent.futures import ThreadPoolExecutor
 
-from support.client import FM3M, LARGEST, URL, Member, start
+from support.client import FM3M, LARGEST, URL, Member, refusal_of, start
 
 HEADER = "loop_ _atom_site_label _atom_site_type_symbol _atom_site_fract_x _atom_site_fract_y _atom_site_fract_z\n"
 
@@ -73,6 +73,21 @@ try:
     page = teacher.form(f"/app/sets/{cubic}", atoms=padded)
     assert padded in page and "<td>192000</td>" in page
     assert teacher.form(f"/app/sets/{cubic}", atoms=padded, download="true").count("\n") == 1 + 192_000
+
+    # A body that's nearly 1 MiB has the most lines that it can, or far too many dummies.
+    for ending in ["\r", "\r\n"]:
+        atoms = ending * (1_040_000 // (2 * len(ending))) + "Na 0 0 0"
+        assert teacher.json(f"/sets/{cubic}/check", {"atoms": atoms})["contents"] == [{"element": "Na", "count": "4"}]
+    flagged = "loop_ _atom_site_label _atom_site_fract_x _atom_site_fract_y _atom_site_fract_z _atom_site_calc_flag\r"
+    code, body = refusal_of(
+        lambda: teacher.json(f"/sets/{cubic}/check", {"atoms": flagged + "H ? ? ? dum\r" * 80_000 + "A 0 0 0 d"})
+    )
+    assert code == 400 and '"too_many_atoms"' in body
+
+    # The page names the most dummies, and points out the most atoms.
+    page = teacher.form(f"/app/sets/{cubic}", atoms=flagged + f"H{'𝛂' * 19} ? ? ? dum\r" * 999 + "A 0 0 0 d")
+    assert page.count(f"<code>H{'𝛂' * 19}</code>") == 999
+    assert teacher.form(f"/app/sets/{cubic}", atoms="A 0.001 0.1 0.2\r" * 1000).count("Near its own image") == 1000
 
     # The group of the largest order has room for two atoms.
     [finest] = teacher.post(LARGEST)

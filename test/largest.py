@@ -1,16 +1,6 @@
 #!/usr/bin/env python3
 """Runs the built server on its largest inputs, with real sockets, files and processor time."""
-import urllib.error
-
-from support.client import FM3M, LARGEST, Member, start
-
-
-def refusal_of(send):
-    try:
-        send()
-    except urllib.error.HTTPError as refusal:
-        return refusal.code, refusal.read().decode()
-    raise AssertionError("it wasn't refused")
+from support.client import FM3M, LARGEST, Member, refusal_of, start
 
 
 def sites(group):

@@ -5,6 +5,7 @@ import json
 import os
 import subprocess
 import time
+import urllib.error
 import urllib.parse
 import urllib.request
 from concurrent.futures import ThreadPoolExecutor
@@ -64,6 +65,14 @@ class Member:
     def group(self, id):
         self.wait_for('"status":"closed"', f"/sets/{id}")
         return self.json(f"/sets/{id}")["group"]
+
+
+def refusal_of(send):
+    try:
+        send()
+    except urllib.error.HTTPError as refusal:
+        return refusal.code, refusal.read().decode()
+    raise AssertionError("it wasn't refused")
 
 
 def start(log=None, **settings):
