@@ -185,8 +185,10 @@ fn moved(point: Point, op: Operation) -> Vector {
 // Lattice vectors are in twelfths, so at most one is within this distance of any vector.
 type Reach = Int where 0 <= it < twelfth / 2
 
-// Returns what's left of `v` without a lattice vector, if that's within `reach`.
-fn gap_from_lattice(v: Vector, centering: Centering, reach: Reach = tolerance) -> Vector? {
+// Returns what's left of `v` without a lattice vector, if that's within `reach`. It's inline so
+// that `reach` is a constant in the search for shared sites, which takes most of a large check's
+// time.
+inline fn gap_from_lattice(v: Vector, centering: Centering, reach: Reach = tolerance) -> Vector? {
   claim (result is not none) == is_near_lattice(exact.vector(v), centering, reach)
   claim if result is some(gap) {
     (gap == matrix.zero) == is_near_lattice(exact.vector(v), centering, 0)
