@@ -18,7 +18,7 @@ left of a file that was cut short. Stop the server while you copy its folder.
 
 **Set INVITE on any server that strangers can reach,** or they can make accounts and fill it with
 sets. It holds a secret that's then needed to start a lab. Make it long and random, since wrong
-guesses aren't limited. A lab's code lets people in without it, so someone who has a code can still
+guesses at it, or at a lab's code, aren't limited. A lab's code lets people in without it, so someone who has a code can still
 make many accounts. Setting or changing INVITE does nothing to those who are members already. If
 it's unset or empty, anyone may join. A join doesn't tell a stranger who is a member, but someone who
 may join can still learn that a name is taken.
@@ -38,9 +38,14 @@ origin. Or use the JSON routes:
 A rotation is three rows that act on a column (x, y, z). Translations and centering vectors are in
 whole twelfths.
 
-The name of a new set or a copy can't be only white space, which here includes the zero-width
-characters U+200B to U+200D, U+2060 and U+FEFF. Pages show a stored one like that as `(no name)`.
-Other characters may draw as nothing too, and those aren't refused.
+A member may have 1,000 sets, and one more gets 409. A set may have 256 generators and 256 centering
+vectors. A matrix gets 400 if it has an entry beyond ±100, or if no power of it is the identity.
+
+The name of a new set or a copy has up to 200 characters, and is stored as typed. It gets 400 if it
+has a control character (U+0000 to U+001F, or U+007F to U+009F), or if it's only white space. That's
+Unicode's white space, and the zero-width characters U+200B to U+200D, U+2060 and U+FEFF. Pages show
+a stored name that has nothing but those two kinds as `(no name)`. Other characters may draw as
+nothing too, and those aren't refused.
 
 | Route | What it does |
 |-|-|
