@@ -158,6 +158,16 @@ test "the form ignores blanks around the invite, and the JSON route doesn't" {
   })
 }
 
+test "the form ignores blanks around a lab's code, and the JSON route doesn't" {
+  with_server(() => {
+    code = lab_code(sign_up("ann"))
+    refused = join_at("/join", "bo", none, " {code} ")
+    expect refused.status() == 400 and refused.text_at("error") == "unknown_lab"
+    expect join_at("/app/join", "bo", none, " {code} ").status() == 303
+    expect lab_code(scenes.log_in("bo")) == code
+  })
+}
+
 // This finds each route by itself, so it covers a way to join that's added later.
 test "no route gives a stranger an account or the secret" {
   with_server(() => {

@@ -244,6 +244,29 @@ test "each position is rounded by itself, and is sorted as it's written" {
   })
 }
 
+test "an atom that's pointed out twice still counts, and one with no occupancy still has its row" {
+  with_server(() => {
+    ann = sign_up("ann")
+    id = post_triplets(ann, "-x,-y,-z")
+    reply = send(ann, id, samples.split_oxygen)
+    expect reply.json_at("contents")
+      == `[{"element":"O","count":"1.5"},{"element":"Na","count":"0"}]`
+    expect near_own_images(reply) == ["O1", "O2"] and reply.int_at("atoms.2.same_site_as") == 1
+
+    rows = cell_rows(ann, id, samples.split_oxygen)
+    expect rows.size == 5 and rows[2] == "Na1,Na,0.500000,0.500000,0.500000,0"
+  })
+}
+
+test "a coordinate may have an uncertainty, but can't be a fraction" {
+  with_server(() => {
+    ann = sign_up("ann")
+    id = post_triplets(ann, "-x,-y,-z")
+    expect send(ann, id, "A 0 0 0.5(1)").int_at("atoms.0.multiplicity") == 1
+    expect is_refused(send(ann, id, "A 0 0 1/2"), 400, "bad_atoms")
+  })
+}
+
 const salt_contents = `[{"element":"Na","count":"4"},{"element":"Cl","count":"4"}]`
 
 test "a comment ends with its line, whether that's at CR, LF or CR LF" {
@@ -327,6 +350,17 @@ test "a loop's dummy atoms are named, and aren't counted" {
     for route in routes {
       expect is_refused(send(ann, id, flagged_loop([h1, h2]), route), 400, "bad_atoms")
     }
+  })
+}
+
+test "a dummy takes no number in a refusal, and is named as often as it comes" {
+  with_server(() => {
+    ann = sign_up("ann")
+    id = post_triplets(ann, "9x-82y,x-9y,z")
+    rows: [Str] = ["Q1 ? ? ? dum", "A1 0 0 0.3 d", "Q1 ? ? ? dum", "B1 0.041 0.004 0.3 d"]
+    reply = send(ann, id, flagged_loop(rows), each(routes))
+    expect is_refused(reply, 409, "unclear_site") and reply.contains("B1 (atom 2)")
+    expect send(ann, id, flagged_loop(rows[..3])).json_at("dummies") == `["Q1","Q1"]`
   })
 }
 

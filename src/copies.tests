@@ -115,6 +115,16 @@ test "an origin needn't be in twelfths, so long as the copy's translations are" 
   })
 }
 
+test "an origin can't have some of the numbers that a generator can" {
+  with_server(() => {
+    ann = sign_up("ann")
+    id = post_triplets(ann, "-x,-y,-z")
+    for origin in ["1002/4,0,0", "0,0,- 1/4", "0,0,0.5"] {
+      expect is_refused(send(ann, id, origin), 400, "bad_origin")
+    }
+  })
+}
+
 test "a bad origin or name is refused, and nothing is stored" {
   with_server(() => {
     ann = sign_up("ann")

@@ -60,3 +60,22 @@ test "an old session needs the password to delete the account" with scenarios {
     expect ann.call("DELETE", "/me", `{"password":"ann password"}`).status() == 204
   })
 }
+
+test "a set, its copy and a rejected set give the same bytes after a restart" with scenarios {
+  with_server(() => {
+    ann = sign_up("ann")
+    closed = post_and_wait(ann, c2_over_c)
+    copied = ann.post("/sets/{closed}/copy", copy_body("a copy", "1/4,0,0")).text_at("id")
+    rejected = post_and_wait(ann, scenes.stray_glide)
+    wait(1s)
+
+    var paths: List<Text> = ["/sets", "/"]
+    for id in [closed, copied, rejected] {
+      paths += ["/sets/{id}", "/sets/{id}/orbits.csv", "/app/sets/{id}"]
+    }
+
+    before = paths.map(path => ann.get(path).body)
+    scenarios.start([])
+    expect paths.map(path => ann.get(path).body) == before
+  })
+}

@@ -81,6 +81,19 @@ test "two groups are picked and shown side by side" {
   })
 }
 
+test "two groups of which neither contains the other are shown with what they share" {
+  with_server(() => {
+    ann = sign_up("ann")
+    left = post_triplets(ann, "-x,y,-z -x,-y,-z")
+    right = post_triplets(ann, "-x,y+1/2,-z -x,-y,-z")
+    found = ann.get("/compare?left={left}&right={right}")
+    expect found.text_at("relation") == "neither" and found.int_at("shared_order") == 2
+    expect not found.contains(`"index"`)
+    expect ann.get("/app/compare?left={left}&right={right}")
+      .contains("neither group contains the other. They share a subgroup of order 2.")
+  })
+}
+
 fn set_form(generators: Str, centering: Str) -> Text {
   "name=a&generators={generators.percent_encode()}&centering={centering.percent_encode()}"
 }
@@ -170,6 +183,28 @@ test "a row number isn't a factor, and doesn't number a generator" {
     mirror = pasted(ann, ["2 x,-y,z"])
     expect mirror.json_at("generators.0.rotation") == "[[1,0,0],[0,-1,0],[0,0,1]]"
     expect pasted(ann, ["2x+3y,-x-2y,z"]).json_at("generators.0.rotation.0") == "[2,3,0]"
+  })
+}
+
+test "a generator's number may be large or apart from its sign, but has no uncertainty" {
+  with_server(() => {
+    ann = sign_up("ann")
+    for line in ["-x,-y,-z+1002/4", "-x,-y,-z+ 1/2"] {
+      expect pasted(ann, [line]).json_at("generators.0.translation") == "[0,0,6]"
+    }
+
+    expect ann.post("/app/sets", set_form("-x,-y,-z+0.5(1)", ""), :form).status() == 400
+  })
+}
+
+test "the form for a set ends no line at CR alone, counts no blank line and has no comments" {
+  with_server(() => {
+    ann = sign_up("ann")
+    expect pasted(ann, ["-x,\ry,-z"]).int_at("group.order") == 2
+    for (generators, number) in [("-x,y,-z\r-x,-y,-z", 1), ("\n\n-x,y,-z\n\n# note", 2)] {
+      page = ann.post("/app/sets", set_form(generators, ""), :form)
+      expect page.status() == 400 and page.contains("Generator {number} isn't")
+    }
   })
 }
 
@@ -307,6 +342,14 @@ test "the page points out each atom that's near its own image, and no other" {
     rows = answer_rows(post_atoms(ann, id, quartz("0.666") + "\nSi2 0.470 0 0.666"))
     expect rows[..3].map(row => row.contains(warning)) == [true, false, true]
     expect rows[2].contains("Same site as Si1 (atom 1)") and rows[3..] == ["Si|12|", "O|6|"]
+  })
+}
+
+test "an atom's note on a shared site comes before the one on its own image" {
+  with_server(() => {
+    ann = sign_up("ann")
+    page = post_atoms(ann, post_triplets(ann, "-x,-y,-z"), samples.split_oxygen)
+    expect answer_rows(page)[2].contains("|Same site as O1 (atom 1)Near its own image")
   })
 }
 
@@ -457,5 +500,57 @@ test "only a closed set has the form for a copy, and only its owner may use it" 
     deleted = post_copy(ann, id, "a", "0,0,0")
     expect refused.status() == 404 and deleted.status() == 404 and refused.body == deleted.body
     expect copy_fields(deleted) == ["a", "0,0,0"]
+  })
+}
+
+fn has_failure_heading(page: Reply) -> Bool {
+  unescaped(page.body).contains("<h1>That didn't work</h1>")
+}
+
+fn reason_takes_focus(page: Reply) -> Bool {
+  page.body.contains(`<p class="rejected" tabindex="-1" autofocus>`)
+}
+
+test "refused atoms and a refused copy come back on the set's page, or alone if it has none" {
+  with_server(() => {
+    ann = sign_up("ann")
+    id = post_triplets(ann, "-x,-y,-z")
+    for page in [post_atoms(ann, id, "A 0 0"), post_copy(ann, id, "a", "1/4,0")] {
+      expect page.status() == 400 and page.contains("order 2") and not has_failure_heading(page)
+      expect box_of(page) is not none and copy_fields(page).size == 2
+      expect page.contains("Sign out") and reason_takes_focus(page)
+    }
+
+    (atoms, copied) = (post_atoms(ann, "missing", "A 0 0"), post_copy(ann, "missing", "a", "1/4,0"))
+    expect box_of(atoms) == "A 0 0" and copy_fields(atoms).is_empty()
+    expect box_of(copied) is none and copy_fields(copied) == ["a", "1/4,0"]
+    for page in [atoms, copied] {
+      expect page.status() == 404 and has_failure_heading(page) and not page.contains("Sign out")
+    }
+  })
+}
+
+test "a refused set comes back on a page of its own, where the reason doesn't take the focus" {
+  with_server(() => {
+    page = sign_up("ann").post("/app/sets", set_form("x,y", ""), :form)
+    expect page.status() == 400 and has_failure_heading(page) and not page.contains("autofocus")
+  })
+}
+
+test "a form that the server couldn't save is logged, and one with a mistake in it isn't" {
+  with_server(() => {
+    ann = sign_up("ann")
+    (id, since) = (post_triplets(ann, "-x,-y,-z"), scenarios.checkpoint())
+    _ = ann.post("/app/sets", set_form("x,y", ""), :form)
+    _ = post_copy(ann, id, "a", "1/4,0")
+    _ = post_atoms(ann, id, "A 0 0")
+    expect not since.log_lines().any(line => line.contains("a form's"))
+
+    set_disk_fault(:full)
+    _ = ann.post("/app/sets", set_form("x,y,z", ""), :form)
+    _ = post_copy(ann, id, "a", "0,0,0")
+    for start in ["a form's set wasn't saved: ", "a form's copy wasn't saved: "] {
+      expect since.log_lines().count(line => line.contains(start)) == 1
+    }
   })
 }

@@ -134,6 +134,9 @@ pub const quartz_group = "-y,x-y,z+2/3 y,x,-z"
 // Silicon's special site has a z of 2/3.
 pub fn quartz(silicon_z: Str) -> Text { "Si1 0.470 0 {silicon_z}\nO1 0.4135 0.2669 0.7857" }
 
+// Against P-1, the two oxygens share a site, and each is near its own image.
+pub const split_oxygen = "O1 0.005 0 0 0.5\nNa1 0.5 0.5 0.5 0\nO2 0.995 0 0 0.25"
+
 pub const spinel = "Mg1 0.125 0.125 0.125\nAl1 0.5 0.5 0.5\nO1 0.2624(1) 0.2624(1) 0.2624(1)"
 
 // The same structure, as it's given in the origin at -1/8,-1/8,-1/8.
