@@ -46,7 +46,7 @@ fn download(
 pub fn answer(caller: SignedIn<Text>, request: Request, id: Str, text: Str) -> CheckReply {
   found = own_group(caller, request, id)
   take_turn(:computing, () => {
-    request.compute(() => replies.of_check(structure.place_all(text, found.group), found))
+    request.compute(() => replies.of_check(structure.check(text, found), found))
   })
 }
 

@@ -8,7 +8,7 @@ import ./point_group
 import ./rejection { Rejection }
 import ./site
 import ./state { Submission }
-import ./structure { PlacedAtom, Structure }
+import ./structure { CheckedAtom, Report }
 import ./triplet
 import ./wyckoff { Orbit, SpaceGroup }
 
@@ -192,27 +192,26 @@ pub data AtomReply {
 
 pub data ElementReply { element: Text, count: Text }
 
-pub fn of_check(checked: Structure, found: SpaceGroup) -> CheckReply {
-  Structure { placed, dummies } = checked
-  shared = structure.shared_sites(placed, found.group)
-  var listed = List<AtomReply>(), counts = Map<Text, atoms.Number>()
-  for at, PlacedAtom { atom, point } in placed {
-    row = site.orbit_of(point, found)
-    orbit = found.orbits[row]
-    counts.get_or_insert(atom.element, 0) += atom.occupancy * orbit.multiplicity
-    listed.push(AtomReply {
-      label: atom.label,
-      element: atom.element,
-      placed: site.written(site.millionths(point)).join(","),
-      orbit: row + 1,
-      representative: orbit.representative().text(),
-      multiplicity: orbit.multiplicity,
-      site_symmetry: orbit.site.symbol,
-      same_site_as: shared[at].map(earlier => earlier + 1),
-      near_own_image: if site.is_near_own_image(point, found.group) { true } else { none },
-    })
+pub fn of_check(report: Report, found: SpaceGroup) -> CheckReply {
+  CheckReply {
+    atoms: report.atoms.map(checked => of_atom(checked, found.orbits[checked.row])),
+    contents: report.contents.map((element, count) => {
+      ElementReply { element, count: atoms.written(count) }
+    }),
+    dummies: if report.dummies.is_empty() { none } else { report.dummies },
   }
+}
 
-  contents = counts.map((element, count) => ElementReply { element, count: atoms.written(count) })
-  CheckReply { atoms: listed, contents, dummies: if dummies.is_empty() { none } else { dummies } }
+fn of_atom(checked: CheckedAtom, orbit: Orbit) -> AtomReply {
+  AtomReply {
+    label: checked.atom.label,
+    element: checked.atom.element,
+    placed: site.written(site.millionths(checked.point)).join(","),
+    orbit: checked.row + 1,
+    representative: orbit.representative().text(),
+    multiplicity: orbit.multiplicity,
+    site_symmetry: orbit.site.symbol,
+    same_site_as: checked.same_site_as.map(earlier => earlier + 1),
+    near_own_image: if checked.is_near_own_image { true } else { none },
+  }
 }

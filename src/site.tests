@@ -1,9 +1,7 @@
 import error
-import json
 import random { Rng }
 import ./atoms
 import ./point_group
-import ./replies
 import ./samples { Change, GroupNumber, in_larger_cell, in_setting, known_group, set_of }
 import ./structure
 
@@ -227,7 +225,7 @@ fn are_crowded(a: Point, b: Point) -> Bool {
   a != b and gaps.all(gap => 50 * min(gap, cell - gap) <= cell)
 }
 
-// Compares what a check answers with each position that it counts.
+// Compares what a check finds with each position that it counts.
 test "in each of the 230 space groups, an atom is pointed out just when it's counted within 0.02 of itself" {
   set_time_limit(120s)
   number = each(1..231)
@@ -240,12 +238,9 @@ test "in each of the 230 space groups, an atom is pointed out just when it's cou
   found = wyckoff.solve(set)
   for _ in 0..if number % 10 == 0 { 2 } else { 20 } {
     text = "A {near_miss(edit rng)} {near_miss(edit rng)} {near_miss(edit rng)}"
-    checked = structure.place_all(text, found.group) catch error.Error { status: 409, .. } {
-      continue
-    }
-
-    point = checked.placed[0].point
-    expect json.encode(replies.of_check(checked, found)).contains("near_own_image")
-      == positions(point, found.group).any(other => are_crowded(point, other))
+    report = structure.check(text, found) catch error.Error { status: 409, .. } { continue }
+    checked = report.atoms[0]
+    expect checked.is_near_own_image
+      == positions(checked.point, found.group).any(other => are_crowded(checked.point, other))
   }
 }

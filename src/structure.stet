@@ -1,4 +1,4 @@
-// A structure file's atoms, placed in a group.
+// Checks a structure file's atoms against a group: where each one is, and what's in the cell.
 import csv
 import error
 import ./atoms { Atom }
@@ -16,6 +16,45 @@ pub data PlacedAtom { atom: Atom, point: Point }
 
 // `dummies` has the labels of the rows that were left out.
 pub data Structure { placed: List<PlacedAtom>, dummies: List<Text> }
+
+// `row` is the index of the atom's orbit in the table, and `same_site_as` that of an earlier atom.
+pub data CheckedAtom {
+  atom: Atom,
+  point: Point,
+  row: Int,
+  same_site_as: Int?,
+  is_near_own_image: Bool,
+}
+
+// `contents` has how many atoms of each element are in the cell, in the order that they first come.
+pub data Report { atoms: List<CheckedAtom>, contents: Map<Text, atoms.Number>, dummies: List<Text> }
+
+// Fails as `place_all` does.
+pub fn check(text: Str, found: SpaceGroup) -> Report {
+  Structure { placed, dummies } = place_all(text, found.group)
+  shared = shared_sites(placed, found.group)
+  checked = List.filled_by(placed.size, at => {
+    PlacedAtom { atom, point } = placed[at]
+    CheckedAtom {
+      atom,
+      point,
+      row: site.orbit_of(point, found),
+      same_site_as: shared[at],
+      is_near_own_image: site.is_near_own_image(point, found.group),
+    }
+  })
+
+  Report { contents: contents_of(checked, found), atoms: checked, dummies }
+}
+
+fn contents_of(checked: [CheckedAtom], found: SpaceGroup) -> Map<Text, atoms.Number> {
+  var counts = Map<Text, atoms.Number>()
+  for CheckedAtom { atom, row, .. } in checked {
+    counts.get_or_insert(atom.element, 0) += atom.occupancy * found.orbits[row].multiplicity
+  }
+
+  counts
+}
 
 // Fails with 400 `bad_atoms` or `too_many_atoms`, or with 409 `unclear_site`.
 pub fn place_all(text: Str, closed: Group) -> Structure {
@@ -46,7 +85,7 @@ fn unclear_site(number: Int, atom: Atom) -> error.Error {
 }
 
 // For each atom, the index of the first earlier one that has a position near its placed point.
-pub fn shared_sites(placed: [PlacedAtom], closed: Group) -> List<Int?> {
+fn shared_sites(placed: [PlacedAtom], closed: Group) -> List<Int?> {
   claim result.size == placed.size
   claim every at, later in placed {
     if result[at] is some(first) {
