@@ -67,9 +67,9 @@ pub fn send_cell(
     })
 
     out.send_with(http.bytes(200, sheets.content_type, []).as_attachment("cell-{id}.csv"), to => {
-      to.add(structure.cell_header)
+      to.add(replies.cell_header)
       for batch in placed.chunks(rows_per_batch.ceil_div(found.group.order())) {
-        to.add(request.compute(() => structure.cell_rows(batch, found)))
+        to.add(request.compute(() => replies.cell_rows(batch, found)))
       }
     })
   })

@@ -16,6 +16,9 @@ pub fn subtract(a: Vector, b: Vector) -> Vector { [a[0] - b[0], a[1] - b[1], a[2
 
 pub fn scale(v: Vector, factor: Int) -> Vector { [v[0] * factor, v[1] * factor, v[2] * factor] }
 
+// Rounds each entry toward 0.
+pub fn divide(v: Vector, by: Int) -> Vector { [v[0] / by, v[1] / by, v[2] / by] }
+
 // Brings each entry into the range from 0 to `cell` - 1, by adding whole cells.
 pub fn in_cell(v: Vector, cell: Int) -> Vector {
   [v[0].floor_mod(cell), v[1].floor_mod(cell), v[2].floor_mod(cell)]

@@ -1,14 +1,15 @@
 // What clients are sent about a set. These have their own types, so that a field that's added to a
 // stored row isn't sent by accident.
+import csv
 import json { Json }
 import ./atoms
 import ./comparison { Extras, Relation }
 import ./operation { Operation, Rotation, Translation }
 import ./point_group
 import ./rejection { Rejection }
-import ./site
+import ./rounding
 import ./state { Submission }
-import ./structure { CheckedAtom, Report }
+import ./structure { CheckedAtom, PlacedAtom, Report }
 import ./triplet
 import ./wyckoff { Orbit, SpaceGroup }
 
@@ -206,7 +207,7 @@ fn of_atom(checked: CheckedAtom, orbit: Orbit) -> AtomReply {
   AtomReply {
     label: checked.atom.label,
     element: checked.atom.element,
-    placed: site.written(site.millionths(checked.point)).join(","),
+    placed: rounding.written(rounding.millionths(checked.point)).join(","),
     orbit: checked.row + 1,
     representative: orbit.representative().text(),
     multiplicity: orbit.multiplicity,
@@ -214,4 +215,25 @@ fn of_atom(checked: CheckedAtom, orbit: Orbit) -> AtomReply {
     same_site_as: checked.same_site_as.map(earlier => earlier + 1),
     near_own_image: if checked.is_near_own_image { true } else { none },
   }
+}
+
+pub const cell_header = "label,element,x,y,z,occupancy\r\n"
+
+// A CSV row for each position, by atom and then by the coordinates as they're written. A label
+// begins with a letter, so a spreadsheet won't take it for a formula.
+pub fn cell_rows(batch: [PlacedAtom], found: SpaceGroup) -> Text {
+  var sheet = csv.Writer.for_programs(',')
+  for placed in batch {
+    positions = structure.positions_of(placed, found)
+    occupancy = atoms.written(placed.atom.occupancy)
+    for rounded in positions.map(rounding.millionths).sorted_by(it => (it[0], it[1], it[2])) {
+      sheet.write_cell(placed.atom.label)
+      sheet.write_cell(placed.atom.element)
+      for coordinate in rounding.written(rounded) { sheet.write_cell(coordinate) }
+      sheet.write_cell(occupancy)
+      sheet.end_row()
+    }
+  }
+
+  sheet.take_text()
 }

@@ -53,7 +53,7 @@ pub fn place(atom: Point, closed: Group) -> Point? {
   moves = try all_products(near)
   var total = matrix.zero
   for move in moves { total = matrix.add(total, move.step) }
-  shift = divided(total, moves.size)
+  shift = matrix.divide(total, moves.size)
   if shift.any(distance => distance.abs() > max_shift) { return none }
   matrix.in_cell(matrix.add(atom, shift), cell)
 }
@@ -87,12 +87,12 @@ pub fn orbit_of(point: Point, found: SpaceGroup) -> Int {
     if gap != matrix.zero { continue }
     rotations.push(op.rotation)
     translation = matrix.subtract(point, matrix.apply(op.rotation, point))
-    total = matrix.add(total, divided(translation, twelfth))
+    total = matrix.add(total, matrix.divide(translation, twelfth))
   }
 
   // The operations that fix the point also fix the mean of their translations. So that's on the
   // same locus, and unlike the point, it's on the table's grid.
-  mean = divided(matrix.scale(total, locus.grid / 12), rotations.size)
+  mean = matrix.divide(matrix.scale(total, locus.grid / 12), rotations.size)
   origin = matrix.in_cell(mean, locus.grid)
 
   // They fix all of a locus that goes through it in directions that they keep. If no other
@@ -174,8 +174,6 @@ pub fn is_near_own_image(point: Point, closed: Group) -> Bool {
   })
 }
 
-fn divided(v: Vector, by: Int) -> Vector { [v[0] / by, v[1] / by, v[2] / by] }
-
 fn moved(point: Point, op: Operation) -> Vector {
   claim exact.vector(result) == image_of(point, op)
 
@@ -209,19 +207,6 @@ fn near_twelfths(distance: Int, reach: Reach) -> Int? {
   count = (distance + reach).floor_div(twelfth)
   if distance - count * twelfth <= reach { count } else { none }
 }
-
-// Rounds half up to six places. What rounds to a whole cell is 0.
-pub fn millionths(point: Point) -> Vector {
-  claim every axis in 0..3 {
-    0 <= result[axis] < 1_000_000
-      and (rounds_to(point[axis], result[axis]) or rounds_to(point[axis], result[axis] + 1_000_000))
-  }
-
-  millionth = cell / 1_000_000
-  matrix.in_cell(divided(matrix.add(point, [millionth / 2; 3]), millionth), 1_000_000)
-}
-
-pub fn written(rounded: Vector) -> List<Text> { rounded.map(places => "0.{places.zero_pad(6)}") }
 
 // The rest is what the claims above say.
 
@@ -271,8 +256,3 @@ spec fn is_near_lattice(v: exact.Vector, centering: Centering, reach: Int) -> Bo
 }
 
 spec fn largest_coordinate(v: exact.Vector) -> Int { max(v.x.abs(), max(v.y.abs(), v.z.abs())) }
-
-// Whether a coordinate is this many millionths, when it's rounded half up.
-spec fn rounds_to(coordinate: Int, count: Int) -> Bool {
-  (2 * count - 1) * cell <= 2_000_000 * coordinate < (2 * count + 1) * cell
-}

@@ -2,13 +2,14 @@ import error
 import random { Rng }
 import ./atoms
 import ./point_group
+import ./rounding
 import ./samples { Change, GroupNumber, in_larger_cell, in_setting, known_group, set_of }
 import ./structure
 
 fn placed(generators: Str, coordinates: Str, centering: Str = "") -> Text? {
   atom = point_at(atoms.parse("A {coordinates}").atoms[0].coordinates)
   place(atom, group.close(set_of(generators, centering)))
-    .map(point => written(millionths(point)).join(","))
+    .map(point => rounding.written(rounding.millionths(point)).join(","))
 }
 
 const hexagonal = "x-y,x,z+1/2 -y,-x,-z+1/2 -x,-y,-z"

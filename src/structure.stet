@@ -1,5 +1,4 @@
 // Checks a structure file's atoms against a group: where each one is, and what's in the cell.
-import csv
 import error
 import ./atoms { Atom }
 import ./group { Group }
@@ -107,27 +106,12 @@ fn shared_sites(placed: [PlacedAtom], closed: Group) -> List<Int?> {
   })
 }
 
-pub const cell_header = "label,element,x,y,z,occupancy\r\n"
-
-// A CSV row for each position, by atom and then by the coordinates as they're written. A label
-// begins with a letter, so a spreadsheet won't take it for a formula.
-pub fn cell_rows(placed: [PlacedAtom], found: SpaceGroup) -> Text {
-  var sheet = csv.Writer.for_programs(',')
-  for PlacedAtom { atom, point } in placed {
-    positions = site.positions(point, found.group)
-    if positions.size != found.orbits[site.orbit_of(point, found)].multiplicity {
-      panic("an atom has as many positions as its orbit's multiplicity")
-    }
-
-    occupancy = atoms.written(atom.occupancy)
-    for rounded in positions.map(site.millionths).sorted_by(it => (it[0], it[1], it[2])) {
-      sheet.write_cell(atom.label)
-      sheet.write_cell(atom.element)
-      for coordinate in site.written(rounded) { sheet.write_cell(coordinate) }
-      sheet.write_cell(occupancy)
-      sheet.end_row()
-    }
+// An atom's positions in the whole cell, each once.
+pub fn positions_of(placed: PlacedAtom, found: SpaceGroup) -> List<Point> {
+  positions = site.positions(placed.point, found.group)
+  if positions.size != found.orbits[site.orbit_of(placed.point, found)].multiplicity {
+    panic("an atom has as many positions as its orbit's multiplicity")
   }
 
-  sheet.take_text()
+  positions
 }
