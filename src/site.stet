@@ -1,4 +1,5 @@
-// Places an atom on its site in a group, and finds that site's orbit and positions.
+// Places an atom on its site in a group, and finds that site's orbit, its positions and what's near
+// them.
 import ./atoms { Coordinate }
 import ./exact
 import ./group { Centering, Group }
@@ -46,8 +47,7 @@ pub fn place(atom: Point, closed: Group) -> Point? {
   }
 
   near = closed.operations.filter_map(op => {
-    step = try gap_from_lattice(matrix.subtract(moved(atom, op), atom), closed.centering)
-    Move { rotation: op.rotation, step }
+    Move { rotation: op.rotation, step: try step_under(op, atom, closed, tolerance) }
   })
 
   moves = try all_products(near)
@@ -83,8 +83,7 @@ fn all_products(factors: [Move]) -> List<Move>? {
 pub fn orbit_of(point: Point, found: SpaceGroup) -> Int {
   var rotations = List<Matrix>(), total = matrix.zero
   for op in found.group.operations {
-    gap = gap_from_lattice(matrix.subtract(moved(point, op), point), found.group.centering)
-    if gap != matrix.zero { continue }
+    if step_under(op, point, found.group, tolerance) != matrix.zero { continue }
     rotations.push(op.rotation)
     translation = matrix.subtract(point, matrix.apply(op.rotation, point))
     total = matrix.add(total, matrix.divide(translation, twelfth))
@@ -157,9 +156,9 @@ pub fn comes_near(point_images: [Vector], other: Point, closed: Group) -> Bool {
     if are_images(point_images, point, closed) { result == has_position_near(point, other, closed) }
   }
 
-  point_images.any(
-    image => gap_from_lattice(matrix.subtract(image, other), closed.centering) is not none
-  )
+  point_images.any(image => {
+    gap_from_lattice(matrix.subtract(image, other), closed.centering, tolerance) is not none
+  })
 }
 
 // Whether another of a point's own positions is within 0.02 of it.
@@ -169,8 +168,7 @@ pub fn is_near_own_image(point: Point, closed: Group) -> Bool {
   }
 
   closed.operations.any(op => {
-    step = matrix.subtract(moved(point, op), point)
-    gap_from_lattice(step, closed.centering, near_miss_distance) is some(gap) and gap != matrix.zero
+    step_under(op, point, closed, near_miss_distance) is some(step) and step != matrix.zero
   })
 }
 
@@ -183,10 +181,15 @@ fn moved(point: Point, op: Operation) -> Vector {
 // Lattice vectors are in twelfths, so at most one is within this distance of any vector.
 type Reach = Int where 0 <= it < twelfth / 2
 
+// Returns how far `op` moves a point, give or take a lattice vector, if that's within `reach`.
+inline fn step_under(op: Operation, point: Point, closed: Group, reach: Reach) -> Vector? {
+  gap_from_lattice(matrix.subtract(moved(point, op), point), closed.centering, reach)
+}
+
 // Returns what's left of `v` without a lattice vector, if that's within `reach`. It's inline so
 // that `reach` is a constant in the search for shared sites, which takes most of a large check's
 // time.
-inline fn gap_from_lattice(v: Vector, centering: Centering, reach: Reach = tolerance) -> Vector? {
+inline fn gap_from_lattice(v: Vector, centering: Centering, reach: Reach) -> Vector? {
   claim (result is not none) == is_near_lattice(exact.vector(v), centering, reach)
   claim if result is some(gap) {
     (gap == matrix.zero) == is_near_lattice(exact.vector(v), centering, 0)
