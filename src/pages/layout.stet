@@ -15,6 +15,11 @@ pub fn for_anyone(status: u16, title: Str, content: Html) -> Response {
   document(status, title, "", content)
 }
 
+// For a request that failed, and has no page of its own to come back on.
+pub fn failure_page(status: u16, content: Html) -> Response {
+  for_anyone(status, "That didn't work", content)
+}
+
 pub fn for_member(title: Str, content: Html, status: u16 = 200) -> Response {
   sign_out: Html = `<form method="post" action="/app/logout"><button>Sign out</button></form>`
   document(status, title, sign_out, content)
@@ -33,8 +38,10 @@ pub fn live(content: Html) -> Html {
 // has it, and never draws it again.
 pub fn kept(content: Html) -> Html { "<section id=\"kept\">{content}</section>" }
 
-// This takes the focus, which scrolls the page to it.
-pub fn refusal(message: Str) -> Html {
+pub fn reason(message: Str) -> Html { "<p class=\"rejected\">{message}</p>" }
+
+// For a reason that's far down its page. Taking the focus scrolls the page to it.
+pub fn focused_reason(message: Str) -> Html {
   """
     <p class="rejected" tabindex="-1" autofocus>{message}</p>
     """

@@ -8,6 +8,7 @@ import /src/operation { GeneratorSet }
 import /src/sets
 import /src/state { database }
 import /src/triplet
+import ./forms
 import ./layout
 
 pub fn add_routes(edit router: http.Router<Text>) { router.write("POST /app/sets", create) }
@@ -34,17 +35,13 @@ fn form(typed: SetForm) -> Html {
 }
 
 fn create(caller: SignedIn<Text>, request: Request, posted: SetForm) -> Response {
-  save(caller, request, posted) catch failure {
-    if failure.status >= 500 { Log.line("a form's set wasn't saved: {failure}") }
-    layout.for_anyone(
-      failure.status,
-      "That didn't work",
-      """
-        <p class="rejected">{failure.public_message()}</p>
-        {form(posted)}
-        """,
-    )
-  }
+  forms.attempt(
+    "a form's set wasn't saved",
+    () => save(caller, request, posted),
+    (status, why) => {
+      layout.failure_page(status, "{layout.reason(why)}\n{form(posted)}")
+    },
+  )
 }
 
 fn save(caller: SignedIn<Text>, request: Request, posted: SetForm) -> Response {

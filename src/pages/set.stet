@@ -5,12 +5,12 @@ import server/verbs { Verbs }
 import /src/access
 import /src/checks
 import /src/names
-import /src/refusal
 import /src/replies { GroupReply, OrbitReply, SetReply }
 import /src/sets
 import /src/state { database }
 import /src/triplet
 import ./check
+import ./forms
 import ./layout
 import ./new_copy { CopyForm }
 
@@ -42,8 +42,8 @@ fn set_page(
     set = replies.of_set(id, access.submission(state, access.viewer_for(caller), id))
     generators = set.generators.map(triplet.format_operation)
     centering = set.centering.map(triplet.format_translation)
-    forms: Html = "{box}{copy_form else new_copy.blank_section(id)}"
-    forms_if_closed: Html = if set.group is none { "" } else { layout.kept(forms) }
+    both: Html = "{box}{copy_form else new_copy.blank_section(id)}"
+    forms_if_closed: Html = if set.group is none { "" } else { layout.kept(both) }
     layout.for_member(
       names.shown(set.name),
       """
@@ -69,40 +69,47 @@ fn check_atoms(
   id: Str,
   posted: AtomsForm,
 ) {
-  {
-    if posted.download {
-      return checks.send_cell(caller, edit out, request, id, posted.atoms)
-    }
+  page = forms.attempt<Response?>(
+    "a form's atoms weren't checked",
+    () => {
+      if posted.download {
+        checks.send_cell(caller, edit out, request, id, posted.atoms)
+        return none
+      }
 
-    tables = check.tables(checks.answer(caller, request, id, posted.atoms))
-    out.send(set_page(caller, request, id, 200, check.section(id, posted.atoms, tables)))
-  } catch failure {
-    if failure.status >= 500 { Log.line("a form's atoms weren't checked: {failure}") }
-    box = check.section(id, posted.atoms, layout.refusal(refusal.message(failure)))
+      tables = check.tables(checks.answer(caller, request, id, posted.atoms))
+      set_page(caller, request, id, 200, check.section(id, posted.atoms, tables))
+    },
+    (status, why) => {
+      box = check.section(id, posted.atoms, layout.focused_reason(why))
 
-    // The text comes back even if the set has been deleted.
-    out.send(set_page(caller, request, id, failure.status, box) catch _ {
-      layout.for_anyone(failure.status, "That didn't work", box)
-    })
-  }
+      // The text comes back even if the set has been deleted.
+      set_page(caller, request, id, status, box) catch _ { layout.failure_page(status, box) }
+    },
+  )
+
+  if page is some(response) { out.send(response) }
 }
 
 fn create_copy(caller: SignedIn<Text>, request: Request, id: Str, posted: CopyForm) -> Response {
-  {
-    name = names.from_form(posted.name)
-    database.write(request, caller, (state, tx) => {
-      (copy_id, _) = sets.add_copy(edit state, edit tx, id, name, posted.origin)
-      http.redirect("/app/sets/{copy_id}")
-    })
-  } catch failure {
-    if failure.status >= 500 { Log.line("a form's copy wasn't saved: {failure}") }
-    form = new_copy.section(id, posted, layout.refusal(failure.public_message()))
+  forms.attempt(
+    "a form's copy wasn't saved",
+    () => {
+      name = names.from_form(posted.name)
+      database.write(request, caller, (state, tx) => {
+        (copy_id, _) = sets.add_copy(edit state, edit tx, id, name, posted.origin)
+        http.redirect("/app/sets/{copy_id}")
+      })
+    },
+    (status, why) => {
+      form = new_copy.section(id, posted, layout.focused_reason(why))
 
-    // What was typed comes back even if the set has been deleted.
-    set_page(caller, request, id, failure.status, check.section(id, "", ""), form) catch _ {
-      layout.for_anyone(failure.status, "That didn't work", form)
-    }
-  }
+      // What was typed comes back even if the set has been deleted.
+      set_page(caller, request, id, status, check.section(id, "", ""), form) catch _ {
+        layout.failure_page(status, form)
+      }
+    },
+  )
 }
 
 fn delete(caller: SignedIn<Text>, request: Request, id: Str) -> Response {

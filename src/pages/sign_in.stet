@@ -55,14 +55,10 @@ pub fn error_page(failure: error.Error) -> Response {
     return layout.for_anyone(401, "Space groups from their generators", "{note}{forms()}")
   }
 
-  layout.for_anyone(
-    failure.status,
-    "That didn't work",
-    """
-      <p class="rejected">{failure.public_message()}</p>
-      <p>Go back to try again, or see <a href="/">your sets</a>.</p>
-      """,
-  )
+  layout.failure_page(failure.status, """
+    {layout.reason(failure.public_message())}
+    <p>Go back to try again, or see <a href="/">your sets</a>.</p>
+    """)
 }
 
 fn forms() -> Html {
