@@ -19,9 +19,11 @@ import ./access
 import ./accounts
 import ./checks
 import ./closing { Closures, Unsaved }
+import ./pages/check as check_page
 import ./pages/compare as compare_page
 import ./pages/home as home_page
 import ./pages/layout
+import ./pages/new_copy as new_copy_page
 import ./pages/new_set as new_set_page
 import ./pages/set as set_page
 import ./pages/sign_in as sign_in_page
@@ -51,6 +53,8 @@ fn add_routes(edit router: http.Router<Text>, limits: closing.Limits) {
   home_page.add_routes(edit router)
   new_set_page.add_routes(edit router)
   set_page.add_routes(edit router)
+  check_page.add_routes(edit router)
+  new_copy_page.add_routes(edit router)
   compare_page.add_routes(edit router)
   closing.add_tasks(edit router, limits)
   router.health("/healthz", () => true)

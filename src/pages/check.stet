@@ -1,11 +1,25 @@
 // The box in which a structure's atoms are pasted, and what a check says about them.
 import markup
+import server/http { Request, Response, SignedIn }
+import server/verbs { Verbs }
+import /src/checks
 import /src/replies { AtomReply, CheckReply }
+import ./forms
 import ./layout
+import ./set as set_page
 
-// `outcome` is the answer or the refusal. The form is posted to the set's own page, so that the
-// address is still one that can be redrawn.
-pub fn section(id: Str, typed: Str, outcome: Html) -> Html {
+// The form is posted to the set's own page, so that the address is still one that can be redrawn.
+pub fn add_routes(edit router: http.Router<Text>) {
+  router.with(checks.options, group => group.stream("POST /app/sets/:id", check_atoms))
+}
+
+// `download` is sent by the button for that.
+data AtomsForm is http.Form { atoms: Text, download: Bool }
+
+pub fn blank_form(id: Str) -> Html { form(id, "", "") }
+
+// `outcome` is the answer, or the reason that there's none.
+fn form(id: Str, typed: Str, outcome: Html) -> Html {
   """
     <h2>Check a structure</h2>
     <form method="post" action="/app/sets/{id}">
@@ -19,15 +33,51 @@ pub fn section(id: Str, typed: Str, outcome: Html) -> Html {
     """
 }
 
+fn check_atoms(
+  caller: SignedIn<Text>,
+  edit out: http.Stream,
+  request: Request,
+  id: Str,
+  posted: AtomsForm,
+) {
+  page = forms.attempt(
+    "a form's atoms weren't checked",
+    () => answer(caller, edit out, request, id, posted),
+    (status, why) => {
+      refused = form(id, posted.atoms, layout.focused_reason(why))
+      set_page.draw_refused(caller, request, id, status, :atoms(refused))
+    },
+  )
+
+  if page is some(response) { out.send(response) }
+}
+
+// Returns the page with the answer, or none if the cell has been sent as a download.
+fn answer(
+  caller: SignedIn<Text>,
+  edit out: http.Stream,
+  request: Request,
+  id: Str,
+  posted: AtomsForm,
+) -> Response? {
+  if posted.download {
+    checks.send_cell(caller, edit out, request, id, posted.atoms)
+    return none
+  }
+
+  answered = form(id, posted.atoms, tables(checks.answer(caller, request, id, posted.atoms)))
+  set_page.draw(caller, request, id, 200, :atoms(answered))
+}
+
 // This takes the focus, which scrolls the page to it.
-pub fn tables(answer: CheckReply) -> Html {
+fn tables(reply: CheckReply) -> Html {
   var atoms = List<Html>(), contents = List<Html>()
-  for at, atom in answer.atoms { atoms.push(row(at + 1, atom, answer.atoms)) }
-  for entry in answer.contents {
+  for at, atom in reply.atoms { atoms.push(row(at + 1, atom, reply.atoms)) }
+  for entry in reply.contents {
     contents.push("<tr><td>{entry.element}</td><td>{entry.count}</td></tr>")
   }
 
-  left_out: Html = if answer.dummies is some(labels) {
+  left_out: Html = if reply.dummies is some(labels) {
     "<p>Left out as dummy atoms: {layout.codes(labels)}</p>"
   } else {
     ""

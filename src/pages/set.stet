@@ -3,47 +3,40 @@ import markup
 import server/http { Request, Response, SignedIn }
 import server/verbs { Verbs }
 import /src/access
-import /src/checks
 import /src/names
 import /src/replies { GroupReply, OrbitReply, SetReply }
 import /src/sets
 import /src/state { database }
 import /src/triplet
 import ./check
-import ./forms
 import ./layout
-import ./new_copy { CopyForm }
+import ./new_copy
 
 pub fn add_routes(edit router: http.Router<Text>) {
   router.read("GET /app/sets/:id", show)
-  router.with(checks.options, group => group.stream("POST /app/sets/:id", check_atoms))
   router.write("POST /app/sets/:id/delete", delete)
-  router.write("POST /app/sets/:id/copy", create_copy)
-
-  // A copy that's refused leaves the browser here, and live.js redraws a page from its address.
-  router.read("GET /app/sets/:id/copy", show)
 }
 
-fn show(caller: SignedIn<Text>, request: Request, id: Str) -> Response {
-  set_page(caller, request, id, 200, check.section(id, "", ""))
+pub fn show(caller: SignedIn<Text>, request: Request, id: Str) -> Response {
+  draw(caller, request, id, 200, none)
 }
 
-// Only a closed set's page has the `box` for atoms and the form for a copy, which is blank unless
-// it's given.
-fn set_page(
+// One of the page's forms as it was typed, with its answer or the reason that it was refused.
+pub type SentForm = atoms(Html) | new_copy(Html)
+
+// Only a closed set's page has forms. Each is blank unless it's the one that was `sent`.
+pub fn draw(
   caller: SignedIn<Text>,
   request: Request,
   id: Str,
   status: u16,
-  box: Html,
-  copy_form: Html? = none,
+  sent: SentForm?,
 ) -> Response {
   database.read(request, state => {
     set = replies.of_set(id, access.submission(state, access.viewer_for(caller), id))
     generators = set.generators.map(triplet.format_operation)
     centering = set.centering.map(triplet.format_translation)
-    both: Html = "{box}{copy_form else new_copy.blank_section(id)}"
-    forms_if_closed: Html = if set.group is none { "" } else { layout.kept(both) }
+    forms_if_closed: Html = if set.group is none { "" } else { layout.kept(both_forms(id, sent)) }
     layout.for_member(
       names.shown(set.name),
       """
@@ -59,57 +52,25 @@ fn set_page(
   })
 }
 
-// `download` is sent by the button for that.
-data AtomsForm is http.Form { atoms: Text, download: Bool }
-
-fn check_atoms(
+// If the set has been deleted, the form comes back by itself, so that what was typed isn't lost.
+pub fn draw_refused(
   caller: SignedIn<Text>,
-  edit out: http.Stream,
   request: Request,
   id: Str,
-  posted: AtomsForm,
-) {
-  page = forms.attempt<Response?>(
-    "a form's atoms weren't checked",
-    () => {
-      if posted.download {
-        checks.send_cell(caller, edit out, request, id, posted.atoms)
-        return none
-      }
-
-      tables = check.tables(checks.answer(caller, request, id, posted.atoms))
-      set_page(caller, request, id, 200, check.section(id, posted.atoms, tables))
-    },
-    (status, why) => {
-      box = check.section(id, posted.atoms, layout.focused_reason(why))
-
-      // The text comes back even if the set has been deleted.
-      set_page(caller, request, id, status, box) catch _ { layout.failure_page(status, box) }
-    },
-  )
-
-  if page is some(response) { out.send(response) }
+  status: u16,
+  sent: SentForm,
+) -> Response {
+  draw(caller, request, id, status, sent) catch _ {
+    match sent {
+      :atoms(form) | :new_copy(form) => layout.failure_page(status, form)
+    }
+  }
 }
 
-fn create_copy(caller: SignedIn<Text>, request: Request, id: Str, posted: CopyForm) -> Response {
-  forms.attempt(
-    "a form's copy wasn't saved",
-    () => {
-      name = names.from_form(posted.name)
-      database.write(request, caller, (state, tx) => {
-        (copy_id, _) = sets.add_copy(edit state, edit tx, id, name, posted.origin)
-        http.redirect("/app/sets/{copy_id}")
-      })
-    },
-    (status, why) => {
-      form = new_copy.section(id, posted, layout.focused_reason(why))
-
-      // What was typed comes back even if the set has been deleted.
-      set_page(caller, request, id, status, check.section(id, "", ""), form) catch _ {
-        layout.failure_page(status, form)
-      }
-    },
-  )
+fn both_forms(id: Str, sent: SentForm?) -> Html {
+  atoms_form = if sent is some(:atoms(form)) { form } else { check.blank_form(id) }
+  copy_form = if sent is some(:new_copy(form)) { form } else { new_copy.blank_form(id) }
+  "{atoms_form}{copy_form}"
 }
 
 fn delete(caller: SignedIn<Text>, request: Request, id: Str) -> Response {
