@@ -1,27 +1,23 @@
-import json
 import tasks
 import server/scenarios {
-  Reply, TestClient, anonymous, checkpoint, count_writes_containing, served_routes, start,
-  stored_rows, wait,
+  anonymous, checkpoint, count_writes_containing, served_routes, start, stored_rows, wait,
 }
-import ./scenes { sign_up, with_server }
+import ./scenes { is_refused, lab_code_of, post_fields, sign_up, with_server }
 
 with scenarios
 
-fn lab_code(member: TestClient) -> Text { member.get("/lab").text_at("code") }
-
 test "a member starts a lab, or joins one by its code" {
   with_server(() => {
-    code = lab_code(sign_up("ann"))
-    expect lab_code(sign_up("bo", code)) == code
-    expect lab_code(sign_up("cy")) != code
+    code = lab_code_of(sign_up("ann"))
+    expect lab_code_of(sign_up("bo", code)) == code
+    expect lab_code_of(sign_up("cy")) != code
   })
 }
 
 test "a wrong code makes no account" {
   with_server(() => {
     refused = scenes.join("ann", each("", "nope", "a".repeat(40_000)))
-    expect refused.status() == 400 and refused.text_at("error") == "unknown_lab"
+    expect is_refused(refused, 400, "unknown_lab")
     expect scenes.join("ann").status() == 201
   })
 }
@@ -29,7 +25,7 @@ test "a wrong code makes no account" {
 test "a lab lasts until its last member leaves" {
   with_server(() => {
     ann = sign_up("ann")
-    code = lab_code(ann)
+    code = lab_code_of(ann)
     bo = sign_up("bo", code)
     expect ann.delete("/me").status() == 204
     wait(5s)
@@ -43,7 +39,7 @@ test "a lab lasts until its last member leaves" {
 test "a join that races a lab's last member leaving gets that lab, or no account" {
   with_server(() => {
     ann = sign_up("ann")
-    code = lab_code(ann)
+    code = lab_code_of(ann)
     replies = simulate(only: [], () => tasks.map_index(4, at => {
       if at == 0 { ann.delete("/me") } else { scenes.join("bo{at}", code) }
     }))
@@ -51,7 +47,7 @@ test "a join that races a lab's last member leaving gets that lab, or no account
     expect replies[0].status() == 204
     for at in 1..4 {
       if replies[at].status() == 201 {
-        expect lab_code(anonymous().with_login(replies[at])) == code
+        expect lab_code_of(anonymous().with_login(replies[at])) == code
       } else {
         expect replies[at].text_at("error") == "unknown_lab" and log_in_status("bo{at}") == 401
       }
@@ -61,28 +57,6 @@ test "a join that races a lab's last member leaving gets that lab, or no account
 
 const secret = "quartz-1912"
 
-// Posts the fields that aren't none, as a form or as JSON.
-fn post(path: Str, fields: [(Str, Str?)], as_form: Bool) -> Reply {
-  var pairs = List<Text>(), object = json.object()
-  for (field, value) in fields {
-    text = value else continue
-    pairs.push("{field}={text.percent_encode()}")
-    object = object.put(field, text)
-  }
-
-  if as_form { return anonymous().post(path, pairs.join("&"), :form) }
-  anonymous().post(path, object.finish())
-}
-
-fn join_at(path: Str, name: Str, invite: Str?, code: Str? = none) -> Reply {
-  password = "{name} password"
-  post(
-    path,
-    [("name", name), ("password", password), ("invite", invite), ("lab_code", code)],
-    as_form: path.starts_with("/app/"),
-  )
-}
-
 fn log_in_status(name: Str) -> Int {
   anonymous().post("/login", "name={name}&password={name}+password", :form).status()
 }
@@ -91,49 +65,59 @@ test "while INVITE is set, starting a lab needs it" {
   with_server(() => {
     start(["INVITE={secret}"])
     for invite in [none, some("quartz-191")] {
-      refused = join_at("/join", "ann", invite)
-      expect refused.status() == 403 and refused.text_at("error") == "invite_needed"
-      expect join_at("/app/join", "ann", invite).status() == 403
+      refused = scenes.join("ann", invite: invite)
+      expect is_refused(refused, 403, "invite_needed")
+      expect scenes.join("ann", invite: invite, by_form: true).status() == 403
     }
 
     expect log_in_status("ann") == 401
-    expect join_at("/join", "ann", secret).status() == 201
+    expect scenes.join("ann", invite: secret).status() == 201
   })
 }
 
 test "a lab's code needs no invite, and members outlast a change of INVITE" {
   with_server(() => {
     start(["INVITE={secret}"])
-    code = lab_code(anonymous().with_login(join_at("/join", "ann", secret)))
-    joined = join_at("/join", "bo", "wrong", code)
-    expect joined.status() == 201 and lab_code(anonymous().with_login(joined)) == code
-    refused = join_at("/join", "cy", secret, "zz")
-    expect refused.status() == 400 and refused.text_at("error") == "unknown_lab"
+    code = lab_code_of(anonymous().with_login(scenes.join("ann", invite: secret)))
+    joined = scenes.join("bo", code, invite: "wrong")
+    expect joined.status() == 201 and lab_code_of(anonymous().with_login(joined)) == code
+    refused = scenes.join("cy", "zz", invite: secret)
+    expect is_refused(refused, 400, "unknown_lab")
 
     start(["INVITE=other"])
     expect log_in_status("ann") == 200 and log_in_status("bo") == 200
-    expect lab_code(anonymous().with_login(joined)) == code
-    expect join_at("/join", "cy", secret).status() == 403
+    expect lab_code_of(anonymous().with_login(joined)) == code
+    expect scenes.join("cy", invite: secret).status() == 403
 
     start(["INVITE="])
-    expect join_at("/join", "cy", none).status() == 201
+    expect scenes.join("cy").status() == 201
+  })
+}
+
+test "a code or an invite that's null is as if it were left out" {
+  with_server(() => {
+    body = `{"name":"ann","password":"ann password","lab_code":null,"invite":null}`
+    start(["INVITE={secret}"])
+    expect is_refused(anonymous().post("/join", body), 403, "invite_needed")
+    start(["INVITE="])
+    expect anonymous().post("/join", body).status() == 201
   })
 }
 
 test "a made-up lab code is refused as that, even with a member's name" {
   with_server(() => {
     start(["INVITE={secret}"])
-    code = lab_code(sign_up("ann", invite: secret))
+    code = lab_code_of(sign_up("ann", invite: secret))
     invite: Str? = each(none, "wrong", secret)
     for name in ["ann", "nobody"] {
-      refused = join_at("/join", name, invite, "zz")
-      expect refused.status() == 400 and refused.text_at("error") == "unknown_lab"
-      page = join_at("/app/join", name, invite, "zz")
+      refused = scenes.join(name, "zz", invite: invite)
+      expect is_refused(refused, 400, "unknown_lab")
+      page = scenes.join(name, "zz", invite: invite, by_form: true)
       expect page.status() == 400 and page.contains("No lab has that code.")
     }
 
-    taken = join_at("/join", "ann", invite, code)
-    expect taken.status() == 409 and taken.text_at("error") == "taken"
+    taken = scenes.join("ann", code, invite: invite)
+    expect is_refused(taken, 409, "taken")
   })
 }
 
@@ -152,19 +136,19 @@ test "the form ignores blanks around the invite, and the JSON route doesn't" {
     padded = " \t{secret}\u{a0} "
     (setting, sent) = each((secret, padded[..]), (padded[..], secret))
     start(["INVITE={setting}"])
-    expect join_at("/join", "ann", sent).status() == 403
-    expect join_at("/app/join", "ann", sent).status() == 303
-    expect join_at("/join", "bo", setting).status() == 201
+    expect scenes.join("ann", invite: sent).status() == 403
+    expect scenes.join("ann", invite: sent, by_form: true).status() == 303
+    expect scenes.join("bo", invite: setting).status() == 201
   })
 }
 
 test "the form ignores blanks around a lab's code, and the JSON route doesn't" {
   with_server(() => {
-    code = lab_code(sign_up("ann"))
-    refused = join_at("/join", "bo", none, " {code} ")
-    expect refused.status() == 400 and refused.text_at("error") == "unknown_lab"
-    expect join_at("/app/join", "bo", none, " {code} ").status() == 303
-    expect lab_code(scenes.log_in("bo")) == code
+    code = lab_code_of(sign_up("ann"))
+    refused = scenes.join("bo", " {code} ")
+    expect is_refused(refused, 400, "unknown_lab")
+    expect scenes.join("bo", " {code} ", by_form: true).status() == 303
+    expect lab_code_of(scenes.log_in("bo")) == code
   })
 }
 
@@ -184,7 +168,12 @@ test "no route gives a stranger an account or the secret" {
 
     for (method, path) in served_routes() {
       for as_form in [false, true] {
-        reply = if method == "GET" { anonymous().get(path) } else { post(path, fields, as_form) }
+        reply = if method == "GET" {
+          anonymous().get(path)
+        } else {
+          post_fields(path, fields, as_form)
+        }
+
         expect not reply.contains(secret)
       }
     }
@@ -198,7 +187,7 @@ test "no route gives a stranger an account or the secret" {
 test "no route tells a stranger whether a name is a member's" {
   with_server(() => {
     start(["INVITE={secret}"])
-    real_code = lab_code(sign_up("ann", invite: secret))
+    real_code = lab_code_of(sign_up("ann", invite: secret))
     invite: Str? = each(none, "", "quartz")
     code: Str? = each(none, "", " ", "zz", real_code[..31], "{real_code}0")
     password = each("a good password", "weak")
@@ -212,7 +201,7 @@ test "no route tells a stranger whether a name is a member's" {
             ("invite", invite),
             ("lab_code", code),
           ]
-          post(path, fields, as_form)
+          post_fields(path, fields, as_form)
         }) else panic("there are two names")
 
         expect member.status() == other.status() and member.body == other.body
@@ -223,16 +212,16 @@ test "no route tells a stranger whether a name is a member's" {
 
 test "a join is let in by a lab's code, or without one by the invite, if there is one" {
   with_server(() => {
-    ann_code = lab_code(sign_up("ann"))
+    ann_code = lab_code_of(sign_up("ann"))
     is_set = each(true, false)
     if is_set { start(["INVITE={secret}"]) }
 
     since = checkpoint()
-    (path, joined) = each(("/join", 201), ("/app/join", 303))
+    (by_form, joined) = each((false, 201), (true, 303))
     invite: Str? = each(none, "", "wrong", secret)
     code: Str? = each(none, "zz", ann_code)
     name = each("bo", "ann")
-    reply = join_at(path, name, invite, code)
+    reply = scenes.join(name, code, invite, by_form)
 
     is_stranger = is_set and code is none and invite != secret
     expected = if is_stranger {

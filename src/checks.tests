@@ -6,7 +6,8 @@ import ./samples {
   spinel_group,
 }
 import ./scenes {
-  atoms_body, c2_over_c, post_and_wait, post_triplets, sign_up, stray_glide, with_server,
+  atoms_body, c2_over_c, is_refused, lab_code_of, post_and_wait, post_triplets, sign_up,
+  stray_glide, with_server,
 }
 
 with scenarios
@@ -34,10 +35,6 @@ fn sites(reply: Reply) -> List<Text> {
 
 fn orbits(reply: Reply) -> List<Int> {
   List.filled_by(reply.int_at("atoms.size"), at => reply.int_at("atoms.{at}.orbit"))
-}
-
-fn is_refused(reply: Reply, status: u16, code: Str) -> Bool {
-  reply.status() == status and reply.text_at("error") == code
 }
 
 test "each of spinel's atoms gets its orbit" {
@@ -436,7 +433,7 @@ test "a dummy needs a label, a whole row and one flag, and counts toward the lim
 test "only a set's owner may check against it, and only once it's closed" {
   with_server(() => {
     ann = sign_up("ann")
-    bo = sign_up("bo", ann.get("/lab").text_at("code"))
+    bo = sign_up("bo", lab_code_of(ann))
     (closed, rejected) = (post_and_wait(ann, c2_over_c), post_and_wait(ann, stray_glide))
     set_disk_fault(:slow(3s))
     queued = ann.post("/sets", c2_over_c).text_at("id")
@@ -478,7 +475,7 @@ test "a check stores nothing and sends no event, and works while the disk is ful
 test "checks that come at once each get their own answer, and a refused one gives its turn back" {
   with_server(() => {
     ann = sign_up("ann")
-    members = [ann, sign_up("bo", ann.get("/lab").text_at("code")), sign_up("cy")]
+    members = [ann, sign_up("bo", lab_code_of(ann)), sign_up("cy")]
     ids = members.map(member => post_and_wait(member, c2_over_c))
     replies = simulate(only: [], () => tasks.map_index(12, at => {
       text = if at < 6 { "Atom{at} 0 0" } else { "Atom{at} 0 0 0" }

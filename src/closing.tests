@@ -2,7 +2,7 @@ import sim
 import tasks
 import server/scenarios { Reply, TestClient, becomes_true, power_loss, set_disk_fault, start, wait }
 import ./scenes {
-  c2_over_c, post_and_wait, sign_up, status_of, stray_glide, with_limits, with_server,
+  c2_over_c, lab_code_of, post_and_wait, sign_up, status_of, stray_glide, with_limits, with_server,
 }
 
 with scenarios
@@ -44,7 +44,7 @@ test "a stray translation is rejected, and no group is stored" {
 // Work takes no simulated time, so a slow disk is what keeps the workers busy here.
 test "a class that posts fifty sets doesn't stall a researcher's one" {
   with_server(() => {
-    code = sign_up("teacher").get("/lab").text_at("code")
+    code = lab_code_of(sign_up("teacher"))
     students = List.filled_by(25, i => sign_up("student{i}", code))
     researcher = sign_up("researcher")
 

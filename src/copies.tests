@@ -6,8 +6,8 @@ import server/scenarios {
 }
 import ./samples { bad_origins, set_of, spinel_group, spinel_in_origin_1 }
 import ./scenes {
-  atoms_body, c2_over_c, copy_body, post_and_wait, post_triplets, sign_up, status_of, stray_glide,
-  with_server,
+  atoms_body, c2_over_c, copy_body, is_refused, lab_code_of, post_and_wait, post_triplets, sign_up,
+  status_of, stray_glide, with_server,
 }
 
 with scenarios
@@ -41,10 +41,6 @@ fn spinel_counts(member: TestClient, id: Str) -> List<Text> {
   List.filled_by(reply.int_at("contents.size"), at => {
     "{reply.text_at("contents.{at}.element")} {reply.text_at("contents.{at}.count")}"
   })
-}
-
-fn is_refused(reply: Reply, status: u16, code: Str) -> Bool {
-  reply.status() == status and reply.text_at("error") == code
 }
 
 test "spinel's atoms count the right way round against Fd-3m's copy in their own origin" {
@@ -153,7 +149,7 @@ test "a bad origin or name is refused, and nothing is stored" {
 test "only its owner can copy a set, and only if it's closed" {
   with_server(() => {
     ann = sign_up("ann")
-    bo = sign_up("bo", ann.get("/lab").text_at("code"))
+    bo = sign_up("bo", lab_code_of(ann))
     (id, rejected) = (post_and_wait(ann, c2_over_c), post_and_wait(ann, stray_glide))
     for origin in ["0,0,0", "1/4,0"] {
       expect send(bo, id, origin).status() == 404 and send(bo, rejected, origin).status() == 404

@@ -4,7 +4,8 @@ import ./samples {
   spinel_group, spinel_in_origin_1,
 }
 import ./scenes {
-  atoms_body, c2_over_c, post_and_wait, post_triplets, sign_up, stray_glide, with_server,
+  atoms_body, c2_over_c, lab_code_of, paste, post_and_wait, post_triplets, set_form, sign_up,
+  stray_glide, with_server,
 }
 
 with scenarios
@@ -13,7 +14,7 @@ fn browser() -> BrowserClient { anonymous().with_cookies() }
 
 test "a visitor joins a lab, signs out and signs in again" {
   with_server(() => {
-    code = sign_up("ann").get("/lab").text_at("code")
+    code = lab_code_of(sign_up("ann"))
     var bo = browser()
     expect bo.get("/").contains("/app/join")
     expect bo.post("/app/join", "name=bo&password=bo+password&lab_code=no")
@@ -94,10 +95,6 @@ test "two groups of which neither contains the other are shown with what they sh
   })
 }
 
-fn set_form(generators: Str, centering: Str) -> Text {
-  "name=a&generators={generators.percent_encode()}&centering={centering.percent_encode()}"
-}
-
 test "a set is posted as triplets" {
   with_server(() => {
     var ann = browser()
@@ -113,18 +110,10 @@ test "a set is posted as triplets" {
   })
 }
 
-// Posts the form, and returns the set's JSON once it has its answer.
-fn pasted(member: TestClient, generators: [Str], centering: Str = "") -> Reply {
-  reply = member.post("/app/sets", set_form(generators.join("\r\n"), centering), :form)
-  expect reply.status() == 303
-  wait(1s)
-  member.get(reply.header("location").trim_prefix("/app"))
-}
-
 test "a structure file's lines are pasted with their row numbers, quotes and decimals" {
   with_server(() => {
     lines: [Str] = ["1 x,y,z", "2 '-x, y+1/2, -z+1/2'", `3 "-x,-y,-z"`, "4 x,0.5-y,.5+z"]
-    set = pasted(sign_up("ann"), lines)
+    set = paste(sign_up("ann"), lines)
     expect [0, 1, 2, 3].map(at => set.json_at("generators.{at}.translation"))
       == ["[0,0,0]", "[0,6,6]", "[0,0,0]", "[0,6,6]"]
     expect set.int_at("group.order") == 4 and set.text_at("group.point_group") == "2/m"
@@ -135,9 +124,9 @@ test "a structure file's lines are pasted with their row numbers, quotes and dec
 test "a centering vector may have quotes and decimals, but no row number" {
   with_server(() => {
     ann = sign_up("ann")
-    set = pasted(ann, ["-x,y,1/2-z", "-x,-y,-z"], `"0.5, 0.5, 0"`)
+    set = paste(ann, ["-x,y,1/2-z", "-x,-y,-z"], `"0.5, 0.5, 0"`)
     expect set.int_at("group.order") == 8 and set.int_at("group.orbits.size") == 6
-    expect pasted(ann, [], "0 , 1/2 , 1/2").json_at("centering") == "[[0,6,6]]"
+    expect paste(ann, [], "0 , 1/2 , 1/2").json_at("centering") == "[[0,6,6]]"
     expect ann.post("/app/sets", set_form("", "1 1/2,1/2,0"), :form).status() == 400
   })
 }
@@ -153,7 +142,7 @@ test "a decimal that's within 0.001 of a twelfth is stored as that" {
       ("-x,-y,z+0.9999", "[0,0,0]"),
       ("-X, 0.5+Y, -Z", "[0,6,0]"),
     ] {
-      expect pasted(ann, [line]).json_at("generators.0.translation") == stored
+      expect paste(ann, [line]).json_at("generators.0.translation") == stored
     }
   })
 }
@@ -174,15 +163,15 @@ test "any other decimal, or a line that begins with a word, comes back as it was
 test "a row number isn't a factor, and doesn't number a generator" {
   with_server(() => {
     ann = sign_up("ann")
-    stray = pasted(ann, ["7 x,y,z", "9 x+0.5,y+0.5,z"])
+    stray = paste(ann, ["7 x,y,z", "9 x+0.5,y+0.5,z"])
     expect stray.json_at("rejection.translation") == "[6,6,0]"
     expect stray.text_at("rejection.product") == "g2"
     expect ann.post("/app/sets", set_form("7 x,y,z\n9 x,y", ""), :form)
       .contains("Generator 2 isn't")
 
-    mirror = pasted(ann, ["2 x,-y,z"])
+    mirror = paste(ann, ["2 x,-y,z"])
     expect mirror.json_at("generators.0.rotation") == "[[1,0,0],[0,-1,0],[0,0,1]]"
-    expect pasted(ann, ["2x+3y,-x-2y,z"]).json_at("generators.0.rotation.0") == "[2,3,0]"
+    expect paste(ann, ["2x+3y,-x-2y,z"]).json_at("generators.0.rotation.0") == "[2,3,0]"
   })
 }
 
@@ -190,7 +179,7 @@ test "a generator's number may be large or apart from its sign, but has no uncer
   with_server(() => {
     ann = sign_up("ann")
     for line in ["-x,-y,-z+1002/4", "-x,-y,-z+ 1/2"] {
-      expect pasted(ann, [line]).json_at("generators.0.translation") == "[0,0,6]"
+      expect paste(ann, [line]).json_at("generators.0.translation") == "[0,0,6]"
     }
 
     expect ann.post("/app/sets", set_form("-x,-y,-z+0.5(1)", ""), :form).status() == 400
@@ -200,7 +189,7 @@ test "a generator's number may be large or apart from its sign, but has no uncer
 test "the form for a set ends no line at CR alone, counts no blank line and has no comments" {
   with_server(() => {
     ann = sign_up("ann")
-    expect pasted(ann, ["-x,\ry,-z"]).int_at("group.order") == 2
+    expect paste(ann, ["-x,\ry,-z"]).int_at("group.order") == 2
     for (generators, number) in [("-x,y,-z\r-x,-y,-z", 1), ("\n\n-x,y,-z\n\n# note", 2)] {
       page = ann.post("/app/sets", set_form(generators, ""), :form)
       expect page.status() == 400 and page.contains("Generator {number} isn't")
@@ -393,7 +382,7 @@ test "atoms that are refused come back as they were typed, from either button" {
 test "only a closed set has the box, and only its owner may use it" {
   with_server(() => {
     ann = sign_up("ann")
-    bo = sign_up("bo", ann.get("/lab").text_at("code"))
+    bo = sign_up("bo", lab_code_of(ann))
     (id, rejected) = (post_and_wait(ann, c2_over_c), post_and_wait(ann, stray_glide))
     button = each(buttons)
     expect box_of(ann.get("/app/sets/{rejected}")) is none
@@ -488,7 +477,7 @@ test "a copy that's refused comes back as it was typed, with the reason" {
 test "only a closed set has the form for a copy, and only its owner may use it" {
   with_server(() => {
     ann = sign_up("ann")
-    bo = sign_up("bo", ann.get("/lab").text_at("code"))
+    bo = sign_up("bo", lab_code_of(ann))
     (id, rejected) = (post_and_wait(ann, c2_over_c), post_and_wait(ann, stray_glide))
     expect copy_fields(ann.get("/app/sets/{rejected}")).is_empty()
     expect post_copy(ann, rejected, "a", "0,0,0").status() == 409

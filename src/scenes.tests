@@ -22,13 +22,26 @@ fn main() {
 
 fn setting(name: Literal) -> Int { Env.get(name)?.to_int() else panic("with_limits sets it") }
 
-pub fn join(name: Str, lab_code: Str? = none, invite: Str? = none) -> Reply {
-  body = json.object()
-    .put("name", name)
-    .put("password", "{name} password")
-    .put("lab_code", lab_code)
-    .put("invite", invite)
-  anonymous().post("/join", body.finish())
+// Posts the fields that aren't none as a stranger, in a form or in JSON.
+pub fn post_fields(path: Str, fields: [(Str, Str?)], as_form: Bool) -> Reply {
+  var pairs = List<Text>(), object = json.object()
+  for (field, value) in fields {
+    text = value else continue
+    pairs.push("{field}={text.percent_encode()}")
+    object = object.put(field, text)
+  }
+
+  if as_form { return anonymous().post(path, pairs.join("&"), :form) }
+  anonymous().post(path, object.finish())
+}
+
+pub fn join(name: Str, lab_code: Str? = none, invite: Str? = none, by_form: Bool = false) -> Reply {
+  password = "{name} password"
+  post_fields(
+    if by_form { "/app/join" } else { "/join" },
+    [("name", name), ("password", password), ("invite", invite), ("lab_code", lab_code)],
+    by_form,
+  )
 }
 
 pub fn sign_up(name: Str, lab_code: Str? = none, invite: Str? = none) -> TestClient {
@@ -38,6 +51,12 @@ pub fn sign_up(name: Str, lab_code: Str? = none, invite: Str? = none) -> TestCli
 pub fn log_in(name: Str) -> TestClient {
   as_user(name)
     .with_login(anonymous().post("/login", "name={name}&password={name}+password", :form))
+}
+
+pub fn lab_code_of(member: TestClient) -> Text { member.get("/lab").text_at("code") }
+
+pub fn is_refused(reply: Reply, status: u16, code: Str) -> Bool {
+  reply.status() == status and reply.text_at("error") == code
 }
 
 pub const c2_over_c = `{"name":"C2/c","centering":[[6,6,0]],"generators":[`
@@ -58,14 +77,22 @@ pub fn post_and_wait(member: TestClient, body: Str) -> Text {
   id
 }
 
-// Posts the form with triplets that have spaces between them, and returns the set's id once it has
-// its answer.
-pub fn post_triplets(member: TestClient, generators: Str, centering: Str = "") -> Text {
-  lines = [generators, centering].map(text => text.replace(" ", "\n").percent_encode())
-  reply = member.post("/app/sets", "name=a&generators={lines[0]}&centering={lines[1]}", :form)
+pub fn set_form(generators: Str, centering: Str) -> Text {
+  "name=a&generators={generators.percent_encode()}&centering={centering.percent_encode()}"
+}
+
+// Posts the form with these lines, and returns the set's JSON once it has its answer.
+pub fn paste(member: TestClient, generators: [Str], centering: Str = "") -> Reply {
+  reply = member.post("/app/sets", set_form(generators.join("\r\n"), centering), :form)
+  expect reply.status() == 303
   id = reply.header("location").trim_prefix("/app/sets/")
   expect becomes_true(1s, () => status_of(member, id) != "queued")
-  id
+  member.get("/sets/{id}")
+}
+
+// Pastes triplets that have spaces between them, and returns the set's id.
+pub fn post_triplets(member: TestClient, generators: Str, centering: Str = "") -> Text {
+  paste(member, generators.words().list(), centering.replace(" ", "\n")).text_at("id")
 }
 
 pub fn atoms_body(text: Str) -> Text { json.object().put("atoms", text).finish() }

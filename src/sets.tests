@@ -1,6 +1,8 @@
 import tasks
 import server/scenarios { anonymous, kill, set_disk_fault, start, stored_rows, wait }
-import ./scenes { c2_over_c, post_and_wait, sign_up, stray_glide, with_server }
+import ./scenes {
+  c2_over_c, is_refused, lab_code_of, post_and_wait, sign_up, stray_glide, with_server,
+}
 
 with scenarios
 
@@ -73,7 +75,7 @@ test "a member's sets are listed in pages, newest first" {
 test "a lab mate can't see or delete a member's set" {
   with_server(() => {
     ann = sign_up("ann")
-    bo = sign_up("bo", ann.get("/lab").text_at("code"))
+    bo = sign_up("bo", lab_code_of(ann))
     id = post_and_wait(ann, c2_over_c)
     expect bo.get("/sets").int_at("sets.size") == 0
     expect bo.get("/sets/{id}").status() == 404 and bo.delete("/sets/{id}").status() == 404
@@ -107,7 +109,7 @@ test "a group's orbit table is downloaded as CSV, and a rejected set has none" {
     expect lines[2] == `4,2,2,"0,y,1/4","0,y,1/4 0,-y,3/4","0,0,0 1/2,1/2,0"`
 
     refused = ann.get("/sets/{post_and_wait(ann, stray_glide)}/orbits.csv")
-    expect refused.status() == 409 and refused.text_at("error") == "not_closed"
+    expect is_refused(refused, 409, "not_closed")
   })
 }
 
