@@ -2,8 +2,8 @@ import json
 import tasks
 import server/scenarios { Reply, TestClient, anonymous, set_disk_fault }
 import ./samples {
-  face_centered, flagged_loop, loop_head, mixed_site, quartz, quartz_group, rock_salt_group, spinel,
-  spinel_group,
+  face_centered, finest_centering, flagged_loop, loop_head, mixed_site, quartz, quartz_group,
+  rock_salt_group, spinel, spinel_group, two_faces,
 }
 import ./scenes {
   atoms_body, c2_over_c, is_refused, lab_code_of, post_and_wait, post_triplets, sign_up,
@@ -270,7 +270,7 @@ test "a comment ends with its line, whether that's at CR, LF or CR LF" {
   ending = each("\r", "\n", "\r\n")
   with_server(() => {
     ann = sign_up("ann")
-    id = post_triplets(ann, rock_salt_group, "0,1/2,1/2 1/2,0,1/2")
+    id = post_triplets(ann, rock_salt_group, two_faces)
     texts: List<Text> = [
       "{loop_head}Na1 0 0 0\n# anions\nCl1 0.5 0.5 0.5",
       "{loop_head}Na1 0 0 0 # cation\nCl1 0.5 0.5 0.5",
@@ -287,7 +287,7 @@ test "a comment ends with its line, whether that's at CR, LF or CR LF" {
 test "a text may mix its line ends, and each counts as one line" {
   with_server(() => {
     ann = sign_up("ann")
-    id = post_triplets(ann, rock_salt_group, "0,1/2,1/2 1/2,0,1/2")
+    id = post_triplets(ann, rock_salt_group, two_faces)
     expect send(ann, id, "Na1 0 0 0\n# anions\rCl1 .5 .5 .5\n").json_at("contents") == salt_contents
     for text in ["# salt\r\rNa1 0 0 0\rCl1 .5 .5", "# salt\r\n\rNa1 0 0 0\nCl1 .5 .5"] {
       reply = send(ann, id, text)
@@ -314,7 +314,7 @@ test "text that isn't atoms is refused, with the line that's at fault" {
 }
 
 test "there may be 1,000 atoms, or fewer in a group of a large order" {
-  (centering, limit) = each(("", 1_000), ("1/12,0,0 0,1/12,0 0,0,1/12", 115))
+  (centering, limit) = each(("", 1_000), (finest_centering, 115))
   with_server(() => {
     ann = sign_up("ann")
     id = post_triplets(ann, "", centering)
@@ -407,7 +407,7 @@ test "a loop is answered as if its dummies weren't there, except that it names t
 }
 
 test "a dummy needs a label, a whole row and one flag, and counts toward the limits" {
-  (centering, limit) = each(("", 1_000), ("1/12,0,0 0,1/12,0 0,0,1/12", 115))
+  (centering, limit) = each(("", 1_000), (finest_centering, 115))
   with_server(() => {
     ann = sign_up("ann")
     id = post_triplets(ann, "", centering)
@@ -492,7 +492,7 @@ test "checks that come at once each get their own answer, and a refused one give
 test "a cell that's sent in several batches has each atom's rows once, in order" {
   with_server(() => {
     ann = sign_up("ann")
-    id = post_triplets(ann, "", "1/12,0,0 0,1/12,0 0,0,1/12")
+    id = post_triplets(ann, "", finest_centering)
     rows = cell_rows(ann, id, List.filled_by(7, at => "A{at} 0 0 0").join("\n"))
     expect rows.size == 7 * 1_728 and rows.is_sorted() and Set.of(rows).size == rows.size
   })

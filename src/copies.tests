@@ -4,15 +4,13 @@ import tasks
 import server/scenarios {
   Reply, TestClient, anonymous, becomes_true, kill, start, stored_rows, wait,
 }
-import ./samples { bad_origins, set_of, spinel_group, spinel_in_origin_1 }
+import ./samples { bad_origins, set_of, spinel_group, spinel_in_origin_1, two_faces }
 import ./scenes {
   atoms_body, c2_over_c, copy_body, is_refused, lab_code_of, post_and_wait, post_triplets, sign_up,
   status_of, stray_glide, with_server,
 }
 
 with scenarios
-
-const spinel_centering = "0,1/2,1/2 1/2,0,1/2"
 
 fn send(member: TestClient, id: Str, origin: Str, name: Str = "a copy") -> Reply {
   member.post("/sets/{id}/copy", copy_body(name, origin))
@@ -46,10 +44,10 @@ fn spinel_counts(member: TestClient, id: Str) -> List<Text> {
 test "spinel's atoms count the right way round against Fd-3m's copy in their own origin" {
   with_server(() => {
     ann = sign_up("ann")
-    original = post_triplets(ann, spinel_group, spinel_centering)
+    original = post_triplets(ann, spinel_group, two_faces)
     copied = copy_and_wait(ann, original, "-1/8,-1/8,-1/8")
     generators = "-y+1/4,x+1/4,z+1/4 x,-y+1/2,-z+1/2 z,x,y -x+1/4,-y+1/4,-z+1/4"
-    expect has_set(ann, copied, generators, spinel_centering)
+    expect has_set(ann, copied, generators, two_faces)
 
     set = ann.get("/sets/{copied}")
     expect set.text_at("name") == "a copy"
@@ -63,11 +61,11 @@ test "spinel's atoms count the right way round against Fd-3m's copy in their own
 test "a copy is copied back, and deleting any of the three leaves the others as they were" {
   with_server(() => {
     ann = sign_up("ann")
-    original = post_triplets(ann, spinel_group, spinel_centering)
+    original = post_triplets(ann, spinel_group, two_faces)
     as_posted = ann.get("/sets/{original}").body
     copied = copy_and_wait(ann, original, "-1/8,-1/8,-1/8")
     back = copy_and_wait(ann, copied, "1/8,1/8,1/8")
-    expect has_set(ann, back, spinel_group, spinel_centering)
+    expect has_set(ann, back, spinel_group, two_faces)
     expect relation(ann, back, original) == "same"
     expect ann.get("/sets/{original}").body == as_posted
 

@@ -1,6 +1,9 @@
 import random
-import ./samples { GroupNumber, face_centered, in_setting, known_group, set_of, spinel_group }
-import ./wyckoff { SpaceGroup }
+import ./samples {
+  GroupNumber, face_centered, known_group, pattern, set_of, skewed, spinel_group, two_faces,
+  with_finest_centering,
+}
+import ./wyckoff
 
 fn is_at(origin: Origin, numerators: Vector, denominators: Vector) -> Bool {
   [0, 1, 2].all(axis => {
@@ -66,7 +69,7 @@ test "each generator keeps its place and its rotation, and the centering stays a
   (generators, centering, origin, expected) = each(
     (
       spinel_group,
-      "0,1/2,1/2 1/2,0,1/2",
+      two_faces,
       "-1/8,-1/8,-1/8",
       "-y+1/4,x+1/4,z+1/4 x,-y+1/2,-z+1/2 z,x,y -x+1/4,-y+1/4,-z+1/4",
     ),
@@ -86,12 +89,6 @@ test "an origin that takes a translation off the twelfths is refused, with the f
   (origin, number) = each(("1/5,0,0", 2), ("0,1/5,0", 3), ("0,0,1/48", 2), ("1/4,42/1000,0", 3))
   expect why_refused(() => { _ = seen_from(set, parse(origin)) })
     == "From that origin, generator {number} has a translation that isn't in twelfths."
-}
-
-fn pattern(found: SpaceGroup) -> List<Text> {
-  found.orbits
-    .map(orbit => "{orbit.multiplicity} {orbit.site.symbol} {orbit.representative().dimension()}")
-    .sorted()
 }
 
 // Where an operation takes a point, in units of which a cell's edge has `cell`.
@@ -143,13 +140,9 @@ test "so it is in the most skewed cells, and with the finest centering" (
   is_fine: Bool,
 ) {
   var set = known_group(number).set, rng = random.new(seed)
-  if is_fine {
-    set.centering = set_of("", "1/12,0,0 0,1/12,0 0,0,1/12").centering
-  }
-
-  for _ in 0..rng.below(300) {
-    set = in_setting(set, [:shear(rng.below(3), rng.below(3), rng.below(7) - 3)]) else continue
-  }
+  if is_fine { set = with_finest_centering(set) }
+  shears = rng.below(300)
+  set = skewed(set, shears, edit rng)
 
   // This takes the first origin that fits, as one in twelfths always does.
   for below in [997, 144, 72, 48, 36, 24, 24, 24, 12] {

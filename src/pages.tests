@@ -1,7 +1,7 @@
 import server/scenarios { BrowserClient, Reply, TestClient, anonymous, set_disk_fault, wait }
 import ./samples {
   face_centered, flagged_loop, mixed_site, quartz, quartz_group, rock_salt_group, spinel,
-  spinel_group, spinel_in_origin_1,
+  spinel_group, spinel_in_origin_1, two_faces,
 }
 import ./scenes {
   atoms_body, c2_over_c, lab_code_of, paste, post_and_wait, post_triplets, set_form, sign_up,
@@ -425,7 +425,7 @@ fn copy_fields(page: Reply) -> List<Text> {
 test "a closed set's form leads to its copy's page, whose rows have the numbers that a check gives" {
   with_server(() => {
     ann = sign_up("ann")
-    id = post_triplets(ann, spinel_group, "0,1/2,1/2 1/2,0,1/2")
+    id = post_triplets(ann, spinel_group, two_faces)
     blank = ann.get("/app/sets/{id}")
     expect copy_fields(blank) == ["", ""]
       and blank.contains("<form method=\"post\" action=\"/app/sets/{id}/copy\">")

@@ -1,7 +1,9 @@
 // Generator sets for tests.
+import random { Rng }
 import ./matrix { Matrix, Vector }
 import ./operation { GeneratorSet, Operation, PostedRotation, Translation }
 import ./triplet
+import ./wyckoff { SpaceGroup }
 
 // Reads triplets that have spaces between them.
 pub fn set_of(generators: Str, centering: Str = "") -> GeneratorSet {
@@ -12,6 +14,16 @@ pub fn set_of(generators: Str, centering: Str = "") -> GeneratorSet {
 }
 
 pub const face_centered = "0,1/2,1/2 1/2,0,1/2 1/2,1/2,0"
+
+// Two of those three give the same lattice.
+pub const two_faces = "0,1/2,1/2 1/2,0,1/2"
+
+// This makes every twelfth a lattice vector.
+pub const finest_centering = "1/12,0,0 0,1/12,0 0,0,1/12"
+
+pub fn with_finest_centering(set: GeneratorSet) -> GeneratorSet {
+  GeneratorSet { ..set, centering: set_of("", finest_centering).centering }
+}
 
 table centering_of(letter: Str) -> Str {
   "P"  => ""
@@ -70,6 +82,17 @@ pub fn in_setting(set: GeneratorSet, changes: [Change]) -> GeneratorSet? {
   changed
 }
 
+// Shears the cell `count` times, as far as the generators may still be posted.
+pub fn skewed(set: GeneratorSet, count: Int, edit rng: Rng) -> GeneratorSet {
+  var changed = copy set
+  for _ in 0..count {
+    step: Change = :shear(rng.below(3), rng.below(3), rng.below(7) - 3)
+    changed = in_setting(changed, [step]) else continue
+  }
+
+  changed
+}
+
 // Returns the set in a cell whose edges are `sizes` times as long, so that the old edges are
 // centering vectors. Returns none unless its rotations are still integers, and the rest twelfths.
 pub fn in_larger_cell(set: GeneratorSet, sizes: Vector) -> GeneratorSet? {
@@ -100,6 +123,16 @@ fn shear(from: Axis, to: Axis, size: Int) -> Matrix {
   var sheared = matrix.identity
   if from != to { sheared[to][from] = size }
   sheared
+}
+
+// What a table has in any setting: each orbit's multiplicity, site symmetry and dimension. The
+// multiplicities are those of a cell that's `cells` times as large.
+pub fn pattern(found: SpaceGroup, cells: Int = 1) -> List<Text> {
+  found.orbits
+    .map(orbit => {
+      "{cells * orbit.multiplicity} {orbit.site.symbol} {orbit.representative().dimension()}"
+    })
+    .sorted()
 }
 
 // Sodium and potassium share a site of Fm-3m.

@@ -3,7 +3,10 @@ import random { Rng }
 import ./atoms
 import ./point_group
 import ./rounding
-import ./samples { Change, GroupNumber, in_larger_cell, in_setting, known_group, set_of }
+import ./samples {
+  Change, GroupNumber, in_larger_cell, in_setting, known_group, set_of, skewed,
+  with_finest_centering,
+}
 import ./structure
 
 fn placed(generators: Str, coordinates: Str, centering: Str = "") -> Text? {
@@ -113,21 +116,18 @@ fn place_slowly(atom: [i128; 3], closed: Group) -> Vector? {
   average
 }
 
-// Shears the cell `count` times, as far as the generators may still be posted.
-fn skewed(number: GroupNumber, count: Int, edit rng: Rng) -> operation.GeneratorSet {
-  var set = known_group(number).set
-  for _ in 0..count {
-    set = in_setting(set, [:shear(rng.below(3), rng.below(3), rng.below(7) - 3)]) else continue
-  }
-
-  set
+// A coordinate that's up to `steps` of `step` billionths from a 24th, in any cell. It's often a
+// whole number of steps away, and so a tie with a limit.
+fn near_special(step: Int, steps: Int, edit rng: Rng) -> Coordinate {
+  special = [rng.below(24), 12 * rng.below(2), 0][rng.below(3)] * 1_000_000_000 / 24
+  (tie, any_gap) = (step * rng.below(2 * steps + 1), rng.below(2 * steps * step))
+  offset = [tie - steps * step, any_gap - steps * step, 0][rng.below(3)]
+  atoms.Number.units(special + offset + 1_000_000_000 * (rng.below(198) - 99))
 }
 
-// A coordinate that's up to 0.0012 from a 24th, and is often a tie with the tolerance.
-fn near_special(edit rng: Rng) -> Coordinate {
-  special = [rng.below(24), 12 * rng.below(2), 0][rng.below(3)] * 1_000_000_000 / 24
-  offset = [100_000 * (rng.below(25) - 12), rng.below(2_400_000) - 1_200_000, 0][rng.below(3)]
-  atoms.Number.units(special + offset + 1_000_000_000 * (rng.below(198) - 99))
+// Each coordinate is up to 0.0012 from a 24th, which is just past the tolerance.
+fn atom_to_place(edit rng: Rng) -> [Coordinate; 3] {
+  map_axes([0, 1, 2], _ => near_special(100_000, 12, edit rng))
 }
 
 test "in each of the 230 space groups, in plain and skewed cells, placing agrees with the model" {
@@ -135,9 +135,9 @@ test "in each of the 230 space groups, in plain and skewed cells, placing agrees
   number = each(1..231)
   var rng = random.new(u64(number))
   for shears in [0, 2, 6, 300] {
-    closed = group.close(skewed(number, shears, edit rng))
+    closed = group.close(skewed(known_group(number).set, shears, edit rng))
     for _ in 0..10 {
-      atom = [near_special(edit rng), near_special(edit rng), near_special(edit rng)]
+      atom = atom_to_place(edit rng)
       as_typed = map_axes(atom, coordinate => i128(coordinate.units) * cell / 1_000_000_000)
       expect place(point_at(atom), closed) == place_slowly(as_typed, closed)
     }
@@ -162,11 +162,11 @@ test "in each of the 230 space groups, in any cell, a point of an orbit is found
   set_time_limit(120s)
   number = each(1..231)
   var rng = random.new(u64(number))
+  set = known_group(number).set
   for shears in [0, 300] {
-    check_each_orbit(wyckoff.solve(skewed(number, shears, edit rng)), edit rng)
+    check_each_orbit(wyckoff.solve(skewed(set, shears, edit rng)), edit rng)
   }
 
-  set = known_group(number).set
   origin: Change = :origin([rng.below(12), rng.below(12), rng.below(12)])
   for other in [
     in_setting(set, [origin]),
@@ -181,8 +181,8 @@ test "the finest centering, in the most skewed cells, gives each orbit too" (
   number: GroupNumber,
   seed: u32,
 ) {
-  var rng = random.new(seed), set = skewed(number, 300, edit rng)
-  set.centering = set_of("", "1/12,0,0 0,1/12,0 0,0,1/12").centering
+  var rng = random.new(seed)
+  set = with_finest_centering(skewed(known_group(number).set, 300, edit rng))
   check_each_orbit(wyckoff.solve(set), edit rng)
 }
 
@@ -191,9 +191,9 @@ test "a placed point has just its orbit's site symmetry, and as many positions a
   set_time_limit(120s)
   number = each(1..231)
   var rng = random.new(u64(number))
-  found = wyckoff.solve(skewed(number, 2 * (number % 2), edit rng))
+  found = wyckoff.solve(skewed(known_group(number).set, 2 * (number % 2), edit rng))
   for _ in 0..20 {
-    atom = [near_special(edit rng), near_special(edit rng), near_special(edit rng)]
+    atom = atom_to_place(edit rng)
     point = place(point_at(atom), found.group) else continue
     var fixing = List<Operation>(), expected = List<Vector>()
     for op in found.group.operations {
@@ -214,13 +214,6 @@ test "a placed point has just its orbit's site symmetry, and as many positions a
   }
 }
 
-// A coordinate that's up to 0.025 from a 24th, and is often 0.02 from its own image.
-fn near_miss(edit rng: Rng) -> Coordinate {
-  special = [rng.below(24), 12 * rng.below(2), 0][rng.below(3)] * 1_000_000_000 / 24
-  offset = [5_000_000 * (rng.below(11) - 5), rng.below(50_000_000) - 25_000_000, 0][rng.below(3)]
-  atoms.Number.units(special + offset)
-}
-
 fn are_crowded(a: Point, b: Point) -> Bool {
   gaps = map_axes([0, 1, 2], at => (a[at] - b[at]).abs())
   a != b and gaps.all(gap => 50 * min(gap, cell - gap) <= cell)
@@ -231,14 +224,13 @@ test "in each of the 230 space groups, an atom is pointed out just when it's cou
   set_time_limit(120s)
   number = each(1..231)
   var rng = random.new(u64(number))
-  var set = skewed(number, [0, 2, 300][number % 3], edit rng)
-  if number % 10 == 0 {
-    set.centering = set_of("", "1/12,0,0 0,1/12,0 0,0,1/12").centering
-  }
-
+  var set = skewed(known_group(number).set, [0, 2, 300][number % 3], edit rng)
+  if number % 10 == 0 { set = with_finest_centering(set) }
   found = wyckoff.solve(set)
   for _ in 0..if number % 10 == 0 { 2 } else { 20 } {
-    text = "A {near_miss(edit rng)} {near_miss(edit rng)} {near_miss(edit rng)}"
+    // Each is up to 0.025 from a 24th, and is often 0.02 from its own image.
+    [x, y, z] = map_axes([0, 1, 2], _ => near_special(5_000_000, 5, edit rng))
+    text = "A {x} {y} {z}"
     report = structure.check(text, found) catch error.Error { status: 409, .. } { continue }
     checked = report.atoms[0]
     expect checked.is_near_own_image

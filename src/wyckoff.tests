@@ -2,7 +2,10 @@ import random
 import sim
 import tasks
 import ./matrix { Vector, in_cell }
-import ./samples { Change, GroupNumber, in_setting, known_group, set_of }
+import ./samples {
+  Change, GroupNumber, finest_centering, in_setting, known_group, pattern, set_of, skewed,
+  with_finest_centering,
+}
 
 fn table_of(set: GeneratorSet) -> Text {
   solve(set).orbits
@@ -167,14 +170,6 @@ test "that count notices a missing orbit, and one that's repeated from another o
     and not covers_special_points(found.group, more)
 }
 
-fn pattern(found: SpaceGroup, cells: Int = 1) -> List<Text> {
-  found.orbits
-    .map(orbit => {
-      "{cells * orbit.multiplicity} {orbit.site.symbol} {orbit.representative().dimension()}"
-    })
-    .sorted()
-}
-
 test "another origin or other axes give the same positions" (
   number: GroupNumber,
   changes: List<Change>,
@@ -206,7 +201,7 @@ test "a larger cell has the same positions, with more points in each" {
 }
 
 test "the finest centering there can be" {
-  found = solve(set_of("-y,x,z z,x,y -x,-y,-z", "1/12,0,0 0,1/12,0 0,0,1/12"))
+  found = solve(set_of("-y,x,z z,x,y -x,-y,-z", finest_centering))
   expect found.group.order() == 48 * 12 * 12 * 12 and found.orbits.size == 14
 }
 
@@ -243,14 +238,6 @@ test "the most skewed cells give the same positions" (
   is_fine: Bool,
 ) {
   var set = known_group(number).set, rng = random.new(seed)
-  if is_fine {
-    set.centering = set_of("", "1/12,0,0 0,1/12,0 0,0,1/12").centering
-  }
-
-  expected = pattern(solve(set))
-  for _ in 0..300 {
-    set = in_setting(set, [:shear(rng.below(3), rng.below(3), rng.below(7) - 3)]) else continue
-  }
-
-  expect pattern(solve(set)) == expected
+  if is_fine { set = with_finest_centering(set) }
+  expect pattern(solve(skewed(set, 300, edit rng))) == pattern(solve(set))
 }
