@@ -1,5 +1,6 @@
 // Reads the atoms of a structure file.
 import error
+import ./numerals
 
 part cif_loop
 
@@ -15,7 +16,6 @@ pub data Atom { label: Text, element: Text, coordinates: [Coordinate; 3], occupa
 pub data Listing { atoms: List<Atom> = [], dummies: List<Text> = [] }
 
 const max_label_size = 20
-const numerals = ascii_set("0123456789")
 const letters = ascii_set_where(c => c is 'a'..='z' | 'A'..='Z')
 
 // A line or a value, with the number of its line, from 1.
@@ -26,7 +26,7 @@ data Piece { text: Str, line: Int }
 pub fn parse(text: Str) -> Listing {
   // `Str.lines` doesn't end a line at CR alone, as CIF does.
   unified = text.replace("\r\n", "\n").replace("\r", "\n")
-  lines = filled_lines(unified)
+  lines = lines_with_data(unified)
   listing = if is_loop(lines) {
     atoms_in_loop(lines)
   } else {
@@ -39,7 +39,8 @@ pub fn parse(text: Str) -> Listing {
 
 fn refusal(take why: error.Sentence) -> error.Error { error.bad_request(why, code: "bad_atoms") }
 
-fn filled_lines(text: Str) -> List<Piece> {
+// Leaves out blank lines and comments, though they count in the other lines' numbers.
+fn lines_with_data(text: Str) -> List<Piece> {
   var lines = List<Piece>()
   for at, line in text.lines() {
     if line.is_blank() or line.trim_start().starts_with("#") { continue }
@@ -83,7 +84,7 @@ fn label_of(value: Piece) -> Text {
 fn leading_letters(text: Str) -> Str { text[..text.bytes.skip(0, letters)] }
 
 fn coordinate_of(value: Piece) -> Coordinate {
-  if parse_number(value.text) is some(number) and Coordinate.of(number) is some(coordinate) {
+  if parse_measurement(value.text) is some(number) and Coordinate.of(number) is some(coordinate) {
     return coordinate
   }
 
@@ -92,7 +93,7 @@ fn coordinate_of(value: Piece) -> Coordinate {
 
 fn occupancy_of(value: Piece) -> Occupancy {
   if value.text is "." | "?" { return 1 }
-  if parse_number(value.text) is some(number) and Occupancy.of(number) is some(occupancy) {
+  if parse_measurement(value.text) is some(number) and Occupancy.of(number) is some(occupancy) {
     return occupancy
   }
 
@@ -100,20 +101,18 @@ fn occupancy_of(value: Piece) -> Occupancy {
 }
 
 // Reads a decimal such as `0.2624(1)`, and drops its uncertainty and its places after the ninth.
-fn parse_number(text: Str) -> Number? {
+fn parse_measurement(text: Str) -> Number? {
   (decimal, rest) = text.cut('(')
-  if rest is some(bracketed) {
-    uncertainty = try bracketed.strip_suffix(")")
-    if uncertainty.is_empty() or not is_digits(uncertainty) { return none }
+  if rest is some(bracketed) and not numerals.is_whole_number(try bracketed.strip_suffix(")")) {
+    return none
   }
 
   // `Number.read` would take an exponent too.
-  (whole, after_point) = (decimal.strip_prefix("-") else decimal.trim_prefix("+")).cut('.')
+  (_, unsigned) = numerals.cut_sign(decimal)
+  (whole, after_point) = unsigned.cut('.')
   places = after_point else ""
-  if not is_digits(whole) or not is_digits(places) { return none }
+  if not numerals.has_only_digits(whole) or not numerals.has_only_digits(places) { return none }
   Number.read(decimal.trim_suffix(places) + places.first_bytes(9))
 }
-
-fn is_digits(text: Str) -> Bool { text.bytes.skip(0, numerals) == text.size }
 
 pub fn written(number: Number) -> Text { number.text().without_trailing_zeros() }

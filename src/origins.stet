@@ -4,6 +4,7 @@ import ./exact { Motion }
 import ./group { Group }
 import ./lattice
 import ./matrix { Vector }
+import ./numerals
 import ./operation { GeneratorSet, Operation }
 import ./rejection { Factor, Word }
 
@@ -40,16 +41,15 @@ fn point_of(x: Fraction, y: Fraction, z: Fraction) -> Origin {
 }
 
 fn parse_coordinate(text: Str, axis: Literal) -> Fraction {
-  signed = text.trim()
-  sign = if signed.starts_with("-") { -1 } else { 1 }
-  (above, below) = (signed.strip_prefix("-") else signed.trim_prefix("+")).cut('/')
-  (numerator, denominator) = (parse_number(above, axis), parse_number(below else "1", axis))
+  (sign, unsigned) = numerals.cut_sign(text.trim())
+  (above, below) = numerals.cut_fraction(unsigned)
+  (numerator, denominator) = (parse_up_to_limit(above, axis), parse_up_to_limit(below, axis))
   if denominator == 0 { fail refusal("The origin's {axis} has a denominator of 0.") }
   Fraction { above: sign * numerator, below: denominator }
 }
 
-fn parse_number(digits: Str, axis: Literal) -> Int {
-  if digits.is_empty() or not digits.bytes.all(byte => byte.is_digit()) {
+fn parse_up_to_limit(digits: Str, axis: Literal) -> Int {
+  if not numerals.is_whole_number(digits) {
     fail refusal("The origin's {axis} isn't a whole number or a fraction, such as 0 or -1/8.")
   }
 

@@ -1,9 +1,9 @@
 // The notation of structure files and the International Tables, as in `-x,y+1/2,-z`.
 import ./matrix { Matrix, Vector }
+import ./numerals
 import ./operation { Operation, PostedRotation, Translation }
 
 const letters = ["x", "y", "z"]
-const numerals = ascii_set("0123456789")
 
 // Writes `factors · (x, y, z) + offset / denominator`.
 pub fn format(factors: Matrix, offset: Vector, denominator: Int) -> Text {
@@ -51,7 +51,7 @@ pub fn parse_translation(text: Str) -> Translation? {
 
 // The 1 of `1 - x,y,z` is dropped too, but that only moves the operation by a whole cell.
 fn without_row_number(line: Str) -> Str {
-  rest = line[line.bytes.skip(0, numerals)..]
+  rest = numerals.after_digits(line)
   if rest.starts_with(" ") or rest.starts_with("\t") { rest } else { line }
 }
 
@@ -73,11 +73,11 @@ fn parse_coordinate(text: Str) -> (Vector, Int)? {
   var factors = matrix.zero, twelfths = 0
   signed = text.trim().replace("-", "+-")
   for term in signed.trim_prefix("+").split('+') {
-    sign = if term.starts_with("-") { -1 } else { 1 }
-    size = term.trim_prefix("-").trim()
+    (sign, unsigned) = numerals.cut_sign(term)
+    size = unsigned.trim()
     if letters.find_where(letter => size.ends_with(letter)) is some(axis) {
       digits = size.trim_suffix(letters[axis])
-      factors[axis] += sign * if digits.is_empty() { 1 } else { try parse_number(digits) }
+      factors[axis] += sign * if digits.is_empty() { 1 } else { try parse_u32(digits) }
     } else {
       twelfths += sign * try parse_twelfths(size)
     }
@@ -93,7 +93,7 @@ fn parse_twelfths(constant: Str) -> Int? {
 fn parse_decimal(decimal: Str) -> Int? {
   (whole, some(places)) = decimal.cut('.') else return none
   if decimal == "." { return none }
-  cells = if whole.is_empty() { 0 } else { try parse_number(whole) }
+  cells = if whole.is_empty() { 0 } else { try parse_u32(whole) }
   12 * cells + try nearest_twelfth(places.bytes)
 }
 
@@ -145,10 +145,10 @@ fn nearest_twelfth(places: [u8]) -> Int? {
 }
 
 fn parse_fraction(fraction: Str) -> Int? {
-  (above, below) = fraction.cut('/')
-  (numerator, denominator) = (try parse_number(above), try parse_number(below else "1"))
+  (above, below) = numerals.cut_fraction(fraction)
+  (numerator, denominator) = (try parse_u32(above), try parse_u32(below))
   if denominator == 0 or 12 * numerator % denominator != 0 { return none }
   12 * numerator / denominator
 }
 
-fn parse_number(digits: Str) -> Int? { Int(try u32.of(try digits.to_u64())) }
+fn parse_u32(digits: Str) -> Int? { Int(try u32.of(try digits.to_u64())) }

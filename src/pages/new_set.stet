@@ -55,7 +55,7 @@ fn save(caller: SignedIn<Text>, request: Request, posted: SetForm) -> Response {
 
 fn read_set(posted: SetForm) -> GeneratorSet {
   var set = GeneratorSet { generators: [], centering: [] }
-  for at, line in filled_lines(posted.generators) {
+  for at, line in triplet_lines(posted.generators) {
     set.generators.push(
       triplet.parse_operation(line) else fail error.bad_request(
         "Generator {at + 1} isn't a rotation with a translation in twelfths, such as -x,y+1/2,-z."
@@ -63,7 +63,7 @@ fn read_set(posted: SetForm) -> GeneratorSet {
     )
   }
 
-  for at, line in filled_lines(posted.centering) {
+  for at, line in triplet_lines(posted.centering) {
     set.centering.push(
       triplet.parse_translation(line) else fail error.bad_request(
         "Centering vector {at + 1} isn't a vector in twelfths, such as 1/2,1/2,0."
@@ -74,7 +74,10 @@ fn read_set(posted: SetForm) -> GeneratorSet {
   set
 }
 
-fn filled_lines(text: Str) -> List<Str> {
+// Unlike a text of atoms, these boxes have no comments, and a CR alone doesn't end a line. It's
+// accepted as a space inside a triplet, and such a line has to keep its meaning. Two triplets with
+// just a CR between them are refused, so neither is lost.
+fn triplet_lines(text: Str) -> List<Str> {
   lines = text.lines().filter(line => not line.is_blank())
   error.check(
     lines.size <= sets.max_list_size,
