@@ -33,11 +33,11 @@ pub fn parse(text: Str) -> Listing {
     Listing { atoms: lines.map(atom_on_line) }
   }
 
-  if listing.atoms.is_empty() { fail refusal("There are no atoms in that text.") }
+  if listing.atoms.is_empty() { fail bad_atoms("There are no atoms in that text.") }
   listing
 }
 
-fn refusal(take why: error.Sentence) -> error.Error { error.bad_request(why, code: "bad_atoms") }
+fn bad_atoms(take why: error.Sentence) -> error.Error { error.bad_request(why, code: "bad_atoms") }
 
 // Leaves out blank lines and comments, though they count in the other lines' numbers.
 fn lines_with_data(text: Str) -> List<Piece> {
@@ -53,7 +53,7 @@ fn lines_with_data(text: Str) -> List<Piece> {
 fn atom_on_line(line: Piece) -> Atom {
   values = line.text.words().map(text => Piece { text, line: line.line })
   if values.size is not 4 | 5 {
-    fail refusal(
+    fail bad_atoms(
       "The atom on line {line.line} needs a label, x, y and z, and perhaps an occupancy."
     )
   }
@@ -73,7 +73,7 @@ fn atom_of(label: Piece, coordinates: [Piece; 3], occupancy: Piece?) -> Atom {
 
 fn label_of(value: Piece) -> Text {
   if leading_letters(value.text).is_empty() or value.text.char_count() > max_label_size {
-    fail refusal(
+    fail bad_atoms(
       "The label on line {value.line} has to begin with an ASCII letter, and have at most {max_label_size} characters."
     )
   }
@@ -88,7 +88,7 @@ fn coordinate_of(value: Piece) -> Coordinate {
     return coordinate
   }
 
-  fail refusal("A coordinate on line {value.line} isn't a decimal from -100 to 100.")
+  fail bad_atoms("A coordinate on line {value.line} isn't a decimal from -100 to 100.")
 }
 
 fn occupancy_of(value: Piece) -> Occupancy {
@@ -97,7 +97,7 @@ fn occupancy_of(value: Piece) -> Occupancy {
     return occupancy
   }
 
-  fail refusal("The occupancy on line {value.line} isn't a decimal from 0 to 1.")
+  fail bad_atoms("The occupancy on line {value.line} isn't a decimal from 0 to 1.")
 }
 
 // Reads a decimal such as `0.2624(1)`, and drops its uncertainty and its places after the ninth.

@@ -23,7 +23,7 @@ fn atoms_in_loop(lines: [Piece]) -> Listing {
   var listing = Listing {}
   for row in found.values.chunks(found.names.size) {
     if row.size < found.names.size {
-      fail refusal("The atom on line {row[0].line} doesn't have a value for each column.")
+      fail bad_atoms("The atom on line {row[0].line} doesn't have a value for each column.")
     }
 
     if calc_flag is some(at) and row[at].text.equals_no_case_ascii("dum") {
@@ -41,7 +41,7 @@ fn atoms_in_loop(lines: [Piece]) -> Listing {
 
 fn element_of(type_symbol: Piece) -> Text? {
   if type_symbol.text.char_count() > max_label_size {
-    fail refusal(
+    fail bad_atoms(
       "The type symbol on line {type_symbol.line} has more than {max_label_size} characters."
     )
   }
@@ -53,14 +53,14 @@ fn element_of(type_symbol: Piece) -> Text? {
 fn Loop.column(self, name: Literal) -> Int? {
   at = try @names.find_where(given => given.text.equals_no_case_ascii(name))
   if @names[at + 1..].first_where(given => given.text.equals_no_case_ascii(name)) is some(again) {
-    fail refusal("The column {name} comes again on line {again.line}.")
+    fail bad_atoms("The column {name} comes again on line {again.line}.")
   }
 
   at
 }
 
 fn Loop.needed_column(self, name: Literal) -> Int {
-  @column(name) else fail refusal("The loop has no column {name}.")
+  @column(name) else fail bad_atoms("The loop has no column {name}.")
 }
 
 fn read_loop(lines: [Piece]) -> Loop {
@@ -72,7 +72,7 @@ fn read_loop(lines: [Piece]) -> Loop {
         :name(text) if found.values.is_empty() => found.names.push(Piece { text, line: line.line })
         :value(text) => found.values.push(Piece { text, line: line.line })
         else =>
-          fail refusal("Another loop or item begins on line {line.line}. Send just the atoms.")
+          fail bad_atoms("Another loop or item begins on line {line.line}. Send just the atoms.")
       }
     }
   }
@@ -82,13 +82,13 @@ fn read_loop(lines: [Piece]) -> Loop {
 
 fn tokens_on(line: Piece) -> List<Token> {
   if line.text.starts_with(";") {
-    fail refusal("The text field on line {line.line} can't be read. Put its value in quotes.")
+    fail bad_atoms("The text field on line {line.line} can't be read. Put its value in quotes.")
   }
 
   var tokens = List<Token>(), rest = line.text
   while not rest.is_empty() and not rest.starts_with("#") {
     if rest[0] is '\'' | '"' {
-      end = closing_quote(rest) else fail refusal("A quote on line {line.line} isn't closed.")
+      end = closing_quote(rest) else fail bad_atoms("A quote on line {line.line} isn't closed.")
       tokens.push(:value(rest[1..end]))
       rest = rest[end + 1..].trim_start()
     } else {

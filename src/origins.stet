@@ -19,7 +19,7 @@ const max_number = 1_000
 
 // Reads a point such as `1/4, 0, -1/3`. Fails with 400 `bad_origin` for any other text.
 pub fn parse(text: Str) -> Origin {
-  [x, y, z] = text.split(',').list() else fail refusal(
+  [x, y, z] = text.split(',').list() else fail bad_origin(
     "An origin is three coordinates with commas between them, such as -1/8,-1/8,-1/8."
   )
   point_of(parse_coordinate(x, "x"), parse_coordinate(y, "y"), parse_coordinate(z, "z"))
@@ -44,17 +44,20 @@ fn parse_coordinate(text: Str, axis: Literal) -> Fraction {
   (sign, unsigned) = numerals.cut_sign(text.trim())
   (above, below) = numerals.cut_fraction(unsigned)
   (numerator, denominator) = (parse_up_to_limit(above, axis), parse_up_to_limit(below, axis))
-  if denominator == 0 { fail refusal("The origin's {axis} has a denominator of 0.") }
+  if denominator == 0 {
+    fail bad_origin("The origin's {axis} has a denominator of 0.")
+  }
+
   Fraction { above: sign * numerator, below: denominator }
 }
 
 fn parse_up_to_limit(digits: Str, axis: Literal) -> Int {
   if not numerals.is_whole_number(digits) {
-    fail refusal("The origin's {axis} isn't a whole number or a fraction, such as 0 or -1/8.")
+    fail bad_origin("The origin's {axis} isn't a whole number or a fraction, such as 0 or -1/8.")
   }
 
   if digits.to_int() is some(number) and number <= max_number { return number }
-  fail refusal("The origin's {axis} has a number that's larger than {max_number}.")
+  fail bad_origin("The origin's {axis} has a number that's larger than {max_number}.")
 }
 
 // Returns the set in coordinates where a point at x is at x - `origin`. Fails with 400 `bad_origin`
@@ -66,7 +69,7 @@ pub fn seen_from(set: GeneratorSet, origin: Origin) -> GeneratorSet {
   var generators = List<Operation>()
   for at, generator in set.generators {
     generators.push(
-      moved(generator, origin) else fail refusal(
+      moved(generator, origin) else fail bad_origin(
         "From that origin, generator {at + 1} has a translation that isn't in twelfths."
       )
     )
@@ -100,7 +103,9 @@ fn moved(op: Operation, origin: Origin) -> Operation? {
   Operation { ..op, translation: operation.reduce(matrix.add(op.translation, twelfths)) }
 }
 
-fn refusal(take why: error.Sentence) -> error.Error { error.bad_request(why, code: "bad_origin") }
+fn bad_origin(take why: error.Sentence) -> error.Error {
+  error.bad_request(why, code: "bad_origin")
+}
 
 // Proves that a closed set's copy is the same group. Nothing calls this.
 pub fn copy_is_same_group(set: GeneratorSet, origin: Origin) -> ProofOnly<Bool> fails nothing {

@@ -79,8 +79,8 @@ fn all_products(factors: [Move]) -> List<Move>? {
   products
 }
 
-// Returns the position in the table of the orbit that has `point`, with just its site symmetry.
-pub fn orbit_of(point: Point, found: SpaceGroup) -> Int {
+// Returns the index in the table of the orbit that has `point`, with just its site symmetry.
+pub fn find_row(point: Point, found: SpaceGroup) -> Int {
   var rotations = List<Matrix>(), total = matrix.zero
   for op in found.group.operations {
     if step_under(op, point, found.group, tolerance) != matrix.zero { continue }
@@ -117,7 +117,7 @@ pub fn positions(point: Point, closed: Group) -> List<Point> {
   claim result.all_distinct(position => position)
   claim every position: Point {
     result.has(position) == any op in closed.operations {
-      is_copy(position, image_of(point, op), closed.centering.points())
+      is_shifted(position, image_of(point, op), closed.centering.points())
     }
   }
 
@@ -125,20 +125,21 @@ pub fn positions(point: Point, closed: Group) -> List<Point> {
   var found = Set<Point>()
   for at, op in closed.operations {
     invariant every position: Point {
-      found.has(position)
-        == any done in closed.operations[..at] { is_copy(position, image_of(point, done), vectors) }
+      found.has(position) == any done in closed.operations[..at] {
+        is_shifted(position, image_of(point, done), vectors)
+      }
     }
 
-    add_copies(edit found, moved(point, op), vectors)
+    add_shifted(edit found, moved(point, op), vectors)
   }
 
   found.keys()
 }
 
-fn add_copies(edit found: Set<Point>, image: Vector, vectors: [Vector]) {
+fn add_shifted(edit found: Set<Point>, image: Vector, vectors: [Vector]) {
   claim every position: Point {
     found.has(position)
-      == ((old found).has(position) or is_copy(position, exact.vector(image), vectors))
+      == ((old found).has(position) or is_shifted(position, exact.vector(image), vectors))
   }
 
   for vector in vectors { found.add(shifted(image, vector)) }
@@ -233,7 +234,7 @@ pub spec fn has_position_near(point: Point, other: Point, closed: Group) -> Bool
 }
 
 // Whether `position` is `image` plus one of these centering vectors, give or take whole cells.
-spec fn is_copy(position: Point, image: exact.Vector, vectors: [Vector]) -> Bool {
+spec fn is_shifted(position: Point, image: exact.Vector, vectors: [Vector]) -> Bool {
   opaque
   any vector in vectors { position == position_of(image, vector) }
 }

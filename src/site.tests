@@ -153,7 +153,7 @@ fn check_each_orbit(found: SpaceGroup, edit rng: Rng) {
       along = matrix.apply(matrix.transposed(listed.directions), free)
       shift = matrix.scale(vectors[rng.below(vectors.size)], cell / 12)
       origin = matrix.add(matrix.scale(listed.origin, cell / locus.grid), shift)
-      expect orbit_of(matrix.in_cell(matrix.add(origin, along), cell), found) == at
+      expect find_row(matrix.in_cell(matrix.add(origin, along), cell), found) == at
     }
   }
 }
@@ -206,7 +206,7 @@ test "a placed point has just its orbit's site symmetry, and as many positions a
       }
     }
 
-    orbit = found.orbits[orbit_of(point, found)]
+    orbit = found.orbits[find_row(point, found)]
     expect point_group.symbol(fixing) == orbit.site.symbol and expected.size == orbit.multiplicity
     listed = positions(point, found.group)
     expect listed.size == expected.size

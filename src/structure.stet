@@ -37,7 +37,7 @@ pub fn check(text: Str, found: SpaceGroup) -> Report {
     CheckedAtom {
       atom,
       point,
-      row: site.orbit_of(point, found),
+      row: site.find_row(point, found),
       same_site_as: shared[at],
       is_near_own_image: site.is_near_own_image(point, found.group),
     }
@@ -109,7 +109,7 @@ fn shared_sites(placed: [PlacedAtom], closed: Group) -> List<Int?> {
 // An atom's positions in the whole cell, each once.
 pub fn positions_of(placed: PlacedAtom, found: SpaceGroup) -> List<Point> {
   positions = site.positions(placed.point, found.group)
-  if positions.size != found.orbits[site.orbit_of(placed.point, found)].multiplicity {
+  if positions.size != found.orbits[site.find_row(placed.point, found)].multiplicity {
     panic("an atom has as many positions as its orbit's multiplicity")
   }
 
