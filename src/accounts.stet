@@ -6,7 +6,7 @@ import server/http { Anyone, NoLimit, Request, Response, SignedIn }
 import server/members
 import server/saved_state
 import server/verbs { Verbs }
-import ./invitation
+import ./invitation { Pass }
 import ./state { database, State }
 
 pub fn add_routes(edit router: http.Router<Text>) {
@@ -23,22 +23,29 @@ pub fn add_routes(edit router: http.Router<Text>) {
   members.on_removed(edit router, database, State.remove_member)
 }
 
-// Without a code, the member starts a lab of their own.
+// Makes an account, puts it in a lab and signs it in. Without a code, the member starts a lab of
+// their own.
+pub fn enroll(
+  request: Request,
+  login: members.Login,
+  pass: Pass,
+  respond: fn(members.Member) -> Response,
+) -> Response {
+  // This comes first, so that a stranger can't learn whether a name is taken, and costs no password
+  // hash.
+  admission = invitation.admit(pass)
+  members.sign_up_and_log_in(request, login, database, (saved_state.Draft { state, tx }, new) => {
+    state.labs.join(edit tx, admission)
+    respond(new.to_member())
+  })
+}
+
 data Join is Json { name: Text, password: account.Password, lab_code: Text?, invite: Text? }
 
 // server/members limits these two itself.
 fn join(_: Anyone<NoLimit>, request: Request, new: Join) -> Response {
-  admission = invitation.admit(new.lab_code, new.invite)
-  login = members.Login(new.name, new.password)
-  members.sign_up_and_log_in(
-    request,
-    login,
-    database,
-    (saved_state.Draft { state, tx }, member) => {
-      state.labs.join(edit tx, admission)
-      member.to_member().to_response(201)
-    },
-  )
+  pass = Pass { lab_code: new.lab_code, invite: new.invite, blanks: :counted }
+  enroll(request, members.Login(new.name, new.password), pass, member => member.to_response(201))
 }
 
 fn log_in(_: Anyone<NoLimit>, request: Request) -> Response {

@@ -38,7 +38,7 @@ test "a set belongs to the member who posted it" {
 // A fake change can't act for someone, so the member here has the empty id of a job's caller.
 test "no job deletes a set, unless its member has left" {
   var before = State {}, tx = saved_state.fake_tx("", Moment.epoch())
-  before.labs.join(edit tx, invitation.admit(none, none))
+  before.labs.join(edit tx, invitation.admit(invitation.Pass {}))
   add_set(edit before, "", 0)
 
   var after = copy before

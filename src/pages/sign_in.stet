@@ -4,9 +4,9 @@ import markup
 import server/account
 import server/http { Anyone, NoLimit, Request, Response, SignedIn }
 import server/members
-import server/saved_state
 import server/verbs { Verbs }
-import /src/invitation
+import /src/accounts
+import /src/invitation { Pass }
 import /src/state { database }
 import ./layout
 
@@ -26,13 +26,8 @@ data JoinForm is http.Form {
 }
 
 fn join(_: Anyone<NoLimit>, request: Request, form: JoinForm) -> Response {
-  lab_code = form.lab_code.map(code => code.trim())
-  admission = invitation.admit(lab_code, form.invite, ignores_blanks: true)
-  login = members.Login(form.name, form.password)
-  members.sign_up_and_log_in(request, login, database, (saved_state.Draft { state, tx }, _) => {
-    state.labs.join(edit tx, admission)
-    http.redirect("/")
-  })
+  pass = Pass { lab_code: form.lab_code, invite: form.invite, blanks: :ignored }
+  accounts.enroll(request, members.Login(form.name, form.password), pass, _ => http.redirect("/"))
 }
 
 fn log_in(_: Anyone<NoLimit>, request: Request) -> Response {
