@@ -122,12 +122,6 @@ pub proof fn powers_add(a: Motion, m: Int, n: Int) {
   }
 }
 
-// With the same rotation, one motion times the inverse of the other is a pure translation.
-pub proof fn quotient_is_translation(a: Motion, b: Motion, undo_b: Motion) {
-  require a.rotation == b.rotation, b.times(undo_b) == no_motion()
-  claim a.times(undo_b) == translation(a.shift.minus(b.shift))
-}
-
 pub proof fn conjugate_is_rotated(a: Motion, by: Vector) {
   require a.rotation.is_invertible()
   claim a.times(translation(by)).times(a.inverse()) == translation(a.rotation.apply(by))

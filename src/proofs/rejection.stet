@@ -1,11 +1,6 @@
 // Lemmas about the values of words.
 part of rejection
 
-pub proof fn source_is_invertible(source: Source, set: GeneratorSet) {
-  require has_inverses(set)
-  claim motion_of(source, set).rotation.is_invertible()
-}
-
 pub proof fn value_of_one(factor: Factor, set: GeneratorSet) {
   claim value([factor], set) == motion_of(factor.source, set).power(factor.power)
 }
