@@ -1,4 +1,4 @@
-import ./samples { mixed_site }
+import ./sample_texts { mixed_site }
 
 // Writes each atom as its label, element, coordinates and occupancy.
 fn summary(text: Str) -> List<Text> {

@@ -1,9 +1,11 @@
 import json
 import tasks
 import server/scenarios { Reply, TestClient, anonymous, set_disk_fault }
+import ./sample_texts {
+  bad_atom_texts, flagged_loop, loop_head, mixed_site, quartz, spinel, split_oxygen,
+}
 import ./samples {
-  face_centered, finest_centering, flagged_loop, loop_head, mixed_site, quartz, quartz_group,
-  rock_salt_group, spinel, spinel_group, two_faces,
+  face_centered, finest_centering, quartz_group, rock_salt_group, spinel_group, two_faces,
 }
 import ./scenes {
   atoms_body, c2_over_c, is_refused, lab_code_of, post_and_wait, post_triplets, sign_up,
@@ -245,12 +247,12 @@ test "an atom that's pointed out twice still counts, and one with no occupancy s
   with_server(() => {
     ann = sign_up("ann")
     id = post_triplets(ann, "-x,-y,-z")
-    reply = send(ann, id, samples.split_oxygen)
+    reply = send(ann, id, split_oxygen)
     expect reply.json_at("contents")
       == `[{"element":"O","count":"1.5"},{"element":"Na","count":"0"}]`
     expect near_own_images(reply) == ["O1", "O2"] and reply.int_at("atoms.2.same_site_as") == 1
 
-    rows = cell_rows(ann, id, samples.split_oxygen)
+    rows = cell_rows(ann, id, split_oxygen)
     expect rows.size == 5 and rows[2] == "Na1,Na,0.500000,0.500000,0.500000,0"
   })
 }
@@ -301,7 +303,7 @@ test "text that isn't atoms is refused, with the line that's at fault" {
     ann = sign_up("ann")
     id = post_and_wait(ann, c2_over_c)
     for route in routes {
-      for text in samples.bad_atom_texts {
+      for text in bad_atom_texts {
         expect is_refused(send(ann, id, text, route), 400, "bad_atoms")
       }
 

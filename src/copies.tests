@@ -4,7 +4,8 @@ import tasks
 import server/scenarios {
   Reply, TestClient, anonymous, becomes_true, kill, start, stored_rows, wait,
 }
-import ./samples { bad_origins, set_of, spinel_group, spinel_in_origin_1, two_faces }
+import ./sample_texts { bad_origins, spinel_in_origin_1 }
+import ./samples { set_of, spinel_group, two_faces }
 import ./scenes {
   atoms_body, c2_over_c, copy_body, is_refused, lab_code_of, post_and_wait, post_triplets, sign_up,
   status_of, stray_glide, with_server,

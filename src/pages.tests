@@ -1,8 +1,9 @@
 import server/scenarios { BrowserClient, Reply, TestClient, anonymous, set_disk_fault, wait }
-import ./samples {
-  face_centered, flagged_loop, mixed_site, quartz, quartz_group, rock_salt_group, spinel,
-  spinel_group, spinel_in_origin_1, two_faces,
+import ./sample_texts {
+  bad_atom_texts, bad_origins, flagged_loop, mixed_site, quartz, spinel, spinel_in_origin_1,
+  split_oxygen,
 }
+import ./samples { face_centered, quartz_group, rock_salt_group, spinel_group, two_faces }
 import ./scenes {
   atoms_body, c2_over_c, lab_code_of, paste, post_and_wait, post_triplets, set_form, sign_up,
   stray_glide, with_server,
@@ -337,7 +338,7 @@ test "the page points out each atom that's near its own image, and no other" {
 test "an atom's note on a shared site comes before the one on its own image" {
   with_server(() => {
     ann = sign_up("ann")
-    page = post_atoms(ann, post_triplets(ann, "-x,-y,-z"), samples.split_oxygen)
+    page = post_atoms(ann, post_triplets(ann, "-x,-y,-z"), split_oxygen)
     expect answer_rows(page)[2].contains("|Same site as O1 (atom 1)Near its own image")
   })
 }
@@ -362,7 +363,7 @@ test "atoms that are refused come back as they were typed, from either button" {
   with_server(() => {
     ann = sign_up("ann")
     (id, button) = (post_triplets(ann, "9x-82y,x-9y,z"), each(buttons))
-    for text in samples.bad_atom_texts + ["\nA", "\r\n\r\n A \r\n", "</textarea><b>&amp;"] {
+    for text in bad_atom_texts + ["\nA", "\r\n\r\n A \r\n", "</textarea><b>&amp;"] {
       page = post_atoms(ann, id, text, button)
       expect page.status() == 400 and page.contains("order 4") and box_of(page) == text
     }
@@ -451,7 +452,7 @@ test "a copy that's refused comes back as it was typed, with the reason" {
     ann = sign_up("ann")
     id = post_triplets(ann, spinel_group, face_centered)
     name = `"><b>&amp; `
-    for origin in samples.bad_origins + [` "><b>,0,0 `] {
+    for origin in bad_origins + [` "><b>,0,0 `] {
       page = post_copy(ann, id, name, origin)
       reason = ann.post("/sets/{id}/copy", scenes.copy_body(name, origin)).text_at("message")
       expect page.status() == 400 and page.contains(reason) and copy_fields(page) == [name, origin]
