@@ -1,6 +1,6 @@
 #!/usr/bin/env python3
 """Runs the built server on its largest inputs, with real sockets, files and processor time."""
-from support.client import FM3M, LARGEST, Member, refusal_of, start
+from support.client import FM3M, LARGEST, Member, general_atoms, refusal_of, server_in_little_memory, start
 
 
 def sites(group):
@@ -61,3 +61,39 @@ try:
     assert server.wait(30) == 0, "the server didn't stop cleanly"
 finally:
     server.kill()
+
+with server_in_little_memory():
+    teacher = Member("teacher")
+    [cubic] = teacher.post(FM3M)
+    teacher.group(cubic)
+
+    # The most atoms, with the longest labels, are checked and downloaded.
+    general = general_atoms(1000)
+    assert teacher.json(f"/sets/{cubic}/check", general)["contents"] == [{"element": "E" * 20, "count": "192000"}]
+    assert teacher.text(f"/sets/{cubic}/cell.csv", general).count("\n") == 1 + 192_000
+
+    # The form takes them too, in a body that's nearly 1 MiB.
+    padded = general["atoms"] + "\n#" + "x" * 690_000
+    page = teacher.form(f"/app/sets/{cubic}", atoms=padded)
+    assert padded in page and "<td>192000</td>" in page
+    assert teacher.form(f"/app/sets/{cubic}", atoms=padded, download="true").count("\n") == 1 + 192_000
+
+    # A body that's nearly 1 MiB has the most lines that it can, or far too many dummies.
+    for ending in ["\r", "\r\n"]:
+        atoms = ending * (1_040_000 // (2 * len(ending))) + "Na 0 0 0"
+        assert teacher.json(f"/sets/{cubic}/check", {"atoms": atoms})["contents"] == [{"element": "Na", "count": "4"}]
+    flagged = "loop_ _atom_site_label _atom_site_fract_x _atom_site_fract_y _atom_site_fract_z _atom_site_calc_flag\r"
+    code, body = refusal_of(
+        lambda: teacher.json(f"/sets/{cubic}/check", {"atoms": flagged + "H ? ? ? dum\r" * 80_000 + "A 0 0 0 d"})
+    )
+    assert code == 400 and '"too_many_atoms"' in body
+
+    # The page names the most dummies, and points out the most atoms.
+    page = teacher.form(f"/app/sets/{cubic}", atoms=flagged + f"H{'𝛂' * 19} ? ? ? dum\r" * 999 + "A 0 0 0 d")
+    assert page.count(f"<code>H{'𝛂' * 19}</code>") == 999
+    assert teacher.form(f"/app/sets/{cubic}", atoms="A 0.001 0.1 0.2\r" * 1000).count("Near its own image") == 1000
+
+    # The group of the largest order has room for two atoms.
+    [finest] = teacher.post(LARGEST)
+    teacher.group(finest)
+    assert teacher.text(f"/sets/{finest}/cell.csv", general_atoms(2)).count("\n") == 1 + 2 * 82_944

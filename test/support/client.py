@@ -1,9 +1,12 @@
-"""What the scripts share: the largest sets, a member's client, and starting the built server."""
+"""What the scripts share: the largest sets and atoms, a member's client, and starting the built server."""
+import contextlib
 import http.cookiejar
 import itertools
 import json
 import os
+import random
 import subprocess
+import tempfile
 import time
 import urllib.error
 import urllib.parse
@@ -21,6 +24,18 @@ CUBIC = [
 FINEST = [[1, 0, 0], [0, 1, 0], [0, 0, 1]]
 LARGEST = {"name": "é" * 200, "generators": (CUBIC * 6)[:256], "centering": (FINEST * 86)[:256]}
 FM3M = {"name": "Fm-3m", "generators": CUBIC, "centering": [[0, 6, 6], [6, 0, 6]]}
+
+HEADER = "loop_ _atom_site_label _atom_site_type_symbol _atom_site_fract_x _atom_site_fract_y _atom_site_fract_z\n"
+
+
+def general_atoms(count):
+    """Has the longest labels and elements, at points that are far from any mirror or axis."""
+    rng = random.Random(1)
+    rows = [
+        f"A{'𝛂' * 19} {'E' * 20} " + " ".join(f"{rng.uniform(low, low + 0.009):.16f}(1)" for low in [0.002, 0.015, 0.03])
+        for _ in range(count)
+    ]
+    return {"atoms": HEADER + "\n".join(rows)}
 
 
 class Member:
@@ -79,3 +94,19 @@ def start(log=None, **settings):
     server = subprocess.Popen([os.environ["PROGRAM"]], stdout=subprocess.PIPE, stderr=log, env=os.environ | settings)
     assert server.stdout.readline(), "the server didn't start"
     return server
+
+
+@contextlib.contextmanager
+def server_in_little_memory():
+    """Has no data, and room for only a few of the largest cells at once. No request may run out."""
+    with tempfile.TemporaryFile() as log, tempfile.TemporaryDirectory() as data:
+        server = start(log, STET_MEMORY="256M", DATA=data)
+        try:
+            yield
+        finally:
+            server.kill()
+            server.wait()
+
+        log.seek(0)
+        stops = [line for line in log if b"task stopped" in line]
+        assert not stops, f"a request ran out of memory or time: {stops[0]}"
