@@ -1,7 +1,11 @@
-// The Wyckoff position service. accounts.stet, sets.stet and checks.stet have the JSON routes, and
-// pages/ has the browser's. state.stet has the data, and access.stet says who may read what.
-// closing.stet runs the jobs, whose mathematics is in group.stet and wyckoff.stet. That of a check
-// is in site.stet, and that of a copy in origins.stet. NOTES.md lists what must always hold.
+// The Wyckoff position service. NOTES.md lists what must always hold.
+// - Routes: accounts.stet, sets.stet and checks.stet speak JSON, and replies.stet words their
+//   answers. pages/ has the browser's, where each form is in one file with its handler.
+// - Data: state.stet has it, access.stet says who may read what, and invitation.stet who may join.
+// - Closing a set: closing.stet runs the jobs, whose mathematics is in group.stet and wyckoff.stet.
+// - A check: structure.stet does the work. atoms.stet reads the atoms, site.stet places each one,
+//   and rounding.stet gives its coordinates six places.
+// - A copy: origins.stet reads the origin, and moves the generators to it.
 
 import cores
 import error
